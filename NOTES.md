@@ -1,0 +1,13 @@
+# Notes
+
+## Open questions
+- Must a guess match a sample's pressure, or only its position? The spec speaks of guessed "positions" that match "real integer samples". We compare the whole sample, since pressure sets the width, and the permanent marks would otherwise change. So a tablet with noisy pressure gets few confirmations. It still gets temporary marks.
+- Should guessing stop altogether after enough misses? The spec says that it "shortens". We never go below one guess, since that guess is how we learn that the pen is predictable again.
+
+## Rules that must always hold
+1. My finished drawing is exactly what I'd have got with guessing turned off.
+2. A guess is confirmed only if it, and every guess before it, is just where my pen really went.
+3. Guesses never take the queue space that's reserved for my real pen.
+4. Ink from a wrong guess disappears as soon as the real sample's mark appears.
+5. No sample that was accepted is lost, drawn twice or drawn out of order, however slow a thread is.
+6. When the guesses keep missing, fewer are made.
