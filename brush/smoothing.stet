@@ -1,0 +1,62 @@
+// The first step, which takes the shake out of the pen's path and divides it into strokes.
+
+import ../sample { Sample }
+import ./step { Step }
+
+// From here on, lengths are in fixed point, with this many to each of the tablet's units.
+pub const subunits = 256
+
+pub type Coordinate = Int where -(subunits << 31) <= it <= subunits << 31
+pub type Phase = hovering | landing | drawing
+pub data Point { phase: Phase, x: Coordinate, y: Coordinate, pressure: u16 }
+
+// The percentage of the gap to the pen that's left after a sample. At 100 the line wouldn't move.
+pub type Strength = Int where 0 <= it < 100
+
+pub type Smoother { strength: Strength, stroke: Stroke? = none }
+
+// Where the line has got to, and the latest sample that it's following.
+type Stroke { x: Coordinate, y: Coordinate, pen: Sample }
+
+pub fn Smoother.new(strength: Strength) -> Smoother { Smoother { strength } }
+
+pub Smoother is Step {
+  Input = Sample
+  Output = Point
+
+  fn advance(self, input: Sample) -> (Smoother, Point) {
+    point = @point_for(input)
+    stroke: Stroke? = if input.is_touching() {
+      Stroke { x: point.x, y: point.y, pen: input }
+    } else {
+      none
+    }
+
+    (Smoother { ..self, stroke }, point)
+  }
+}
+
+fn Smoother.point_for(self, sample: Sample) -> Point {
+  stroke =
+    @stroke else return point_at(sample, if sample.is_touching() { :landing } else { :hovering })
+
+  // The line trails the pen, so a lift takes it on to where the pen last touched.
+  if not sample.is_touching() { return point_at(stroke.pen, :drawing) }
+
+  pen = point_at(sample, :drawing)
+  Point { ..pen, x: @follow(stroke.x, pen.x), y: @follow(stroke.y, pen.y) }
+}
+
+// The gap is rounded toward 0, so that the line reaches a pen that's held still.
+fn Smoother.follow(self, line: Coordinate, pen: Coordinate) -> Coordinate {
+  pen + (line - pen) * @strength / 100
+}
+
+fn point_at(sample: Sample, phase: Phase) -> Point {
+  Point {
+    phase,
+    x: Int(sample.x) * subunits,
+    y: Int(sample.y) * subunits,
+    pressure: sample.pressure,
+  }
+}

@@ -1,0 +1,67 @@
+// The plain versions that other tests compare with.
+
+import ../brush/brush as brushes { Brush }
+import ../brush/stamping { Dab, Mark }
+import ../sample { Sample }
+
+pub fn touch(x: Int, y: Int, pressure: Int = 4000) -> Sample {
+  Sample { x: i32(x), y: i32(y), pressure: u16(pressure) }
+}
+
+pub const lift = Sample { x: 0, y: 0, pressure: 0 }
+
+// The three steps in one loop, with no guesses, checkpoints, queues or threads.
+pub fn marks(brush: Brush, samples: [Sample]) -> List<Mark> {
+  var steps = (brushes.smoother(brush), brushes.widener(brush), brushes.stamper(brush))
+  samples.map(sample => {
+    (smoother, point) = steps.0.advance(sample)
+    (widener, nib) = steps.1.advance(point)
+    (stamper, mark) = steps.2.advance(nib)
+    steps = (smoother, widener, stamper)
+    mark
+  })
+}
+
+// A model of the brush that shares no code with it, and lays one dab at a time. A place is an x, a
+// y and a width, each in 256ths.
+pub fn dabs(brush: Brush, samples: [Sample]) -> List<Dab> {
+  var laid = List<Dab>(), last_touch: Sample? = none, here = [0, 0, 0], traveled = 0
+  for sample in samples {
+    before = replace(edit last_touch, if sample.pressure > 0 { sample } else { none })
+    pen = last_touch else before else continue
+    pressure = Int(min(pen.pressure, brush.full_pressure))
+    swell = (Int(brush.heavy_width) - Int(brush.light_width)) * 256
+    width = Int(brush.light_width) * 256 + swell * pressure / Int(brush.full_pressure)
+    var there = [Int(pen.x) * 256, Int(pen.y) * 256, width]
+    if before is none {
+      laid.push(dab_between(there, there, 0.0))
+      (here, traveled) = (there, 0)
+      continue
+    }
+
+    lag = if sample.pressure > 0 { brush.smoothing } else { 0 }
+    for axis, percent in [lag, lag, 50] {
+      there[axis] += (here[axis] - there[axis]) * percent / 100
+    }
+
+    squares = [0, 1, 2].map(axis => F64(there[axis] - here[axis]).powi(2))
+    length = (squares[0] + squares[1] + squares[2]).sqrt().to_int() else panic("too long")
+    gap = min(here[2], there[2]) * Int(brush.spacing) / 100
+    var next = max(gap - traveled, 0)
+    traveled += length
+    while next <= length {
+      laid.push(dab_between(here, there, F64(next) / F64(max(length, 1))))
+      traveled = length - next
+      next += gap
+    }
+
+    here = there
+  }
+
+  laid
+}
+
+fn dab_between(here: [Int; 3], there: [Int; 3], along: F64) -> Dab {
+  place = [0, 1, 2].map(axis => (F64(here[axis]) + F64(there[axis] - here[axis]) * along) / 256.0)
+  Dab { x: place[0], y: place[1], radius: place[2] / 2.0 }
+}
