@@ -1,0 +1,41 @@
+// A queue of messages between two threads, in which real messages and guesses keep one order but
+// have separate allowances of slots. All of its memory is reserved at the start.
+
+import ./message { Message }
+
+pub data Slots { real: Size, guesses: Size }
+
+pub type Queue<T: Plain> { messages: Deque<Message<T>>, pub readonly free: Slots }
+
+pub fn Queue.new(capacity: Slots) -> Queue<T> {
+  var messages = Deque<Message<T>>()
+  messages.reserve(capacity.real + capacity.guesses)
+  Queue { messages, free: capacity }
+}
+
+pub fn Queue.is_empty(self) -> Bool { @messages.is_empty() }
+
+pub fn Queue.put(edit self, message: Message<T>) {
+  require if message.is_real() { @free.real > 0 } else { @free.guesses > 0 }
+
+  if message.is_real() { @free.real -= 1 } else { @free.guesses -= 1 }
+  @messages.push_back(message)
+}
+
+// Moves the oldest messages to the inbox, and stops before any real one beyond `max_real`. A stage
+// takes only as many as it can pass on, so it never has to wait while it holds one.
+pub fn Queue.take_batch(edit self, max_real: Size, edit inbox: List<Message<T>>) {
+  var real_left = max_real
+  while @messages.first() is some(message) {
+    if message.is_real() {
+      if real_left == 0 { return }
+      real_left -= 1
+      @free.real += 1
+    } else {
+      @free.guesses += 1
+    }
+
+    inbox.push(message)
+    @messages.pop_front()
+  }
+}
