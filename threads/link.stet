@@ -7,7 +7,7 @@ import ../speculation/queue { Queue, Slots }
 
 pub port type Link<T: Plain> {
   queue: Queue<T>,
-  sender: Notify,
+  pub readonly sender: Notify,
   receiver: Notify,
   has_worker: Bool = false,
   pub readonly is_closed: Bool = false,

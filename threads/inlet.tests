@@ -1,0 +1,31 @@
+import ../speculation/queue { Slots }
+import ../tests/plain { touch }
+
+fn small_inlet() -> Inlet {
+  new(4, link.new(Slots { real: 3, guesses: 1 }, Notify.new(), Notify.new()))
+}
+
+fn Inlet.drain(edit self) -> List<Message<Sample>> {
+  var inbox = List<Message<Sample>>()
+  _ = @receive(9, edit inbox)
+  inbox
+}
+
+test "a sample that's refused can be pushed again" {
+  var inlet = small_inlet()
+  for x in 0..3 { expect inlet.push(touch(x, 0)) is none }
+  expect inlet.push(touch(3, 0)) == :full
+  expect inlet.drain()
+    == [:squash(touch(0, 0)), :squash(touch(1, 0)), :guess(touch(2, 0)), :confirm]
+  expect inlet.push(touch(3, 0)) is none
+  expect inlet.drain() == [:guess(touch(3, 0)), :confirm]
+}
+
+test "nothing is accepted or guessed after closing" {
+  var inlet = small_inlet()
+  for x in 0..2 { expect inlet.push(touch(x, 0)) is none }
+  inlet.close()
+  expect inlet.push(touch(2, 0)) == :closed
+  expect inlet.drain().size == 3
+  expect inlet.drain() == []
+}

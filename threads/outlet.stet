@@ -1,0 +1,72 @@
+// The drawing app's end of the pipeline. Confirms and squashes are applied as they arrive, so an
+// app that looks once a frame never sees the guesses that came and went in between.
+
+import tasks { Notify }
+import ../brush/stamping { Mark }
+import ../speculation/message { Message }
+import ../speculation/queue { Slots }
+
+// What to draw. Keep one and pass it to each `receive`, so that its memory is reused.
+pub data Frame {
+  // The marks that have become final since the last frame, one for each sample and in their order.
+  permanent: List<Mark> = [],
+
+  // The guessed marks that follow those. They replace the last frame's temporary marks.
+  temporary: List<Mark> = [],
+}
+
+pub port type Outlet {
+  capacity: Slots,
+  permanent: List<Mark>,
+  temporary: Deque<Mark>,
+  sender: Notify,
+  receiver: Notify,
+  is_changed: Bool = false,
+  is_closed: Bool = false,
+}
+
+pub fn new(capacity: Slots, sender: Notify, receiver: Notify) -> Outlet {
+  Outlet { capacity, permanent: [], temporary: Deque(), sender, receiver }
+}
+
+// Only open guesses are kept, and the guesser limits those, so there's always room for more.
+pub fn Outlet.room(self) -> Slots {
+  Slots { ..@capacity, real: @capacity.real - @permanent.size }
+}
+
+pub fn Outlet.send(edit self, messages: [Message<Mark>], is_last: Bool) uses tasks {
+  for message in messages { @apply(message) }
+  if is_last {
+    @temporary.clear()
+    @is_closed = true
+  }
+
+  if not replace(edit @is_changed, true) { @receiver.wake_all() }
+}
+
+fn Outlet.apply(edit self, message: Message<Mark>) {
+  match message {
+    :guess(mark) => @temporary.push_back(mark)
+    :confirm =>
+      @permanent.push(@temporary.pop_front() else panic("a confirm came with no open guess"))
+    :squash(mark) => {
+      @temporary.clear()
+      @permanent.push(mark)
+    }
+  }
+}
+
+// This is woken when `is_ready` becomes true.
+pub fn Outlet.key(self) -> Notify { @receiver }
+
+pub fn Outlet.is_ready(self) -> Bool { @is_changed or @is_closed }
+
+// Returns false if the last frame had already been delivered.
+pub fn Outlet.deliver(edit self, edit frame: Frame) -> Bool uses tasks {
+  if @room().real == 0 { @sender.wake_all() }
+  frame.permanent.clear()
+  swap(edit frame.permanent, edit @permanent)
+  frame.temporary.clear()
+  for mark in @temporary { frame.temporary.push(mark) }
+  replace(edit @is_changed, false) or not @is_closed
+}
