@@ -1,4 +1,5 @@
 import cores
+import random
 import ./tests/plain { Gesture, lift, touch }
 
 const tiny = Settings { reserved_slots: 1, guess_slots: 1 }
@@ -101,4 +102,129 @@ test "a stage can't be started twice" {
     work(:smoothing)
     expect work(:smoothing) fails AlreadyStarted {}
   }
+}
+
+// The rest of this file takes the threads' turns one at a time, in a generated order, so that any
+// of them can stall for as long as it likes.
+type Turn = pen | stage(Stage) | app
+type FewSlots = u8 where 1 <= it <= 4
+
+type Rig {
+  settings: Settings,
+  script: List<Sample>,
+  workers: (Worker<Smoother>, Worker<Widener>, Worker<Stamper>),
+  pushed: Size = 0,
+  marks: List<Mark> = [],
+}
+
+fn Rig.new(settings: Settings, take script: List<Sample>) -> Rig {
+  brush = settings.brush
+  Rig {
+    settings,
+    script,
+    workers: (
+      Worker(brushes.smoother(brush)),
+      Worker(brushes.widener(brush)),
+      Worker(brushes.stamper(brush)),
+    ),
+  }
+}
+
+fn Rig.play(edit self, turn: Turn) {
+  match turn {
+    :pen => @push_next()
+    :stage(:smoothing) => _ = smoothing_turn(edit @workers.0)
+    :stage(:width) => _ = width_turn(edit @workers.1)
+    :stage(:stamping) => _ = stamping_turn(edit @workers.2)
+    :app => @draw()
+  }
+}
+
+fn Rig.push_next(edit self) {
+  sample = @script.get(@pushed) else return
+  push(sample) catch :full { return }
+  @pushed += 1
+}
+
+fn Rig.draw(edit self) {
+  var frame = Frame {}
+  expect receive(edit frame)
+  @marks.extend(frame.permanent)
+  expect frame.temporary.size <= @settings.max_guesses
+
+  // The screen shows the real samples so far, and then the pen going straight on from those. Ink
+  // that was left over from a wrong guess wouldn't fit.
+  var path = copy @script[..@marks.size]
+  for _ in frame.temporary {
+    (older, newer) = (path[path.size - 2], path[path.size - 1])
+    pressure = (2 * Int(newer.pressure) - older.pressure).clamp(1, 65535)
+    path.push(touch(2 * Int(newer.x) - older.x, 2 * Int(newer.y) - older.y, pressure))
+  }
+
+  expect @marks + frame.temporary == plain.marks(@settings.brush, path)
+}
+
+const round: List<Turn> = [:pen, :stage(:smoothing), :stage(:width), :stage(:stamping), :app]
+
+// Repeats the turns until the script has been drawn, adding a fair round each time. Returns how
+// many samples had been accepted and drawn after each turn.
+fn play_out(settings: Settings, script: [Sample], turns: [Turn]) -> List<(Int, Int)> {
+  var rig = Rig.new(settings, script), progress = List<(Int, Int)>()
+  with Ink = new(settings) {
+    while rig.marks.size < script.size {
+      drawn = rig.marks.size
+      for turn in turns + round {
+        rig.play(turn)
+        progress.push((rig.pushed, rig.marks.size))
+      }
+
+      expect rig.marks.size > drawn
+    }
+  }
+
+  expect rig.marks == plain.marks(settings.brush, script)
+  progress
+}
+
+// Guessing changes no permanent mark, and doesn't hold up a real sample for even one turn.
+fn expect_harmless(settings: Settings, script: [Sample], turns: [Turn]) {
+  unguessed = Settings { ..settings, max_guesses: 0 }
+  expect play_out(settings, script, turns) == play_out(unguessed, script, turns)
+}
+
+test "guessing is harmless with small queues" (
+  gestures: List<Gesture>,
+  turns: List<Turn>,
+  guesses: plain.Steps,
+  reserved: FewSlots,
+  spare: FewSlots,
+) {
+  settings = Settings { max_guesses: guesses, reserved_slots: reserved, guess_slots: spare }
+  expect_harmless(settings, plain.perform(gestures), turns)
+}
+
+test "guessing is harmless with any brush and any samples" (
+  brush: Brush,
+  script: List<Sample>,
+  max_guesses: u8,
+  turns: List<Turn>,
+) {
+  expect_harmless(Settings { brush, max_guesses }, script, turns)
+}
+
+test "guessing is harmless in a long drawing where each thread has long stalls" (seed: u32) {
+  var rng = random.new(seed)
+  script = plain.perform(List.filled_by(60, _ => match rng.below(8) {
+    0 => :hop
+    1 | 2 => :steer(i8(rng.below(21) - 10), i8(rng.below(21) - 10))
+    else => :coast(8)
+  }))
+
+  var turns = List<Turn>()
+  for stalled in round {
+    others = round.filter(turn => turn != stalled)
+    for _ in 0..rng.below(100) { turns.push(others[rng.below(others.size)]) }
+  }
+
+  expect_harmless(Settings { max_guesses: 8, reserved_slots: 5, guess_slots: 3 }, script, turns)
 }
