@@ -22,6 +22,7 @@ pub type Guesser {
   last_verdict: Verdict? = none,
   pub readonly stats: Stats,
 }
+  claim @open.size <= @max_guesses and min(@max_guesses, 1) <= @stats.lookahead <= @max_guesses
 
 const lifted = Sample { x: 0, y: 0, pressure: 0 }
 
@@ -34,6 +35,19 @@ pub fn Guesser.new(max_guesses: u8) -> Guesser {
 // Compares a real sample with the oldest open guess. A miss squashes the later guesses too, even
 // one that would have turned out right, since its work was built on a wrong one.
 pub fn Guesser.judge(edit self, sample: Sample) -> Message<Sample> {
+  claim if (old @open).first() == some(sample) {
+    result == :confirm and @open.items() == (old @open).items()[1..]
+  } else {
+    result == :squash(sample) and @open.is_empty()
+  }
+
+  // A second miss in a row shortens the guessing, if it can be any shorter.
+  spec is_miss = old @open.size > 0 and (old @open).first() != some(sample)
+  claim if is_miss { @last_verdict == :miss }
+  claim if is_miss and old @last_verdict == :miss and old @stats.lookahead > 1 {
+    @stats.lookahead < old @stats.lookahead
+  }
+
   previous = replace(edit @last_real, sample)
   if @open.pop_front() is some(guess) {
     if guess == sample {
@@ -69,6 +83,14 @@ fn Guesser.record(edit self, verdict: Verdict) {
 // Opens one more guess, unless enough are open or there's nothing to go on. The caller has to send
 // each guess that it gets.
 pub fn Guesser.guess(edit self) -> Sample? {
+  claim if result is some(guess) {
+    @open.items() == (old @open).items() + [guess] and @open.size <= @stats.lookahead
+  } else {
+    @open.items() == (old @open).items()
+  }
+
+  claim @stats == old @stats and @last_verdict == old @last_verdict
+
   if @open.size >= @stats.lookahead { return none }
   next = try @tip.extrapolate()
   @open.push_back(next)
