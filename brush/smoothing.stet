@@ -25,6 +25,9 @@ pub Smoother is Step {
   Output = Point
 
   fn advance(self, input: Sample) -> (Smoother, Point) {
+    claim never panics
+    claim never allocates
+
     point = @point_for(input)
     stroke: Stroke? = if input.is_touching() {
       Stroke { x: point.x, y: point.y, pen: input }

@@ -56,6 +56,9 @@ pub Stamper is Step {
   Output = Mark
 
   fn advance(self, input: Nib) -> (Stamper, Mark) {
+    claim never panics except [distance]
+    claim never allocates
+
     match input.phase {
       :hovering => @jump_to(input.disc, dab_count: 0)
       :landing => @jump_to(input.disc, dab_count: 1)

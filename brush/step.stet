@@ -6,3 +6,14 @@ pub trait Step: Plain {
 
   advance(self, input: Self.Input) -> (Self, Self.Output) uses nothing
 }
+
+// The step after it has been given the inputs one by one, with no guessing.
+pub spec fn state_after<S: Step>(initial: S, inputs: [S.Input]) -> S {
+  last = inputs.last() else return initial
+  state_after(initial, inputs[..inputs.size - 1]).advance(last).0
+}
+
+// What that run makes of the input at `index`.
+pub spec fn output_at<S: Step>(initial: S, inputs: [S.Input], index: Int) -> S.Output {
+  state_after(initial, inputs[..index]).advance(inputs[index]).1
+}

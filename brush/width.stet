@@ -29,6 +29,9 @@ pub Widener is Step {
   Output = Nib
 
   fn advance(self, input: Point) -> (Widener, Nib) {
+    claim never panics
+    claim never allocates
+
     target = @diameter_at(input.pressure)
 
     // Within a stroke, the width goes halfway each time, so that a jolt leaves no step in the edge.

@@ -24,7 +24,6 @@ pub fn Worker.turn(
   send: fn([Message<S.Output>], Bool),
 ) -> Bool {
   @inbox.clear()
-  @outbox.clear()
   free = room()
   @is_finished = receive(free.real, edit @inbox)
   @stage.process(@inbox, free.guesses, edit @outbox)
