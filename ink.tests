@@ -46,7 +46,13 @@ test "ink runs ahead of the pen, and is taken back when the pen turns" {
   line = List.filled_by(7, n => touch(n * 10, 0))
   straight = plain.marks(Brush {}, line)
   turned = plain.marks(Brush {}, line[..3] + List.filled_by(5, n => touch(20, n * 10 + 10)))
-  with Ink = new() {
+  most = u32.max_value()
+  settings = each(
+    Settings {},
+    Settings { guess_slots: 1 },
+    Settings { reserved_slots: most, guess_slots: most },
+  )
+  with Ink = new(settings) {
     beside_stages(() => {
       expect frame_after(line[..2]) == Frame { permanent: straight[..2], temporary: straight[2..6] }
       expect frame_after([line[2]]) == Frame { permanent: [straight[2]], temporary: straight[3..] }

@@ -1,5 +1,5 @@
 // A queue of messages between two threads, in which real messages and guesses keep one order but
-// have separate allowances of slots. All of its memory is reserved at the start.
+// have separate allowances of slots. Its memory grows to fit the longest backlog, and is reused.
 
 import ./message { Message }
 
@@ -14,9 +14,7 @@ pub type Queue<T: Plain> { messages: Deque<Message<T>>, capacity: Slots, pub rea
 pub fn Queue.new(capacity: Slots) -> Queue<T> {
   claim result.is_empty() and result.free == capacity
 
-  var messages = Deque<Message<T>>()
-  messages.reserve(capacity.real + capacity.guesses)
-  Queue { messages, capacity, free: capacity }
+  Queue { messages: Deque(), capacity, free: capacity }
 }
 
 pub fn Queue.is_empty(self) -> Bool { @messages.is_empty() }
