@@ -123,14 +123,13 @@ fn stamping_turn(edit worker: Worker<Stamper>) -> Bool {
 pub fn push(sample: Sample, timeout: Duration = 0s) fails Refusal | CancelReason uses Pen, tasks {
   var refusal = Pen.push(sample)
   if refusal == :full and timeout > 0s {
-    is_answered = Pen.key().wait_until(timeout, () => {
+    _ = Pen.key().wait_until(timeout, () => {
       refusal = Pen.push(sample)
       refusal != :full
     })
-
-    if not is_answered { workers.fail_if_canceled() }
   }
 
+  if refusal == :full { workers.fail_if_canceled() }
   if refusal is some(reason) { fail reason }
 }
 
@@ -138,10 +137,11 @@ pub fn push(sample: Sample, timeout: Duration = 0s) fails Refusal | CancelReason
 // Returns false, with an empty frame, once the pipeline is closed and every mark has been received.
 pub fn receive(edit frame: Frame, timeout: Duration = 0s) -> Bool fails CancelReason
     uses Canvas, tasks {
-  if timeout > 0s and not Canvas.key().wait_until(timeout, Canvas.is_ready) {
-    workers.fail_if_canceled()
-  }
+  is_ready =
+    Canvas.is_ready() or (timeout > 0s and Canvas.key().wait_until(timeout, Canvas.is_ready))
 
+  // A cancel stops the stages too, so a loop that only polls would otherwise never end.
+  if not is_ready { workers.fail_if_canceled() }
   Canvas.deliver(edit frame)
 }
 

@@ -102,6 +102,18 @@ test "a receive that has nothing ends at its timeout, and fails at its caller's 
   }
 }
 
+test "a caller that never waits still hears of a cancel" {
+  var frame = Frame {}
+  with Ink = new(tiny) {
+    push(lift)
+    tasks.limit_waits(1s, () => {
+      _ = tasks.sleep(2s)
+      expect push(lift) fails :timed_out
+      expect receive(edit frame) fails :timed_out
+    })
+  }
+}
+
 test "a stage can't be started twice" {
   with Ink = new() {
     close()
