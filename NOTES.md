@@ -11,3 +11,12 @@
 4. Ink from a wrong guess disappears as soon as the real sample's mark appears.
 5. No sample that was accepted is lost, drawn twice or drawn out of order, however slow a thread is.
 6. When the guesses keep missing, fewer are made.
+
+## Other rules that a user would notice
+- A guess carries on at the rate of the last two samples, in position and in pressure. Nothing is guessed before a stroke's second sample, and a lift is never guessed.
+- The lookahead starts at `max_guesses`. A miss that follows a miss halves it, and a hit that follows a hit adds one. It carries over between strokes.
+- A pressure of 0 ends the stroke, and the smoothed line then runs on to within one dab's spacing of where the pen last touched. The lifted sample's position is ignored, and further ones make empty marks.
+- Pressure above the brush's `full_pressure` counts as full.
+- Pressing harder without moving grows a dot.
+- Closing removes the temporary marks, but doesn't lift the pen.
+- Each stage of a pipeline can be started once. After a close or a cancel, make a new pipeline, as you must to change the brush.
