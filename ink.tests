@@ -127,6 +127,10 @@ test "a stage can't be started twice" {
 type Turn = pen | stage(Stage) | app
 type FewSlots = u8 where 1 <= it <= 4
 
+// The rig redraws the whole script at each frame, so its time grows with the square of the length.
+type Gestures = List<Gesture> where it.size <= 48
+type Script = List<Sample> where it.size <= 128
+
 type Rig {
   settings: Settings,
   script: List<Sample>,
@@ -211,7 +215,7 @@ fn expect_harmless(settings: Settings, script: [Sample], turns: [Turn]) {
 }
 
 test "guessing is harmless with small queues" (
-  gestures: List<Gesture>,
+  gestures: Gestures,
   turns: List<Turn>,
   guesses: plain.Steps,
   reserved: FewSlots,
@@ -223,7 +227,7 @@ test "guessing is harmless with small queues" (
 
 test "guessing is harmless with any brush and any samples" (
   brush: Brush,
-  script: List<Sample>,
+  script: Script,
   max_guesses: u8,
   turns: List<Turn>,
 ) {
