@@ -2,7 +2,6 @@
 // ahead to look.
 
 import ../sample { Sample }
-import ./message { Message }
 
 pub data Stats {
   hits: Size = 0,    // Real samples that confirmed a guess.
@@ -32,13 +31,13 @@ pub fn Guesser.new(max_guesses: u8) -> Guesser {
   Guesser { max_guesses, open: Deque(), stats: Stats { lookahead: max_guesses } }
 }
 
-// Compares a real sample with the oldest open guess. A miss squashes the later guesses too, even
-// one that would have turned out right, since its work was built on a wrong one.
-pub fn Guesser.judge(edit self, sample: Sample) -> Message<Sample> {
+// Returns whether a real sample confirms the oldest open guess. A miss squashes the later guesses
+// too, even one that would have turned out right, since its work was built on a wrong one.
+pub fn Guesser.judge(edit self, sample: Sample) -> Bool {
   claim if (old @open).first() == some(sample) {
-    result == :confirm and @open.items() == (old @open).items()[1..]
+    result and @open.items() == (old @open).items()[1..]
   } else {
-    result == :squash(sample) and @open.is_empty()
+    not result and @open.is_empty()
   }
 
   // A second miss in a row shortens the guessing, if it can be any shorter.
@@ -52,7 +51,7 @@ pub fn Guesser.judge(edit self, sample: Sample) -> Message<Sample> {
   if @open.pop_front() is some(guess) {
     if guess == sample {
       @record(:hit)
-      return :confirm
+      return true
     }
 
     @record(:miss)
@@ -60,7 +59,7 @@ pub fn Guesser.judge(edit self, sample: Sample) -> Message<Sample> {
 
   @open.clear()
   @tip = Motion { older: previous, newer: sample }
-  :squash(sample)
+  false
 }
 
 // One miss may be just a corner or a lift, and one hit may be luck, so only a repeat changes the

@@ -34,17 +34,17 @@ test guesses_after {
 test "a guess that's off by one in any part is squashed" {
   var guesser = Guesser.new(4)
   _ = guesser.follow([0, 10])
-  expect guesser.judge(touch(20, 0)) == :confirm
+  expect guesser.judge(touch(20, 0))
   near = each(touch(31, 0), touch(30, 1), touch(30, 0, 4001))
-  expect guesser.judge(near) == :squash(near)
+  expect not guesser.judge(near)
 }
 
 test "a right guess after a wrong one isn't confirmed" {
   var guesser = Guesser.new(4)
   _ = guesser.follow([0, 10])
   expect guesser.open[1] == touch(30, 0)
-  expect guesser.judge(touch(21, 0)) == :squash(touch(21, 0))
-  expect guesser.judge(touch(30, 0)) == :squash(touch(30, 0))
+  expect not guesser.judge(touch(21, 0))
+  expect not guesser.judge(touch(30, 0))
 }
 
 test "repeated misses shorten the guessing, and repeated hits bring it back" {

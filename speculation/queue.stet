@@ -1,49 +1,60 @@
-// A queue of messages between two threads, in which real messages and guesses keep one order but
-// have separate allowances of slots. Its memory grows to fit the longest backlog, and is reused.
+// A queue between two threads, in which real items and guesses keep one order but have separate
+// allowances of slots. It usually passes a list on by swapping it for an empty one, so items aren't
+// copied. Its memory grows to fit the longest backlog, and is reused.
 
-import ./message { Message }
+import ./batch { Batch }
 
 pub data Slots { real: Size, guesses: Size }
 
-pub type Queue<T: Plain> { messages: Deque<Message<T>>, capacity: Slots, pub readonly free: Slots }
-  // Only a real message ever takes a reserved slot, and guesses stay within their own.
-  claim @free.real == @capacity.real - @messages.count(message => message is :confirm | :squash(_))
-  claim @free.guesses == @capacity.guesses - @messages.count(message => message is :guess(_))
+pub type Queue<T: Plain> {
+  capacity: Slots,
+  waiting: Batch<T> = Batch {},
+  open: Size = 0,  // The receiver has taken this many guesses that haven't been settled.
+}
+  // Real items and guesses each stay within their own slots.
+  tested claim @waiting.real_count() <= @capacity.real
+    and @waiting.guesses.size <= @capacity.guesses
   claim every method { @capacity == old @capacity }
 
 pub fn Queue.new(capacity: Slots) -> Queue<T> {
-  claim result.is_empty() and result.free == capacity
+  tested claim result.is_empty() and result.free() == capacity
 
-  Queue { messages: Deque(), capacity, free: capacity }
+  Queue { capacity }
 }
 
-pub fn Queue.is_empty(self) -> Bool { @messages.is_empty() }
+pub fn Queue.is_empty(self) -> Bool { @waiting.is_empty() }
 
-pub fn Queue.put(edit self, message: Message<T>) {
-  require if message.is_real() { @free.real > 0 } else { @free.guesses > 0 }
-  claim identical(@messages.items(), (old @messages).items() + [message])
-
-  if message.is_real() { @free.real -= 1 } else { @free.guesses -= 1 }
-  @messages.push_back(message)
-}
-
-// Moves the oldest messages to the inbox, and stops before any real one beyond `max_real`. A stage
-// takes only as many as it can pass on, so it never has to wait while it holds one.
-pub fn Queue.take_batch(edit self, max_real: Size, edit inbox: List<Message<T>>) {
-  // No message is lost, repeated or reordered.
-  claim identical(inbox + @messages.items(), old inbox + (old @messages).items())
-
-  var real_left = max_real
-  while @messages.first() is some(message) {
-    if message.is_real() {
-      if real_left == 0 { return }
-      real_left -= 1
-      @free.real += 1
-    } else {
-      @free.guesses += 1
-    }
-
-    inbox.push(message)
-    @messages.pop_front()
+pub fn Queue.free(self) -> Slots {
+  Slots {
+    real: @capacity.real - @waiting.real_count(),
+    guesses: @capacity.guesses - @waiting.guesses.size,
   }
+}
+
+// This leaves the batch empty.
+pub fn Queue.put(edit self, edit batch: Batch<T>) {
+  require batch.real_count() <= @free().real and batch.guesses.size <= @free().guesses
+
+  // Only a real item ever takes a reserved slot.
+  tested claim @free().real == (old self).free().real - (old batch).real_count()
+
+  @open = @waiting.append(edit batch, @open)
+}
+
+// Overwrites the inbox with what's oldest, and stops before any real item beyond `max_real`. A
+// stage takes only as many as it can pass on, so it never has to wait while it holds one.
+pub fn Queue.take_batch(edit self, max_real: Size, edit inbox: Batch<T>) {
+  tested claim inbox.real_count() == min(max_real, (old @waiting).real_count())
+
+  inbox.clear()
+  if @waiting.real_count() <= max_real {
+    swap(edit inbox, edit @waiting)
+    @open += inbox.guesses.size
+    return
+  }
+
+  inbox.confirms = min(@waiting.confirms, max_real)
+  @waiting.confirms -= inbox.confirms
+  inbox.real.extend(@waiting.real[..max_real - inbox.confirms])
+  @waiting.real.remove_range(0, inbox.real.size)
 }

@@ -1,7 +1,8 @@
 // Runs a step on guesses as well as on real items, and keeps a checkpoint after each guess.
 
+import hint
 import ../brush/step { Step, output_at, state_after }
-import ./message { Message, Story }
+import ./batch { Batch, Story }
 
 pub type Stage<S: Step> {
   committed: S,  // Only real items and confirmed guesses have gone into this.
@@ -13,16 +14,16 @@ pub type Stage<S: Step> {
 }
   // What the next stage has been told is just what a run without guessing would make of what this
   // one has heard, and the same items are real. So a squashed guess leaves no trace.
-  claim @told.real_count == @heard.real_count >= 0 and @forwarded <= @checkpoints.size
-  claim @heard.items.size == @heard.real_count + @checkpoints.size
-  claim @told.items.size == @told.real_count + @forwarded
-  claim every index, output in @told.items {
+  tested claim @told.real_count == @heard.real_count >= 0 and @forwarded <= @checkpoints.size
+  tested claim @heard.items.size == @heard.real_count + @checkpoints.size
+  tested claim @told.items.size == @told.real_count + @forwarded
+  tested claim every index, output in @told.items {
     identical(output, output_at(@initial, @heard.items, index))
   }
 
   // The saved states and outputs are that run's too.
-  claim identical(@committed, state_after(@initial, @heard.items[..@heard.real_count]))
-  claim every ahead, checkpoint in @checkpoints.items() {
+  tested claim identical(@committed, state_after(@initial, @heard.items[..@heard.real_count]))
+  tested claim every ahead, checkpoint in @checkpoints.items() {
     identical(
       checkpoint.state,
       state_after(@initial, @heard.items[..@heard.real_count + ahead + 1]),
@@ -32,7 +33,7 @@ pub type Stage<S: Step> {
 type Checkpoint<S: Step> { state: S, output: S.Output }
 
 pub fn Stage.new(step: S) -> Stage<S> {
-  claim identical(result.initial, step) and result.heard.items.size == 0
+  tested claim identical(result.initial, step) and result.heard.items.size == 0
 
   Stage {
     committed: step,
@@ -43,75 +44,70 @@ pub fn Stage.new(step: S) -> Stage<S> {
   }
 }
 
-// Handles a batch of messages, and fills the outbox with those for the next stage: one for each
-// real message, and then at most `guess_room` guesses. A guess that's settled within the batch is
-// never sent, so a stage that has fallen behind spares the later ones that work.
+// Handles a batch, and overwrites the outbox with the one for the next stage: a confirm or a real
+// item for each that came in, and then at most `guess_room` guesses.
 pub fn Stage.process(
   edit self,
-  inbox: [Message<S.Input>],
+  inbox: Batch<S.Input>,
   guess_room: Size,
-  edit outbox: List<Message<S.Output>>,
+  edit outbox: Batch<S.Output>,
 ) {
-  claim identical(@heard, (old @heard).after_all(inbox))
-  claim identical(@told, (old @told).after_all(outbox))
-  claim identical(@initial, old @initial)
-  claim outbox.count(message => message.is_real()) == inbox.count(message => message.is_real())
-  claim outbox.count(message => message is :guess(_)) <= guess_room
+  tested claim identical(@heard, (old @heard).after(inbox))
+  tested claim identical(@told, (old @told).after(outbox))
+  tested claim identical(@initial, old @initial)
+  tested claim outbox.real_count() == inbox.real_count() and outbox.guesses.size <= guess_room
 
   outbox.clear()
-  for at, message in inbox {
-    invariant identical(@heard, (old @heard).after_all(inbox[..at]))
-    invariant identical(@told, (old @told).after_all(outbox))
-
-    match message {
-      :guess(input) => @speculate(input)
-      :confirm => outbox.push(@confirm())
-      :squash(input) => outbox.push(@squash(input))
-    }
-  }
-
-  for sent in 0..min(guess_room, @checkpoints.size - @forwarded) {
-    invariant outbox.count(message => message is :guess(_)) == sent
-    invariant identical(@told, (old @told).after_all(outbox))
-
-    outbox.push(@forward())
-  }
+  for _ in 0..inbox.confirms { @confirm(edit outbox) }
+  if not inbox.real.is_empty() { @squash(inbox.real, edit outbox.real) }
+  for input in inbox.guesses { @speculate(input) }
+  for _ in 0..min(guess_room, @checkpoints.size - @forwarded) { outbox.guesses.push(@forward()) }
+  @heard = proof_only(@heard.after(inbox))
+  @told = proof_only(@told.after(outbox))
 }
 
 fn Stage.speculate(edit self, input: S.Input) {
   latest = @checkpoints.last()?.state else @committed
   (state, output) = latest.advance(input)
   @checkpoints.push_back(Checkpoint { state, output })
-  @heard = proof_only(@heard.after(:guess(input)))
 }
 
-fn Stage.confirm(edit self) -> Message<S.Output> {
+fn Stage.confirm(edit self, edit outbox: Batch<S.Output>) {
   checkpoint = @checkpoints.pop_front() else panic("a confirm came with no open guess")
   @committed = checkpoint.state
 
   // If the next stage never saw this guess, it has none open, and needs the item itself.
-  message: Message<S.Output> = if @forwarded == 0 { :squash(checkpoint.output) } else { :confirm }
-  if message is :confirm { @forwarded -= 1 }
-  @heard = proof_only(@heard.after(:confirm))
-  @told = proof_only(@told.after(message))
-  message
+  if @forwarded == 0 {
+    outbox.real.push(checkpoint.output)
+  } else {
+    @forwarded -= 1
+    outbox.confirms += 1
+  }
 }
 
-fn Stage.squash(edit self, input: S.Input) -> Message<S.Output> {
-  (state, output) = @committed.advance(input)
-  @committed = state
+fn Stage.squash(edit self, inputs: [S.Input], edit outputs: List<S.Output>) {
   @checkpoints.clear()
   @forwarded = 0
-  @heard = proof_only(@heard.after(:squash(input)))
-  @told = proof_only(@told.after(:squash(output)))
-  :squash(output)
+  @committed = advance_all(@committed, inputs, edit outputs)
 }
 
-fn Stage.forward(edit self) -> Message<S.Output> {
+// This is the hot loop. By itself, it can keep the step's state in registers.
+fn advance_all<S: Step>(start: S, inputs: [S.Input], edit outputs: List<S.Output>) -> S {
+  hint.no_inline()
+  var state = start
+  for input in inputs {
+    (next, output) = state.advance(input)
+    state = next
+    outputs.push(output)
+  }
+
+  state
+}
+
+fn Stage.forward(edit self) -> S.Output {
   require @forwarded < @checkpoints.size
 
   output = @checkpoints[@forwarded].output
   @forwarded += 1
-  @told = proof_only(@told.after(:guess(output)))
-  :guess(output)
+  output
 }

@@ -3,6 +3,7 @@
 import ../brush/brush as brushes { Brush }
 import ../brush/stamping { Dab, Mark }
 import ../sample { Sample }
+import ../speculation/batch { Batch }
 
 pub fn touch(x: Int, y: Int, pressure: Int = 4000) -> Sample {
   Sample { x: i32(x), y: i32(y), pressure: u16(pressure) }
@@ -20,6 +21,19 @@ pub fn marks(brush: Brush, samples: [Sample]) -> List<Mark> {
     steps = (smoother, widener, stamper)
     mark
   })
+}
+
+// What a receiver makes of its batches, taking one confirm, squash or guess at a time.
+pub data Listener { real: List<Int> = [], open: List<Int> = [] }
+
+pub fn Listener.hear(edit self, heard: Batch<Int>) {
+  for _ in 0..heard.confirms { @real.push(@open.remove(0)) }
+  for item in heard.real {
+    @open.clear()
+    @real.push(item)
+  }
+
+  for item in heard.guesses { @open.push(item) }
 }
 
 // A model of the brush that shares no code with it, and lays one dab at a time. A place is an x, a

@@ -4,10 +4,10 @@
 import tasks { Notify }
 import ../sample { Sample }
 import ../speculation/guesser { Guesser, Stats }
-import ../speculation/message { Message }
+import ../speculation/batch { Batch }
 import ./link { AlreadyStarted, Link }
 
-pub port type Inlet { guesser: Guesser, link: Link<Sample> }
+pub port type Inlet { guesser: Guesser, link: Link<Sample>, outbox: Batch<Sample> = Batch {} }
 
 // Why a sample wasn't accepted. `full` means that real samples fill every reserved slot.
 pub type Refusal = full | closed
@@ -28,29 +28,31 @@ pub fn new(max_guesses: u8, take link: Link<Sample>) -> Inlet {
 pub fn Inlet.push(edit self, sample: Sample) -> Refusal? uses tasks {
   if @link.is_closed { return :closed }
   if @link.room().real == 0 { return :full }
-  @link.send([@guesser.judge(sample)], false)
+  if @guesser.judge(sample) { @outbox.confirms = 1 } else { @outbox.real.push(sample) }
+  @link.send(edit @outbox, false)
   @send_guesses()
   none
 }
 
-pub fn Inlet.receive(edit self, max_real: Size, edit inbox: List<Message<Sample>>) -> Bool
-    uses tasks {
+pub fn Inlet.receive(edit self, max_real: Size, edit inbox: Batch<Sample>) -> Bool uses tasks {
   is_last = @link.receive(max_real, edit inbox)
 
-  // A burst of samples may have used up the guess slots before the newest one was guessed from.
+  // There may be more guesses than there were slots for.
   if not @link.is_closed { @send_guesses() }
   is_last
 }
 
 fn Inlet.send_guesses(edit self) {
   for _ in 0..@link.room().guesses {
-    guess = @guesser.guess() else return
-    @link.send([:guess(guess)], false)
+    guess = @guesser.guess() else break
+    @outbox.guesses.push(guess)
   }
+
+  if not @outbox.is_empty() { @link.send(edit @outbox, false) }
 }
 
 pub fn Inlet.close(edit self) uses tasks {
-  @link.send([], true)
+  @link.send(edit @outbox, true)
   @link.sender.wake_all()
 }
 

@@ -5,8 +5,8 @@ fn small_inlet() -> Inlet {
   new(4, link.new(Slots { real: 3, guesses: 1 }, Notify.new(), Notify.new()))
 }
 
-fn Inlet.drain(edit self) -> List<Message<Sample>> {
-  var inbox = List<Message<Sample>>()
+fn Inlet.drain(edit self) -> Batch<Sample> {
+  var inbox = Batch<Sample> {}
   _ = @receive(9, edit inbox)
   inbox
 }
@@ -16,9 +16,9 @@ test "a sample that's refused can be pushed again" {
   for x in 0..3 { expect inlet.push(touch(x, 0)) is none }
   expect inlet.push(touch(3, 0)) == :full
   expect inlet.drain()
-    == [:squash(touch(0, 0)), :squash(touch(1, 0)), :guess(touch(2, 0)), :confirm]
+    == Batch { real: [touch(0, 0), touch(1, 0), touch(2, 0)], guesses: [touch(3, 0)] }
   expect inlet.push(touch(3, 0)) is none
-  expect inlet.drain() == [:guess(touch(3, 0)), :confirm]
+  expect inlet.drain() == Batch { confirms: 1, guesses: [touch(4, 0)] }
 }
 
 test "nothing is accepted or guessed after closing" {
@@ -26,6 +26,6 @@ test "nothing is accepted or guessed after closing" {
   for x in 0..2 { expect inlet.push(touch(x, 0)) is none }
   inlet.close()
   expect inlet.push(touch(2, 0)) == :closed
-  expect inlet.drain().size == 3
-  expect inlet.drain() == []
+  expect inlet.drain().real_count() == 2
+  expect inlet.drain().is_empty()
 }

@@ -1,8 +1,8 @@
 // A queue together with what its two threads need to wake each other. Each link has its own lock,
-// which is held only while messages are copied.
+// which is held only while a batch is moved.
 
 import tasks { Notify }
-import ../speculation/message { Message }
+import ../speculation/batch { Batch }
 import ../speculation/queue { Queue, Slots }
 
 pub port type Link<T: Plain> {
@@ -13,7 +13,7 @@ pub port type Link<T: Plain> {
   pub readonly is_closed: Bool = false,
 }
 
-// Two workers for one stage would each get some of its messages.
+// Two workers for one stage would each get some of its input.
 pub data AlreadyStarted {}
 
 AlreadyStarted is Shown {
@@ -31,20 +31,20 @@ pub fn Link.attach(edit self) -> Notify fails AlreadyStarted {
 }
 
 // There's only one sender, so the room can't shrink before it's used.
-pub fn Link.room(self) -> Slots { @queue.free }
+pub fn Link.room(self) -> Slots { @queue.free() }
 
-pub fn Link.send(edit self, messages: [Message<T>], is_last: Bool) uses tasks {
-  // A receiver that has left messages here is either awake or waiting for room further on.
+pub fn Link.send(edit self, edit batch: Batch<T>, is_last: Bool) uses tasks {
+  // A receiver that has left something here is either awake or waiting for room further on.
   was_empty = @queue.is_empty()
-  for message in messages { @queue.put(message) }
+  @queue.put(edit batch)
   if is_last { @is_closed = true }
   if was_empty { @receiver.wake_all() }
 }
 
-// Returns true if these are the last messages.
-pub fn Link.receive(edit self, max_real: Size, edit inbox: List<Message<T>>) -> Bool uses tasks {
-  before = @queue.free
+// Returns true if this is the last batch.
+pub fn Link.receive(edit self, max_real: Size, edit inbox: Batch<T>) -> Bool uses tasks {
+  before = @queue.free()
   @queue.take_batch(max_real, edit inbox)
-  if (before.real == 0 or before.guesses == 0) and @queue.free != before { @sender.wake_all() }
+  if (before.real == 0 or before.guesses == 0) and not inbox.is_empty() { @sender.wake_all() }
   @is_closed and @queue.is_empty()
 }

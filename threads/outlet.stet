@@ -3,7 +3,7 @@
 
 import tasks { Notify }
 import ../brush/stamping { Mark }
-import ../speculation/message { Message }
+import ../speculation/batch { Batch }
 import ../speculation/queue { Slots }
 
 // What to draw. Keep one and pass it to each `receive`, so that its memory is reused.
@@ -17,8 +17,7 @@ pub data Frame {
 
 pub port type Outlet {
   capacity: Slots,
-  permanent: List<Mark>,
-  temporary: Deque<Mark>,
+  marks: Batch<Mark> = Batch {},  // Guesses stay here until they're settled, so it has no confirms.
   sender: Notify,
   receiver: Notify,
   is_changed: Bool = false,
@@ -26,34 +25,22 @@ pub port type Outlet {
 }
 
 pub fn new(capacity: Slots, sender: Notify, receiver: Notify) -> Outlet {
-  Outlet { capacity, permanent: [], temporary: Deque(), sender, receiver }
+  Outlet { capacity, sender, receiver }
 }
 
 // Only open guesses are kept, and the guesser limits those, so there's always room for more.
 pub fn Outlet.room(self) -> Slots {
-  Slots { ..@capacity, real: @capacity.real - @permanent.size }
+  Slots { ..@capacity, real: @capacity.real - @marks.real.size }
 }
 
-pub fn Outlet.send(edit self, messages: [Message<Mark>], is_last: Bool) uses tasks {
-  for message in messages { @apply(message) }
+pub fn Outlet.send(edit self, edit batch: Batch<Mark>, is_last: Bool) uses tasks {
+  _ = @marks.append(edit batch, open: 0)
   if is_last {
-    @temporary.clear()
+    @marks.guesses.clear()
     @is_closed = true
   }
 
   if not replace(edit @is_changed, true) { @receiver.wake_all() }
-}
-
-fn Outlet.apply(edit self, message: Message<Mark>) {
-  match message {
-    :guess(mark) => @temporary.push_back(mark)
-    :confirm =>
-      @permanent.push(@temporary.pop_front() else panic("a confirm came with no open guess"))
-    :squash(mark) => {
-      @temporary.clear()
-      @permanent.push(mark)
-    }
-  }
 }
 
 // This is woken when `is_ready` becomes true.
@@ -65,8 +52,8 @@ pub fn Outlet.is_ready(self) -> Bool { @is_changed or @is_closed }
 pub fn Outlet.deliver(edit self, edit frame: Frame) -> Bool uses tasks {
   if @room().real == 0 { @sender.wake_all() }
   frame.permanent.clear()
-  swap(edit frame.permanent, edit @permanent)
+  swap(edit frame.permanent, edit @marks.real)
   frame.temporary.clear()
-  for mark in @temporary { frame.temporary.push(mark) }
+  frame.temporary.extend(@marks.guesses)
   replace(edit @is_changed, false) or not @is_closed
 }

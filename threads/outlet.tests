@@ -7,9 +7,14 @@ fn small_outlet() -> Outlet {
   new(Slots { real: 2, guesses: 4 }, Notify.new(), Notify.new())
 }
 
+fn Outlet.add(edit self, take added: Batch<Mark>, is_last: Bool = false) {
+  @send(edit added, is_last)
+}
+
 test "permanent marks are delivered once, and temporary ones until they're settled" {
   var outlet = small_outlet(), frame = Frame {}
-  outlet.send([:squash(marks[0]), :guess(marks[1]), :guess(marks[2]), :confirm], false)
+  outlet.add(Batch { real: [marks[0]], guesses: [marks[1], marks[2]] })
+  outlet.add(Batch { confirms: 1 })
   expect outlet.room().real == 0
   expect outlet.deliver(edit frame)
   expect frame == Frame { permanent: [marks[0], marks[1]], temporary: [marks[2]] }
@@ -17,16 +22,16 @@ test "permanent marks are delivered once, and temporary ones until they're settl
   expect outlet.deliver(edit frame)
   expect frame == Frame { temporary: [marks[2]] }
 
-  outlet.send([:squash(marks[3])], false)
+  outlet.add(Batch { real: [marks[3]] })
   expect outlet.deliver(edit frame)
   expect frame == Frame { permanent: [marks[3]] }
 }
 
 test "closing makes one last frame, which has no temporary marks" {
   var outlet = small_outlet(), frame = Frame {}
-  outlet.send([:guess(marks[0])], false)
+  outlet.add(Batch { guesses: [marks[0]] })
   expect outlet.deliver(edit frame)
-  outlet.send([], true)
+  outlet.add(Batch {}, is_last: true)
   expect outlet.deliver(edit frame)
   expect frame == Frame {}
   expect not outlet.deliver(edit frame)

@@ -2,38 +2,39 @@
 
 import tasks { CancelReason, Notify }
 import ../brush/step { Step }
-import ../speculation/message { Message }
+import ../speculation/batch { Batch }
 import ../speculation/queue { Slots }
 import ../speculation/stage { Stage }
 
-// The lists are kept between turns so that their memory is reused.
+// The batches are kept between turns so that their memory is reused.
 pub type Worker<S: Step> {
   stage: Stage<S>,
-  inbox: List<Message<S.Input>>,
-  outbox: List<Message<S.Output>>,
+  inbox: Batch<S.Input>,
+  outbox: Batch<S.Output>,
   is_finished: Bool = false,
 }
 
-pub fn Worker.new(step: S) -> Worker<S> { Worker { stage: Stage.new(step), inbox: [], outbox: [] } }
+pub fn Worker.new(step: S) -> Worker<S> {
+  Worker { stage: Stage.new(step), inbox: Batch {}, outbox: Batch {} }
+}
 
 // Moves one batch through the stage without waiting, and returns false if there was nothing to do.
 pub fn Worker.turn(
   edit self,
-  receive: fn(Size, edit List<Message<S.Input>>) -> Bool,
+  receive: fn(Size, edit Batch<S.Input>) -> Bool,
   room: fn() -> Slots,
-  send: fn([Message<S.Output>], Bool),
+  send: fn(edit Batch<S.Output>, Bool),
 ) -> Bool {
-  @inbox.clear()
   free = room()
   @is_finished = receive(free.real, edit @inbox)
   @stage.process(@inbox, free.guesses, edit @outbox)
 
   has_output = @is_finished or not @outbox.is_empty()
-  if has_output { send(@outbox, @is_finished) }
+  if has_output { send(edit @outbox, @is_finished) }
   has_output or not @inbox.is_empty()
 }
 
-// Takes turns until the last message has been passed on, and sleeps on `key` whenever it's idle.
+// Takes turns until the last batch has been passed on, and sleeps on `key` whenever it's idle.
 pub fn run<S: Step>(step: S, key: Notify, turn: nonblocking fn(edit Worker<S>) -> Bool)
     fails CancelReason {
   var worker = Worker.new(step)

@@ -1,4 +1,5 @@
 import cores
+import ../tests/plain { Listener }
 import ./link { AlreadyStarted, Link }
 
 type Total { sum: Int = 0 }
@@ -20,33 +21,40 @@ fn work() {
   )
 }
 
-fn send_all(key: Notify, messages: [Message<Int>]) {
-  for message in messages {
-    expect key.wait_until(
-      () => (if message.is_real() { Before.room().real } else { Before.room().guesses }) > 0
-    )
-    Before.send([message], false)
+fn send_all(key: Notify, batches: [Batch<Int>]) {
+  var outbox = Batch<Int> {}
+  for next in batches {
+    expect key.wait_until(() => {
+      free = Before.room()
+      next.real_count() <= free.real and next.guesses.size <= free.guesses
+    })
+
+    outbox = next
+    Before.send(edit outbox, false)
   }
 
-  Before.send([], true)
+  Before.send(edit outbox, true)
 }
 
 fn receive_real_items(key: Notify) -> List<Int> {
-  var inbox = List<Message<Int>>(), open = Deque<Int>(), items = List<Int>()
-  expect key.wait_until(() => After.receive(1, edit inbox))
-  for message in inbox {
-    match message {
-      :guess(item) => open.push_back(item)
-      :confirm => items.push(open.remove(0))
-      :squash(item) => {
-        open.clear()
-        items.push(item)
-      }
-    }
-  }
+  var inbox = Batch<Int> {}, listener = Listener {}
+  expect key.wait_until(() => {
+    is_last = After.receive(1, edit inbox)
+    listener.hear(inbox)
+    is_last
+  })
 
-  items
+  listener.real
 }
+
+const script: List<Batch<Int>> = [
+  Batch { guesses: [1] },
+  Batch { guesses: [2] },
+  Batch { guesses: [50] },
+  Batch { confirms: 1 },
+  Batch { confirms: 1 },
+  Batch { real: [4] },
+]
 
 test "a worker between two tiny links misses no wake-up" {
   simulate(only: [], () => {
@@ -54,7 +62,7 @@ test "a worker between two tiny links misses no wake-up" {
     with Before = link.new<Int>(tiny, keys[0], keys[1]),
         After = link.new<Int>(tiny, keys[1], keys[2]) {
       cores.each(3, core => match core {
-        0 => send_all(keys[0], [:guess(1), :guess(2), :guess(50), :confirm, :confirm, :squash(4)])
+        0 => send_all(keys[0], script)
         1 => work()
         else => { expect receive_real_items(keys[2]) == [1, 3, 7] }
       })
