@@ -84,7 +84,7 @@ pub fn new(settings: Settings = Settings {}) -> Pipeline uses tasks {
   keys = List.filled_by(5, _ => Notify.new())
   Pipeline {
     settings,
-    pen: inlet.new(settings.max_guesses, link.new(slots, keys[0], keys[1])),
+    pen: inlet.new(settings.max_guesses, slots, keys[0], keys[1]),
     points: link.new(slots, keys[1], keys[2]),
     nibs: link.new(slots, keys[2], keys[3]),
     canvas: outlet.new(slots, keys[3], keys[4]),

@@ -13,15 +13,16 @@ type Verdict = hit | miss
 
 pub type Guesser {
   max_guesses: u8,
-  open: Deque<Sample>,  // Oldest first.
+  open: Deque<Sample>,       // Oldest first.
+  real: Motion = Motion {},  // The two newest real samples.
 
   // The two newest samples, counting the open guesses. The next guess carries on from these.
   tip: Motion = Motion {},
-  last_real: Sample = lifted,
   last_verdict: Verdict? = none,
   pub readonly stats: Stats,
 }
-  claim @open.size <= @max_guesses and min(@max_guesses, 1) <= @stats.lookahead <= @max_guesses
+  tested claim @open.size <= @max_guesses
+    and min(@max_guesses, 1) <= @stats.lookahead <= @max_guesses
 
 const lifted = Sample { x: 0, y: 0, pressure: 0 }
 
@@ -31,50 +32,90 @@ pub fn Guesser.new(max_guesses: u8) -> Guesser {
   Guesser { max_guesses, open: Deque(), stats: Stats { lookahead: max_guesses } }
 }
 
-// Returns whether a real sample confirms the oldest open guess. A miss squashes the later guesses
-// too, even one that would have turned out right, since its work was built on a wrong one.
-pub fn Guesser.judge(edit self, sample: Sample) -> Bool {
-  claim if (old @open).first() == some(sample) {
-    result and @open.items() == (old @open).items()[1..]
+// Takes in the next real samples, and returns how many of them confirm open guesses. A miss
+// squashes the later guesses too, even one that would have turned out right, since its work was
+// built on a wrong one.
+pub fn Guesser.judge(edit self, samples: [Sample]) -> Size {
+  spec before = (old @open).items()
+  tested claim result <= min(samples.size, before.size) and samples[..result] == before[..result]
+  tested claim if result == samples.size {
+    @open.items() == before[result..]
   } else {
-    not result and @open.is_empty()
+    @open.is_empty() and before.get(result) != some(samples[result])
   }
 
-  // A second miss in a row shortens the guessing, if it can be any shorter.
-  spec is_miss = old @open.size > 0 and (old @open).first() != some(sample)
-  claim if is_miss { @last_verdict == :miss }
-  claim if is_miss and old @last_verdict == :miss and old @stats.lookahead > 1 {
-    @stats.lookahead < old @stats.lookahead
+  @score(samples)
+  var confirms = 0
+  while confirms < samples.size and @open.pop_front() == some(samples[confirms]) { confirms += 1 }
+  if confirms < samples.size {
+    @open.clear()
+    @tip = @real
   }
 
-  previous = replace(edit @last_real, sample)
-  if @open.pop_front() is some(guess) {
-    if guess == sample {
-      @record(:hit)
-      return true
+  confirms
+}
+
+// Counts each sample as a hit or a miss, as if a guess had been opened just before it came. That
+// guess would have carried on from the two samples before it, since those confirmed any earlier
+// guesses. Hits and misses come in long runs, so it records a run at a time.
+fn Guesser.score(edit self, samples: [Sample]) {
+  if @max_guesses == 0 { return }
+
+  var at = 0
+  while at < samples.size {
+    verdict = @real.verdict_on(samples[at])
+    length = 1 + run_length(@real.newer, samples[at..], verdict)
+    if verdict is some(repeated) { @record(repeated, length) }
+    at += length
+    @real = Motion {
+      older: if length == 1 { @real.newer } else { samples[at - 2] },
+      newer: samples[at - 1],
     }
+  }
+}
 
-    @record(:miss)
+// How many samples in a row have this verdict, starting with the second.
+fn run_length(before: Sample, samples: [Sample], verdict: Verdict?) -> Size {
+  var motion = Motion { older: before, newer: samples[0] }
+  for length, sample in samples[1..] {
+    if motion.verdict_on(sample) != verdict { return length }
+    motion = Motion { older: motion.newer, newer: sample }
   }
 
-  @open.clear()
-  @tip = Motion { older: previous, newer: sample }
-  false
+  samples.size - 1
+}
+
+inline fn Motion.verdict_on(self, sample: Sample) -> Verdict? {
+  guess = try @extrapolate()
+
+  // With `==`, each part would be a branch, and a shaky pen makes those hard to predict.
+  difference = (guess.x ^ sample.x) | (guess.y ^ sample.y) | i32(guess.pressure ^ sample.pressure)
+  if difference == 0 { :hit } else { :miss }
 }
 
 // One miss may be just a corner or a lift, and one hit may be luck, so only a repeat changes the
 // lookahead. It stays above 0, since without a guess there could never be another hit.
-fn Guesser.record(edit self, verdict: Verdict) {
-  is_repeat = @last_verdict == verdict
+fn Guesser.record(edit self, verdict: Verdict, count: Size) {
+  require count > 0 and @max_guesses > 0
+
+  // A second miss in a row shortens the guessing, if it can be any shorter.
+  tested claim @last_verdict == verdict
+  tested claim if verdict == :miss
+      and (count > 1 or old @last_verdict == :miss)
+      and old @stats.lookahead > 1 {
+    @stats.lookahead < old @stats.lookahead
+  }
+
+  repeats = if @last_verdict == verdict { count } else { count - 1 }
   @last_verdict = verdict
   match verdict {
     :hit => {
-      @stats.hits += 1
-      if is_repeat and @stats.lookahead < @max_guesses { @stats.lookahead += 1 }
+      @stats.hits += count
+      @stats.lookahead = u8(min(Int(@stats.lookahead) + repeats, Int(@max_guesses)))
     }
     :miss => {
-      @stats.misses += 1
-      if is_repeat and @stats.lookahead > 1 { @stats.lookahead /= 2 }
+      @stats.misses += count
+      @stats.lookahead = u8(max(Int(@stats.lookahead) >> min(repeats, 8), 1))
     }
   }
 }
@@ -99,7 +140,7 @@ pub fn Guesser.guess(edit self) -> Sample? {
 
 // Assumes that the position and the pressure keep changing at the same rate. It never guesses a
 // landing or a lift.
-fn Motion.extrapolate(self) -> Sample? {
+inline fn Motion.extrapolate(self) -> Sample? {
   if not (@older.is_touching() and @newer.is_touching()) { return none }
   Sample {
     x: try i32.of(carry_on(@older.x, @newer.x)),

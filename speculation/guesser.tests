@@ -1,4 +1,4 @@
-import ../tests/plain { lift, touch }
+import ../tests/plain { Gesture, lift, touch }
 
 fn Guesser.new_guesses(edit self) -> List<Sample> {
   var guesses = List<Sample>()
@@ -9,7 +9,7 @@ fn Guesser.new_guesses(edit self) -> List<Sample> {
 // Returns the lookahead after each sample.
 fn Guesser.follow(edit self, xs: [Int]) -> List<Int> {
   xs.map(x => {
-    _ = @judge(touch(x, 0))
+    _ = @judge([touch(x, 0)])
     _ = @new_guesses()
     Int(@stats.lookahead)
   })
@@ -17,7 +17,7 @@ fn Guesser.follow(edit self, xs: [Int]) -> List<Int> {
 
 fn guesses_after(samples: [Sample]) -> List<Sample> {
   var guesser = Guesser.new(2)
-  for sample in samples { _ = guesser.judge(sample) }
+  _ = guesser.judge(samples)
   guesser.new_guesses()
 }
 
@@ -34,17 +34,17 @@ test guesses_after {
 test "a guess that's off by one in any part is squashed" {
   var guesser = Guesser.new(4)
   _ = guesser.follow([0, 10])
-  expect guesser.judge(touch(20, 0))
+  expect guesser.judge([touch(20, 0)]) == 1
   near = each(touch(31, 0), touch(30, 1), touch(30, 0, 4001))
-  expect not guesser.judge(near)
+  expect guesser.judge([near]) == 0
 }
 
 test "a right guess after a wrong one isn't confirmed" {
   var guesser = Guesser.new(4)
   _ = guesser.follow([0, 10])
   expect guesser.open[1] == touch(30, 0)
-  expect not guesser.judge(touch(21, 0))
-  expect not guesser.judge(touch(30, 0))
+  expect guesser.judge([touch(21, 0)]) == 0
+  expect guesser.judge([touch(30, 0)]) == 0
 }
 
 test "repeated misses shorten the guessing, and repeated hits bring it back" {
@@ -67,4 +67,82 @@ test "guessing can be turned off" {
   var guesser = Guesser.new(0)
   _ = guesser.follow([0, 1, 2, 3])
   expect guesser.open.is_empty() and guesser.stats == Stats { lookahead: 0 }
+}
+
+test "in a burst, only the samples before the first miss are confirms" {
+  var guesser = Guesser.new(4)
+  _ = guesser.follow([0, 10])
+  expect guesser.judge([20, 30, 41, 50].map(x => touch(x, 0))) == 2
+  expect guesser.open.is_empty()
+}
+
+// The plain version, which opens every guess that it may after each sample.
+type Eager {
+  max_guesses: u8,
+  stats: Stats,
+  path: List<Sample> = [lift],  // The real samples, and then the open guesses.
+  real_count: Size = 1,
+  was_hit: Bool? = none,
+}
+
+fn Eager.open(self) -> [Sample] { @path[@real_count..] }
+
+fn Eager.push(edit self, sample: Sample) {
+  if @open().first() is some(guess) {
+    is_hit = guess == sample
+    if is_hit { @stats.hits += 1 } else { @stats.misses += 1 }
+    if replace(edit @was_hit, is_hit) == is_hit {
+      if is_hit and @stats.lookahead < @max_guesses { @stats.lookahead += 1 }
+      if not is_hit and @stats.lookahead > 1 { @stats.lookahead /= 2 }
+    }
+  }
+
+  if @open().first() != some(sample) {
+    @path.truncate(@real_count)
+    @path.push(sample)
+  }
+
+  @real_count += 1
+  while @open().size < @stats.lookahead {
+    (older, newer) = (@path[@path.size - 2], @path[@path.size - 1])
+    if older.pressure == 0 or newer.pressure == 0 { return }
+    x = i32.of(2 * Int(newer.x) - older.x) else return
+    y = i32.of(2 * Int(newer.y) - older.y) else return
+    @path.push(touch(x, y, (2 * Int(newer.pressure) - older.pressure).clamp(1, 65535)))
+  }
+}
+
+fn expect_same_as_eager(max_guesses: u8, samples: [Sample], burst_sizes: [u8]) {
+  var guesser = Guesser.new(max_guesses), at = 0
+  var eager = Eager { max_guesses, stats: Stats { lookahead: max_guesses } }
+  for size in burst_sizes.map(n => Int(n % 40)) + [samples.size] {
+    burst = samples[at..min(at + size, samples.size)]
+    at += burst.size
+    for sample in burst { eager.push(sample) }
+    _ = guesser.judge(burst)
+    _ = guesser.new_guesses()
+    expect guesser.stats == eager.stats and guesser.open.into_list() == eager.open()
+  }
+}
+
+test "bursts of a drawing are judged as they would be a sample at a time" (
+  max_guesses: u8,
+  gestures: List<Gesture>,
+  burst_sizes: List<u8>,
+) {
+  expect_same_as_eager(max_guesses, plain.perform(gestures), burst_sizes)
+}
+
+// Values at the ends of their ranges make guesses that are off the tablet, or clamped.
+type Edge = u8 where it < 4
+
+test "so are bursts at the edges of the tablet" (
+  max_guesses: u8,
+  edges: List<(Edge, Edge, Edge)>,
+  burst_sizes: List<u8>,
+) {
+  places = [-(1 << 31), -1, (1 << 31) - 2, (1 << 31) - 1]
+  pressures = [0, 1, 40_000, 65535]
+  samples = edges.map(((x, y, press)) => touch(places[x], places[y], pressures[press]))
+  expect_same_as_eager(max_guesses, samples, burst_sizes)
 }

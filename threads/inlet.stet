@@ -1,13 +1,26 @@
-// The pen's end of the pipeline. The guesser shares a lock with the first link, so that judging a
-// sample and queuing the verdict are one step, whichever threads push.
+// The pen's end of the pipeline. A push only adds its sample to a list, and the samples are judged
+// together later. The guesser shares a lock with the first queue, so that judging samples and
+// queuing the verdicts are one step, whichever threads push.
 
 import tasks { Notify }
 import ../sample { Sample }
-import ../speculation/guesser { Guesser, Stats }
 import ../speculation/batch { Batch }
-import ./link { AlreadyStarted, Link }
+import ../speculation/guesser { Guesser, Stats }
+import ../speculation/queue { Queue, Slots }
+import ./link { AlreadyStarted }
 
-pub port type Inlet { guesser: Guesser, link: Link<Sample>, outbox: Batch<Sample> = Batch {} }
+pub port type Inlet {
+  room: Size,  // The reserved slots that are free, once the unjudged samples have theirs.
+  is_closed: Bool = false,
+  is_receiver_waiting: Bool = true,
+  unjudged: List<Sample> = [],
+  guesser: Guesser,
+  outbox: Batch<Sample> = Batch {},  // This is empty between calls, and is kept for its memory.
+  queue: Queue<Sample>,
+  sender: Notify,
+  receiver: Notify,
+  has_worker: Bool = false,
+}
 
 // Why a sample wasn't accepted. `full` means that real samples fill every reserved slot.
 pub type Refusal = full | closed
@@ -21,44 +34,70 @@ Refusal is Shown {
   }
 }
 
-pub fn new(max_guesses: u8, take link: Link<Sample>) -> Inlet {
-  Inlet { guesser: Guesser.new(max_guesses), link }
+pub fn new(max_guesses: u8, capacity: Slots, sender: Notify, receiver: Notify) -> Inlet {
+  Inlet {
+    room: capacity.real,
+    guesser: Guesser.new(max_guesses),
+    queue: Queue.new(capacity),
+    sender,
+    receiver,
+  }
 }
 
 pub fn Inlet.push(edit self, sample: Sample) -> Refusal? uses tasks {
-  if @link.is_closed { return :closed }
-  if @link.room().real == 0 { return :full }
-  if @guesser.judge(sample) { @outbox.confirms = 1 } else { @outbox.real.push(sample) }
-  @link.send(edit @outbox, false)
-  @send_guesses()
+  if @is_closed { return :closed }
+  if @room == 0 { return :full }
+  @unjudged.push(sample)
+  @room -= 1
+  if replace(edit @is_receiver_waiting, false) { @receiver.wake_all() }
   none
 }
 
-pub fn Inlet.receive(edit self, max_real: Size, edit inbox: Batch<Sample>) -> Bool uses tasks {
-  is_last = @link.receive(max_real, edit inbox)
+fn Inlet.judge(edit self) {
+  @outbox.confirms = @guesser.judge(@unjudged)
+  @outbox.real.extend(@unjudged[@outbox.confirms..])
+  @unjudged.clear()
+  @queue.put(edit @outbox)
+}
 
-  // There may be more guesses than there were slots for.
-  if not @link.is_closed { @send_guesses() }
-  is_last
+// Returns true if this is the last batch.
+pub fn Inlet.receive(edit self, max_real: Size, edit inbox: Batch<Sample>) -> Bool uses tasks {
+  @judge()
+
+  // Any guess made before now would have been settled without being seen.
+  if not @is_closed { @send_guesses() }
+  @queue.take_batch(max_real, edit inbox)
+  if @room == 0 and max_real > 0 { @sender.wake_all() }
+  @room = @queue.free().real
+  @is_receiver_waiting = @queue.is_empty()
+  @is_closed and @queue.is_empty()
 }
 
 fn Inlet.send_guesses(edit self) {
-  for _ in 0..@link.room().guesses {
+  for _ in 0..@queue.free().guesses {
     guess = @guesser.guess() else break
     @outbox.guesses.push(guess)
   }
 
-  if not @outbox.is_empty() { @link.send(edit @outbox, false) }
+  @queue.put(edit @outbox)
 }
 
 pub fn Inlet.close(edit self) uses tasks {
-  @link.send(edit @outbox, true)
-  @link.sender.wake_all()
+  @is_closed = true
+  @receiver.wake_all()
+  @sender.wake_all()
 }
 
 // This is woken when a push that found no room might get a different answer.
-pub fn Inlet.key(self) -> Notify { @link.sender }
+pub fn Inlet.key(self) -> Notify { @sender }
 
-pub fn Inlet.attach(edit self) -> Notify fails AlreadyStarted { @link.attach() }
+// Registers the inlet's one worker, and returns the key for it to wait on.
+pub fn Inlet.attach(edit self) -> Notify fails AlreadyStarted {
+  if replace(edit @has_worker, true) { fail AlreadyStarted {} }
+  @receiver
+}
 
-pub fn Inlet.stats(self) -> Stats { @guesser.stats }
+pub fn Inlet.stats(edit self) -> Stats {
+  @judge()
+  @guesser.stats
+}

@@ -1,8 +1,7 @@
-import ../speculation/queue { Slots }
 import ../tests/plain { touch }
 
 fn small_inlet() -> Inlet {
-  new(4, link.new(Slots { real: 3, guesses: 1 }, Notify.new(), Notify.new()))
+  new(4, Slots { real: 3, guesses: 1 }, Notify.new(), Notify.new())
 }
 
 fn Inlet.drain(edit self) -> Batch<Sample> {
@@ -28,4 +27,12 @@ test "nothing is accepted or guessed after closing" {
   expect inlet.push(touch(2, 0)) == :closed
   expect inlet.drain().real_count() == 2
   expect inlet.drain().is_empty()
+}
+
+test "the stats count samples that no stage has taken yet" {
+  var inlet = small_inlet()
+  for x in 0..3 { expect inlet.push(touch(x, 0)) is none }
+  expect inlet.stats() == Stats { hits: 1, lookahead: 4 }
+  expect inlet.push(touch(3, 0)) == :full
+  expect inlet.drain().real_count() == 3
 }

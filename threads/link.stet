@@ -7,10 +7,10 @@ import ../speculation/queue { Queue, Slots }
 
 pub port type Link<T: Plain> {
   queue: Queue<T>,
-  pub readonly sender: Notify,
+  sender: Notify,
   receiver: Notify,
   has_worker: Bool = false,
-  pub readonly is_closed: Bool = false,
+  is_closed: Bool = false,
 }
 
 // Two workers for one stage would each get some of its input.
