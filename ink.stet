@@ -17,7 +17,7 @@ import ./speculation/queue { Slots }
 import ./threads/inlet { Inlet }
 import ./threads/link { Link }
 import ./threads/outlet { Outlet }
-import ./threads/worker as workers { Worker }
+import ./threads/worker as workers { Next, Worker }
 
 pub type Sample = samples.Sample
 pub type Frame = outlet.Frame
@@ -103,15 +103,15 @@ pub fn work(stage: Stage) fails AlreadyStarted | CancelReason
   }
 }
 
-fn smoothing_turn(edit worker: Worker<Smoother>) -> Bool {
+fn smoothing_turn(edit worker: Worker<Smoother>) -> Next {
   worker.turn(Pen.receive, Points.room, Points.send)
 }
 
-fn width_turn(edit worker: Worker<Widener>) -> Bool {
+fn width_turn(edit worker: Worker<Widener>) -> Next {
   worker.turn(Points.receive, Nibs.room, Nibs.send)
 }
 
-fn stamping_turn(edit worker: Worker<Stamper>) -> Bool {
+fn stamping_turn(edit worker: Worker<Stamper>) -> Next {
   worker.turn(Nibs.receive, Canvas.room, Canvas.send)
 }
 
@@ -137,11 +137,18 @@ pub fn push(sample: Sample, timeout: Duration = 0s) fails Refusal | CancelReason
 // Returns false, with an empty frame, once the pipeline is closed and every mark has been received.
 pub fn receive(edit frame: Frame, timeout: Duration = 0s) -> Bool fails CancelReason
     uses Canvas, tasks {
-  is_ready =
-    Canvas.is_ready() or (timeout > 0s and Canvas.key().wait_until(timeout, Canvas.is_ready))
+  var is_open = Canvas.deliver_if_ready(edit frame)
+  if is_open is none and timeout > 0s {
+    _ = Canvas.key().wait_until(timeout, () => {
+      is_open = Canvas.deliver_if_ready(edit frame)
+      is_open is not none
+    })
+  }
+
+  if is_open is some(answer) { return answer }
 
   // A cancel stops the stages too, so a loop that only polls would otherwise never end.
-  if not is_ready { workers.fail_if_canceled() }
+  workers.fail_if_canceled()
   Canvas.deliver(edit frame)
 }
 

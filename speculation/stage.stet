@@ -44,6 +44,8 @@ pub fn Stage.new(step: S) -> Stage<S> {
   }
 }
 
+pub fn Stage.has_unsent_guesses(self) -> Bool { @forwarded < @checkpoints.size }
+
 // Handles a batch, and overwrites the outbox with the one for the next stage: a confirm or a real
 // item for each that came in, and then at most `guess_room` guesses.
 pub fn Stage.process(

@@ -7,7 +7,7 @@ import ../sample { Sample }
 import ../speculation/batch { Batch }
 import ../speculation/guesser { Guesser, Stats }
 import ../speculation/queue { Queue, Slots }
-import ./link { AlreadyStarted }
+import ./link { AlreadyStarted, Supply }
 
 pub port type Inlet {
   room: Size,  // The reserved slots that are free, once the unjudged samples have theirs.
@@ -60,17 +60,18 @@ fn Inlet.judge(edit self) {
   @queue.put(edit @outbox)
 }
 
-// Returns true if this is the last batch.
-pub fn Inlet.receive(edit self, max_real: Size, edit inbox: Batch<Sample>) -> Bool uses tasks {
+pub fn Inlet.receive(edit self, max_real: Size, edit inbox: Batch<Sample>) -> Supply uses tasks {
   @judge()
 
   // Any guess made before now would have been settled without being seen.
   if not @is_closed { @send_guesses() }
+  may_have_more_guesses = @queue.free().guesses == 0
   @queue.take_batch(max_real, edit inbox)
   if @room == 0 and max_real > 0 { @sender.wake_all() }
   @room = @queue.free().real
   @is_receiver_waiting = @queue.is_empty()
-  @is_closed and @queue.is_empty()
+  if not @queue.is_empty() { return :more }
+  if @is_closed { :ended } else if may_have_more_guesses { :more } else { :drained }
 }
 
 fn Inlet.send_guesses(edit self) {

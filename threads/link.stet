@@ -9,9 +9,16 @@ pub port type Link<T: Plain> {
   queue: Queue<T>,
   sender: Notify,
   receiver: Notify,
+  is_sender_waiting: Bool = false,
   has_worker: Bool = false,
   is_closed: Bool = false,
 }
+
+// What's left after a receive.
+pub type Supply =
+  | more     // Something is still there, so the receiver won't be woken for it.
+  | drained  // The receiver will be woken by whatever comes next.
+  | ended    // That was the last batch.
 
 // Two workers for one stage would each get some of its input.
 pub data AlreadyStarted {}
@@ -30,8 +37,13 @@ pub fn Link.attach(edit self) -> Notify fails AlreadyStarted {
   @receiver
 }
 
-// There's only one sender, so the room can't shrink before it's used.
-pub fn Link.room(self) -> Slots { @queue.free() }
+// There's only one sender, so the room can't shrink before it's used. If either kind of slot has
+// run out, the sender will be woken by the next receive that takes something.
+pub fn Link.room(edit self) -> Slots {
+  free = @queue.free()
+  @is_sender_waiting = free.real == 0 or free.guesses == 0
+  free
+}
 
 pub fn Link.send(edit self, edit batch: Batch<T>, is_last: Bool) uses tasks {
   // A receiver that has left something here is either awake or waiting for room further on.
@@ -41,10 +53,8 @@ pub fn Link.send(edit self, edit batch: Batch<T>, is_last: Bool) uses tasks {
   if was_empty { @receiver.wake_all() }
 }
 
-// Returns true if this is the last batch.
-pub fn Link.receive(edit self, max_real: Size, edit inbox: Batch<T>) -> Bool uses tasks {
-  before = @queue.free()
+pub fn Link.receive(edit self, max_real: Size, edit inbox: Batch<T>) -> Supply uses tasks {
   @queue.take_batch(max_real, edit inbox)
-  if (before.real == 0 or before.guesses == 0) and not inbox.is_empty() { @sender.wake_all() }
-  @is_closed and @queue.is_empty()
+  if not inbox.is_empty() and replace(edit @is_sender_waiting, false) { @sender.wake_all() }
+  if not @queue.is_empty() { :more } else if @is_closed { :ended } else { :drained }
 }

@@ -20,6 +20,7 @@ pub port type Outlet {
   marks: Batch<Mark> = Batch {},  // Guesses stay here until they're settled, so it has no confirms.
   sender: Notify,
   receiver: Notify,
+  is_sender_waiting: Bool = false,
   is_changed: Bool = false,
   is_closed: Bool = false,
 }
@@ -29,7 +30,8 @@ pub fn new(capacity: Slots, sender: Notify, receiver: Notify) -> Outlet {
 }
 
 // Only open guesses are kept, and the guesser limits those, so there's always room for more.
-pub fn Outlet.room(self) -> Slots {
+pub fn Outlet.room(edit self) -> Slots {
+  @is_sender_waiting = @marks.real.size == @capacity.real
   Slots { ..@capacity, real: @capacity.real - @marks.real.size }
 }
 
@@ -46,11 +48,16 @@ pub fn Outlet.send(edit self, edit batch: Batch<Mark>, is_last: Bool) uses tasks
 // This is woken when `is_ready` becomes true.
 pub fn Outlet.key(self) -> Notify { @receiver }
 
-pub fn Outlet.is_ready(self) -> Bool { @is_changed or @is_closed }
+fn Outlet.is_ready(self) -> Bool { @is_changed or @is_closed }
+
+// Returns none, and leaves the frame alone, if nothing has changed.
+pub fn Outlet.deliver_if_ready(edit self, edit frame: Frame) -> Bool? uses tasks {
+  if @is_ready() { @deliver(edit frame) } else { none }
+}
 
 // Returns false if the last frame had already been delivered.
 pub fn Outlet.deliver(edit self, edit frame: Frame) -> Bool uses tasks {
-  if @room().real == 0 { @sender.wake_all() }
+  if replace(edit @is_sender_waiting, false) { @sender.wake_all() }
   frame.permanent.clear()
   swap(edit frame.permanent, edit @marks.real)
   frame.temporary.clear()

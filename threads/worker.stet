@@ -5,42 +5,50 @@ import ../brush/step { Step }
 import ../speculation/batch { Batch }
 import ../speculation/queue { Slots }
 import ../speculation/stage { Stage }
+import ./link { Supply }
 
 // The batches are kept between turns so that their memory is reused.
-pub type Worker<S: Step> {
-  stage: Stage<S>,
-  inbox: Batch<S.Input>,
-  outbox: Batch<S.Output>,
-  is_finished: Bool = false,
-}
+pub type Worker<S: Step> { stage: Stage<S>, inbox: Batch<S.Input>, outbox: Batch<S.Output> }
 
 pub fn Worker.new(step: S) -> Worker<S> {
   Worker { stage: Stage.new(step), inbox: Batch {}, outbox: Batch {} }
 }
 
-// Moves one batch through the stage without waiting, and returns false if there was nothing to do.
+// What a worker has to do after a turn.
+pub type Next = carry_on | sleep | stop
+
+// Moves one batch through the stage without waiting.
 pub fn Worker.turn(
   edit self,
-  receive: fn(Size, edit Batch<S.Input>) -> Bool,
+  receive: fn(Size, edit Batch<S.Input>) -> Supply,
   room: fn() -> Slots,
   send: fn(edit Batch<S.Output>, Bool),
-) -> Bool {
+) -> Next {
   free = room()
-  @is_finished = receive(free.real, edit @inbox)
+  supply = receive(free.real, edit @inbox)
   @stage.process(@inbox, free.guesses, edit @outbox)
 
-  has_output = @is_finished or not @outbox.is_empty()
-  if has_output { send(edit @outbox, @is_finished) }
-  has_output or not @inbox.is_empty()
+  has_moved = not (@inbox.is_empty() and @outbox.is_empty())
+  if supply is :ended or not @outbox.is_empty() { send(edit @outbox, supply is :ended) }
+  if supply is :ended { return :stop }
+
+  // If there's work left and none moved, then `room` found no slot for it, and so asked for a wake.
+  has_work = supply is :more or @stage.has_unsent_guesses()
+  if has_work and has_moved { :carry_on } else { :sleep }
 }
 
 // Takes turns until the last batch has been passed on, and sleeps on `key` whenever it's idle.
-pub fn run<S: Step>(step: S, key: Notify, turn: nonblocking fn(edit Worker<S>) -> Bool)
+pub fn run<S: Step>(step: S, key: Notify, turn: nonblocking fn(edit Worker<S>) -> Next)
     fails CancelReason {
   var worker = Worker.new(step)
-  while not worker.is_finished {
+  loop {
     // The yield is for an app that runs other tasks on this thread.
-    if not (tasks.yield_now() and key.wait_until(() => turn(edit worker))) { fail_if_canceled() }
+    if not tasks.yield_now() { fail_if_canceled() }
+    match turn(edit worker) {
+      :carry_on => {}
+      :sleep => _ = key.wait()
+      :stop => return
+    }
   }
 }
 

@@ -39,9 +39,9 @@ fn send_all(key: Notify, batches: [Batch<Int>]) {
 fn receive_real_items(key: Notify) -> List<Int> {
   var inbox = Batch<Int> {}, listener = Listener {}
   expect key.wait_until(() => {
-    is_last = After.receive(1, edit inbox)
+    supply = After.receive(1, edit inbox)
     listener.hear(inbox)
-    is_last
+    supply is :ended
   })
 
   listener.real
