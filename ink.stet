@@ -17,6 +17,7 @@ import ./speculation/queue { Slots }
 import ./threads/inlet { Inlet }
 import ./threads/link { Link }
 import ./threads/outlet { Outlet }
+import ./threads/waiter { Seat, flood_size }
 import ./threads/worker as workers { Next, Worker }
 
 pub type Sample = samples.Sample
@@ -56,10 +57,13 @@ locked port Points = Link<Point>
 locked port Nibs = Link<Nib>
 locked port Canvas = Outlet
 
-// This gives each stage the brush when it starts.
-locked port Chosen = Settings { chosen_brush }
+// Where `push` and `receive` wait.
+locked port PenSeat = Seat
+locked port AppSeat = Seat
 
-fn Settings.chosen_brush(self) -> Brush { @brush }
+locked port Chosen = Settings { chosen }
+
+fn Settings.chosen(self) -> Settings { self }
 
 pub type Pipeline {
   settings: Settings,
@@ -67,6 +71,8 @@ pub type Pipeline {
   points: Link<Point>,
   nibs: Link<Nib>,
   canvas: Outlet,
+  pen_seat: Seat,
+  app_seat: Seat,
 }
 
 pub Pipeline is Ink {
@@ -75,6 +81,8 @@ pub Pipeline is Ink {
   with Points = copy @points
   with Nibs = copy @nibs
   with Canvas = copy @canvas
+  with PenSeat = copy @pen_seat
+  with AppSeat = copy @app_seat
 }
 
 pub fn new(settings: Settings = Settings {}) -> Pipeline uses tasks {
@@ -88,6 +96,8 @@ pub fn new(settings: Settings = Settings {}) -> Pipeline uses tasks {
     points: link.new(slots, keys[1], keys[2]),
     nibs: link.new(slots, keys[2], keys[3]),
     canvas: outlet.new(slots, keys[3], keys[4]),
+    pen_seat: Seat.new(keys[0]),
+    app_seat: Seat.new(keys[4]),
   }
 }
 
@@ -95,7 +105,7 @@ pub fn new(settings: Settings = Settings {}) -> Pipeline uses tasks {
 // work. Call it once for each stage, each in a thread or a task of its own.
 pub fn work(stage: Stage) fails AlreadyStarted | CancelReason
     uses Canvas, Chosen, Nibs, Pen, Points, tasks {
-  brush = Chosen.chosen_brush()
+  brush = Chosen.chosen().brush
   match stage {
     :smoothing => workers.run(brushes.smoother(brush), Pen.attach(), smoothing_turn)
     :width => workers.run(brushes.widener(brush), Points.attach(), width_turn)
@@ -120,10 +130,15 @@ fn stamping_turn(edit worker: Worker<Stamper>) -> Next {
 //
 // Slots are freed only while someone calls `receive`, so a thread that does both mustn't wait here
 // forever.
-pub fn push(sample: Sample, timeout: Duration = 0s) fails Refusal | CancelReason uses Pen, tasks {
-  var refusal = Pen.push(sample)
+pub inline fn push(sample: Sample, timeout: Duration = 0s) fails Refusal | CancelReason
+    uses Chosen, Pen, PenSeat, tasks {
+  if Pen.push(sample) is some(refusal) { push_after(refusal, sample, timeout) }
+}
+
+fn push_after(first_refusal: Refusal, sample: Sample, timeout: Duration) {
+  var refusal: Refusal? = first_refusal
   if refusal == :full and timeout > 0s {
-    _ = Pen.key().wait_until(timeout, () => {
+    waiter.wait_until(PenSeat, Chosen.chosen().reserved_slots >= flood_size, timeout, () => {
       refusal = Pen.push(sample)
       refusal != :full
     })
@@ -136,10 +151,10 @@ pub fn push(sample: Sample, timeout: Duration = 0s) fails Refusal | CancelReason
 // Overwrites `frame` with what to draw now, after waiting up to `timeout` for something to change.
 // Returns false, with an empty frame, once the pipeline is closed and every mark has been received.
 pub fn receive(edit frame: Frame, timeout: Duration = 0s) -> Bool fails CancelReason
-    uses Canvas, tasks {
+    uses AppSeat, Canvas, tasks {
   var is_open = Canvas.deliver_if_ready(edit frame)
   if is_open is none and timeout > 0s {
-    _ = Canvas.key().wait_until(timeout, () => {
+    waiter.wait_until(AppSeat, frame.permanent.size >= flood_size, timeout, () => {
       is_open = Canvas.deliver_if_ready(edit frame)
       is_open is not none
     })

@@ -17,7 +17,7 @@ pub port type Inlet {
   guesser: Guesser,
   outbox: Batch<Sample> = Batch {},  // This is empty between calls, and is kept for its memory.
   queue: Queue<Sample>,
-  sender: Notify,
+  sender: Notify,  // This is woken when a push that found no room might get a different answer.
   receiver: Notify,
   has_worker: Bool = false,
 }
@@ -88,9 +88,6 @@ pub fn Inlet.close(edit self) uses tasks {
   @receiver.wake_all()
   @sender.wake_all()
 }
-
-// This is woken when a push that found no room might get a different answer.
-pub fn Inlet.key(self) -> Notify { @sender }
 
 // Registers the inlet's one worker, and returns the key for it to wait on.
 pub fn Inlet.attach(edit self) -> Notify fails AlreadyStarted {

@@ -19,7 +19,7 @@ pub port type Outlet {
   capacity: Slots,
   marks: Batch<Mark> = Batch {},  // Guesses stay here until they're settled, so it has no confirms.
   sender: Notify,
-  receiver: Notify,
+  receiver: Notify,  // This is woken when `is_ready` becomes true.
   is_sender_waiting: Bool = false,
   is_changed: Bool = false,
   is_closed: Bool = false,
@@ -44,9 +44,6 @@ pub fn Outlet.send(edit self, edit batch: Batch<Mark>, is_last: Bool) uses tasks
 
   if not replace(edit @is_changed, true) { @receiver.wake_all() }
 }
-
-// This is woken when `is_ready` becomes true.
-pub fn Outlet.key(self) -> Notify { @receiver }
 
 fn Outlet.is_ready(self) -> Bool { @is_changed or @is_closed }
 

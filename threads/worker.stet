@@ -6,9 +6,15 @@ import ../speculation/batch { Batch }
 import ../speculation/queue { Slots }
 import ../speculation/stage { Stage }
 import ./link { Supply }
+import ./waiter as waiters { Waiter, flood_size }
 
 // The batches are kept between turns so that their memory is reused.
-pub type Worker<S: Step> { stage: Stage<S>, inbox: Batch<S.Input>, outbox: Batch<S.Output> }
+pub type Worker<S: Step> {
+  stage: Stage<S>,
+  inbox: Batch<S.Input>,
+  outbox: Batch<S.Output>,
+  is_flood: Bool = false,
+}
 
 pub fn Worker.new(step: S) -> Worker<S> {
   Worker { stage: Stage.new(step), inbox: Batch {}, outbox: Batch {} }
@@ -27,6 +33,7 @@ pub fn Worker.turn(
   free = room()
   supply = receive(free.real, edit @inbox)
   @stage.process(@inbox, free.guesses, edit @outbox)
+  if @inbox.real_count() > 0 { @is_flood = @inbox.real_count() >= flood_size }
 
   has_moved = not (@inbox.is_empty() and @outbox.is_empty())
   if supply is :ended or not @outbox.is_empty() { send(edit @outbox, supply is :ended) }
@@ -40,15 +47,17 @@ pub fn Worker.turn(
 // Takes turns until the last batch has been passed on, and sleeps on `key` whenever it's idle.
 pub fn run<S: Step>(step: S, key: Notify, turn: nonblocking fn(edit Worker<S>) -> Next)
     fails CancelReason {
-  var worker = Worker.new(step)
-  loop {
+  var worker = Worker.new(step), waiter = Waiter.new(key), next = Next.carry_on
+  while next is not :stop {
     // The yield is for an app that runs other tasks on this thread.
     if not tasks.yield_now() { fail_if_canceled() }
-    match turn(edit worker) {
-      :carry_on => {}
-      :sleep => _ = key.wait()
-      :stop => return
-    }
+    key.watch(watch => {
+      next = turn(edit worker)
+      if next is :sleep {
+        if worker.is_flood { waiter.spin(watch) }
+        _ = watch.wait()
+      }
+    })
   }
 }
 

@@ -1,0 +1,71 @@
+// How a thread waits for its neighbor. Waking a thread that has gone to sleep takes longer than a
+// whole batch does, so in a flood of samples a thread spins for a while before it sleeps.
+//
+// If there are more threads than cores, a thread that spins may be keeping its neighbor from
+// running. It finds that out when its spins come to nothing, and then seldom tries another.
+
+import tasks { Notify, Watch }
+
+// A batch this large means a flood. A tablet's own pace never makes one, so it never costs a spin.
+pub const flood_size = 32
+
+// Each takes about 25 ns, so together they outlast a few wake-ups.
+const max_spins = 1600
+
+// The limits on how many waits go without a spin after one has come to nothing.
+const min_backoff = 16
+const max_backoff = 1024
+
+pub type Waiter {
+  pub readonly key: Notify,
+  backoff: Size = 0,  // The next failed spin is followed by this many waits without one.
+  skips_left: Size = 0,
+}
+
+pub fn Waiter.new(key: Notify) -> Waiter { Waiter { key } }
+
+// Spins for a short time, or until the watch on this waiter's key is woken.
+pub fn Waiter.spin(edit self, watch: Watch) {
+  if @skips_left > 0 {
+    @skips_left -= 1
+    return
+  }
+
+  // Sleeping for no time lets in wakes from other threads, and lets this one's other tasks run.
+  for _ in 0..max_spins {
+    if watch.was_woken() or tasks.sleep(0s) is not :woke {
+      @backoff = max(@backoff - 1, 0)
+      return
+    }
+  }
+
+  @skips_left = @backoff
+  @backoff = min(2 * @backoff + min_backoff, max_backoff)
+}
+
+// The pen and the app have no loop of ours to keep a waiter in, so each keeps one in a Seat.
+pub port type Seat { waiter: Waiter }
+
+pub fn Seat.new(key: Notify) -> Seat { Seat { waiter: Waiter.new(key) } }
+
+internal fn Seat.waiter_copy(self) -> Waiter { @waiter }
+
+internal fn Seat.store(edit self, changed: Waiter) { @waiter = changed }
+
+// Waits until the test passes, the time runs out or the task is canceled. It spins on a copy of the
+// waiter, since nothing can wait while it holds a lock.
+pub fn wait_until(
+  seat: port Seat,
+  is_flood: Bool,
+  timeout: Duration,
+  test: nonblocking fn() -> Bool,
+) {
+  var waiter = seat.waiter_copy()
+  key = waiter.key
+  if is_flood {
+    key.watch(watch => waiter.spin(watch))
+    seat.store(waiter)
+  }
+
+  _ = key.wait_until(timeout, test)
+}
