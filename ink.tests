@@ -83,6 +83,67 @@ test "tasks that push at the same time each get their marks" {
   }
 }
 
+test "five threads draw a flood, whatever their order" {
+  drawn = plain.perform(List.filled_by(150, n => if n % 9 == 8 {
+    :hop
+  } else if n % 2 == 0 {
+    :coast(8)
+  } else {
+    :steer(i8(n % 7), 3)
+  }))
+
+  expected = plain.marks(Brush {}, drawn)
+  with Ink = new(Settings { reserved_slots: flood_size }) {
+    simulate(only: [], () => on_five_threads(expected, () => {
+      for sample in drawn { push(sample, forever) }
+    }))
+  }
+}
+
+test "the end of a flood is drawn without waiting for more" {
+  line = List.filled_by(100 + each(0, 1, 40), n => touch(n * 10, 0))
+  with Ink = new() {
+    beside_stages(() => {
+      var frame = Frame {}, marks = List<Mark>()
+      for burst in line.chunks(100) {
+        for sample in burst { push(sample) }
+        start = Clock.monotonic()
+        expect receive(edit frame, forever)
+        expect frame.permanent.size == burst.size and frame.temporary.size == 4
+        expect Clock.monotonic() - start <= 1ms  // A test rounds a nap up to this.
+        marks.extend(frame.permanent)
+      }
+
+      expect marks == plain.marks(Brush {}, line)
+    })
+  }
+}
+
+// No close or later sample comes to make up for a wake that was missed.
+test "every mark and every guess arrives while the pen rests" (
+  reserved: FewSlots,
+  spare: FewSlots,
+  count: plain.Steps,
+) {
+  line = List.filled_by(count + 6, n => touch(n * 10, 0))
+  expected = plain.marks(Brush {}, line)
+  with Ink = new(Settings { reserved_slots: reserved, guess_slots: spare }) {
+    simulate(only: [], () => cores.each(5, core => match core {
+      0 => {
+        var frame = Frame {}, marks = List<Mark>()
+        while marks + frame.temporary != expected {
+          expect receive(edit frame, forever)
+          marks.extend(frame.permanent)
+        }
+
+        close()
+      }
+      1 => for sample in line[..count + 2] { push(sample, forever) }
+      else => work(Stage.all[core - 2])
+    }))
+  }
+}
+
 test "a push says why it was refused" {
   with Ink = new(tiny) {
     push(lift)

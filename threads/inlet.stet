@@ -1,18 +1,28 @@
 // The pen's end of the pipeline. A push only adds its sample to a list, and the samples are judged
 // together later. The guesser shares a lock with the first queue, so that judging samples and
 // queuing the verdicts are one step, whichever threads push.
+//
+// Sharing that lock with a busy pen would slow both threads down several times. So in a flood, the
+// first stage stays away until the pen has filled the queue, or has gone quiet.
 
+import hint
 import tasks { Notify }
 import ../sample { Sample }
 import ../speculation/batch { Batch }
 import ../speculation/guesser { Guesser, Stats }
 import ../speculation/queue { Queue, Slots }
 import ./link { AlreadyStarted, Supply }
+import ./waiter { flood_size }
+
+// An app that pushes until the queue is full and then receives can fall into step with the stages,
+// and wait for every batch to pass through all three. Taking this one in so many batches at half
+// size lets the pen get ahead again. It's rare because that receive does compete for the lock.
+const early_batch_period = 16
 
 pub port type Inlet {
   room: Size,  // The reserved slots that are free, once the unjudged samples have theirs.
   is_closed: Bool = false,
-  is_receiver_waiting: Bool = true,
+  wake_at: Size,  // A push that leaves no more room than this wakes the receiver.
   unjudged: List<Sample> = [],
   guesser: Guesser,
   outbox: Batch<Sample> = Batch {},  // This is empty between calls, and is kept for its memory.
@@ -20,6 +30,7 @@ pub port type Inlet {
   sender: Notify,  // This is woken when a push that found no room might get a different answer.
   receiver: Notify,
   has_worker: Bool = false,
+  flood_batches: Size = 0,
 }
 
 // Why a sample wasn't accepted. `full` means that real samples fill every reserved slot.
@@ -37,6 +48,7 @@ Refusal is Shown {
 pub fn new(max_guesses: u8, capacity: Slots, sender: Notify, receiver: Notify) -> Inlet {
   Inlet {
     room: capacity.real,
+    wake_at: capacity.real,
     guesser: Guesser.new(max_guesses),
     queue: Queue.new(capacity),
     sender,
@@ -49,12 +61,23 @@ pub fn Inlet.push(edit self, sample: Sample) -> Refusal? uses tasks {
   if @room == 0 { return :full }
   @unjudged.push(sample)
   @room -= 1
-  if replace(edit @is_receiver_waiting, false) { @receiver.wake_all() }
+  if @room <= @wake_at { @hand_over() }
   none
+}
+
+fn Inlet.hand_over(edit self) {
+  hint.no_inline()
+  @judge()
+  @receiver.wake_all()
+  @wake_at = 0
 }
 
 fn Inlet.judge(edit self) {
   @outbox.confirms = @guesser.judge(@unjudged)
+
+  // This copies so that the pen can keep its list in its own core's cache. Each push would
+  // otherwise wait for memory that the first stage had read, since taking a lock waits for earlier
+  // writes.
   @outbox.real.extend(@unjudged[@outbox.confirms..])
   @unjudged.clear()
   @queue.put(edit @outbox)
@@ -69,7 +92,13 @@ pub fn Inlet.receive(edit self, max_real: Size, edit inbox: Batch<Sample>) -> Su
   @queue.take_batch(max_real, edit inbox)
   if @room == 0 and max_real > 0 { @sender.wake_all() }
   @room = @queue.free().real
-  @is_receiver_waiting = @queue.is_empty()
+  if inbox.real_count() >= flood_size and not @is_closed {
+    @flood_batches += 1
+    @wake_at = if @flood_batches % early_batch_period == 0 { @room / 2 } else { 0 }
+    return :filling
+  }
+
+  @wake_at = if @queue.is_empty() { @room } else { 0 }
   if not @queue.is_empty() { return :more }
   if @is_closed { :ended } else if may_have_more_guesses { :more } else { :drained }
 }

@@ -36,3 +36,19 @@ test "the stats count samples that no stage has taken yet" {
   expect inlet.push(touch(3, 0)) == :full
   expect inlet.drain().real_count() == 3
 }
+
+test "a flood is taken when it fills the queue, and now and then at half that" {
+  var inlet = new(4, Slots { real: 100, guesses: 4 }, Notify.new(), Notify.new())
+  var inbox = Batch<Sample> {}, sizes = List<Int>()
+  for x in 0..flood_size { expect inlet.push(touch(x, 0)) is none }
+  for _ in 0..early_batch_period {
+    expect inlet.receive(100, edit inbox) == :filling
+    key = inlet.receiver
+    sizes.push(key.watch(watch => {
+      while not watch.was_woken() { expect inlet.push(touch(0, 0)) is none }
+      100 - inlet.room
+    }))
+  }
+
+  expect sizes == List.filled(early_batch_period - 1, 100) + [50]
+}

@@ -18,6 +18,7 @@ pub port type Link<T: Plain> {
 pub type Supply =
   | more     // Something is still there, so the receiver won't be woken for it.
   | drained  // The receiver will be woken by whatever comes next.
+  | filling  // The receiver will be woken when there's a lot, so it has to look again soon.
   | ended    // That was the last batch.
 
 // Two workers for one stage would each get some of its input.

@@ -20,8 +20,11 @@ pub fn Worker.new(step: S) -> Worker<S> {
   Worker { stage: Stage.new(step), inbox: Batch {}, outbox: Batch {} }
 }
 
-// What a worker has to do after a turn.
-pub type Next = carry_on | sleep | stop
+// How long the first stage leaves a flood's last samples waiting, if they don't fill its queue.
+const nap_time = 20us
+
+// What a worker has to do after a turn. A nap is a sleep that ends by itself.
+pub type Next = carry_on | nap | sleep | stop
 
 // Moves one batch through the stage without waiting.
 pub fn Worker.turn(
@@ -38,6 +41,7 @@ pub fn Worker.turn(
   has_moved = not (@inbox.is_empty() and @outbox.is_empty())
   if supply is :ended or not @outbox.is_empty() { send(edit @outbox, supply is :ended) }
   if supply is :ended { return :stop }
+  if supply is :filling { return :nap }
 
   // If there's work left and none moved, then `room` found no slot for it, and so asked for a wake.
   has_work = supply is :more or @stage.has_unsent_guesses()
@@ -53,9 +57,13 @@ pub fn run<S: Step>(step: S, key: Notify, turn: nonblocking fn(edit Worker<S>) -
     if not tasks.yield_now() { fail_if_canceled() }
     key.watch(watch => {
       next = turn(edit worker)
+      if next is :carry_on | :stop { return }
+      if worker.is_flood { waiter.spin(watch) }
       if next is :sleep {
-        if worker.is_flood { waiter.spin(watch) }
         _ = watch.wait()
+      } else if not watch.was_woken() {
+        // A timeout on the wait would be rounded up to a millisecond.
+        _ = tasks.cancel_on_wake(key, () => tasks.sleep(nap_time))
       }
     })
   }
