@@ -12,19 +12,18 @@ import ./brush/smoothing { Point, Smoother }
 import ./brush/stamping { Stamper }
 import ./brush/width { Nib, Widener }
 import ./sample as samples
-import ./speculation/guesser
 import ./speculation/queue { Slots }
+import ./speculation/score
 import ./threads/inlet { Inlet }
 import ./threads/link { Link }
 import ./threads/outlet { Outlet }
-import ./threads/waiter { Seat, flood_size }
 import ./threads/worker as workers { Next, Worker }
 
 pub type Sample = samples.Sample
 pub type Frame = outlet.Frame
 pub type Mark = stamping.Mark
 pub type Dab = stamping.Dab
-pub type Stats = guesser.Stats
+pub type Stats = score.Stats
 pub type Refusal = inlet.Refusal
 pub type AlreadyStarted = link.AlreadyStarted
 
@@ -51,19 +50,17 @@ pub type Stage = smoothing | width | stamping
 
 pub port Ink {}
 
-// The pipeline's parts, in the order that a sample passes them.
+// The pipeline's parts, in the order that a sample passes them. A caller's `uses` list has to name
+// the ones that it reaches, so using another port in a `pub fn` would break callers.
 locked port Pen = Inlet
 locked port Points = Link<Point>
 locked port Nibs = Link<Nib>
 locked port Canvas = Outlet
 
-// Where `push` and `receive` wait.
-locked port PenSeat = Seat
-locked port AppSeat = Seat
+// This gives each stage the brush when it starts.
+locked port Chosen = Settings { chosen_brush }
 
-locked port Chosen = Settings { chosen }
-
-fn Settings.chosen(self) -> Settings { self }
+fn Settings.chosen_brush(self) -> Brush { @brush }
 
 pub type Pipeline {
   settings: Settings,
@@ -71,8 +68,6 @@ pub type Pipeline {
   points: Link<Point>,
   nibs: Link<Nib>,
   canvas: Outlet,
-  pen_seat: Seat,
-  app_seat: Seat,
 }
 
 pub Pipeline is Ink {
@@ -81,8 +76,6 @@ pub Pipeline is Ink {
   with Points = copy @points
   with Nibs = copy @nibs
   with Canvas = copy @canvas
-  with PenSeat = copy @pen_seat
-  with AppSeat = copy @app_seat
 }
 
 pub fn new(settings: Settings = Settings {}) -> Pipeline uses tasks {
@@ -96,8 +89,6 @@ pub fn new(settings: Settings = Settings {}) -> Pipeline uses tasks {
     points: link.new(slots, keys[1], keys[2]),
     nibs: link.new(slots, keys[2], keys[3]),
     canvas: outlet.new(slots, keys[3], keys[4]),
-    pen_seat: Seat.new(keys[0]),
-    app_seat: Seat.new(keys[4]),
   }
 }
 
@@ -105,7 +96,7 @@ pub fn new(settings: Settings = Settings {}) -> Pipeline uses tasks {
 // work. Call it once for each stage, each in a thread or a task of its own.
 pub fn work(stage: Stage) fails AlreadyStarted | CancelReason
     uses Canvas, Chosen, Nibs, Pen, Points, tasks {
-  brush = Chosen.chosen().brush
+  brush = Chosen.chosen_brush()
   match stage {
     :smoothing => workers.run(brushes.smoother(brush), Pen.attach(), smoothing_turn)
     :width => workers.run(brushes.widener(brush), Points.attach(), width_turn)
@@ -131,14 +122,14 @@ fn stamping_turn(edit worker: Worker<Stamper>) -> Next {
 // Slots are freed only while someone calls `receive`, so a thread that does both mustn't wait here
 // forever.
 pub inline fn push(sample: Sample, timeout: Duration = 0s) fails Refusal | CancelReason
-    uses Chosen, Pen, PenSeat, tasks {
+    uses Pen, tasks {
   if Pen.push(sample) is some(refusal) { push_after(refusal, sample, timeout) }
 }
 
 fn push_after(first_refusal: Refusal, sample: Sample, timeout: Duration) {
   var refusal: Refusal? = first_refusal
   if refusal == :full and timeout > 0s {
-    waiter.wait_until(PenSeat, Chosen.chosen().reserved_slots >= flood_size, timeout, () => {
+    Pen.sender_copy().wait_until(Pen.store_sender, timeout, () => {
       refusal = Pen.push(sample)
       refusal != :full
     })
@@ -151,10 +142,10 @@ fn push_after(first_refusal: Refusal, sample: Sample, timeout: Duration) {
 // Overwrites `frame` with what to draw now, after waiting up to `timeout` for something to change.
 // Returns false, with an empty frame, once the pipeline is closed and every mark has been received.
 pub fn receive(edit frame: Frame, timeout: Duration = 0s) -> Bool fails CancelReason
-    uses AppSeat, Canvas, tasks {
+    uses Canvas, tasks {
   var is_open = Canvas.deliver_if_ready(edit frame)
   if is_open is none and timeout > 0s {
-    waiter.wait_until(AppSeat, frame.permanent.size >= flood_size, timeout, () => {
+    Canvas.receiver_copy().wait_until(Canvas.store_receiver, timeout, () => {
       is_open = Canvas.deliver_if_ready(edit frame)
       is_open is not none
     })

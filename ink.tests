@@ -1,6 +1,7 @@
 import cores
 import random
 import ./tests/plain { Gesture, lift, touch }
+import ./threads/waiter { flood_size }
 
 const tiny = Settings { reserved_slots: 1, guess_slots: 1 }
 
@@ -172,6 +173,17 @@ test "a caller that never waits still hears of a cancel" {
       expect push(lift) fails :timed_out
       expect receive(edit frame) fails :timed_out
     })
+  }
+}
+
+fn only_reading(get: readonly fn() -> Stats) -> Stats { get() }
+
+test "the stats are up to date after each push, and can be read where nothing may be changed" {
+  with Ink = new(Settings { reserved_slots: 1000 }) {
+    for n in 0..600 {
+      push(touch(n, 0))
+      expect only_reading(stats) == Stats { hits: max(n - 1, 0), lookahead: 4 }
+    }
   }
 }
 

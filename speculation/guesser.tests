@@ -11,7 +11,7 @@ fn Guesser.follow(edit self, xs: [Int]) -> List<Int> {
   xs.map(x => {
     _ = @judge([touch(x, 0)])
     _ = @new_guesses()
-    Int(@stats.lookahead)
+    Int(@score.stats.lookahead)
   })
 }
 
@@ -54,19 +54,19 @@ test "repeated misses shorten the guessing, and repeated hits bring it back" {
   expect guesser.open.size == 1
   expect guesser.follow([34, 43, 52, 61, 70, 79]) == [1, 2, 3, 4, 5, 5]
   expect guesser.open.size == 5
-  expect guesser.stats == Stats { hits: 6, misses: 4, lookahead: 5 }
+  expect guesser.score.stats == Stats { hits: 6, misses: 4, lookahead: 5 }
 }
 
 test "a miss now and then shortens nothing" {
   var guesser = Guesser.new(4)
   expect guesser.follow([0, 1, 2, 4, 6, 9, 12]).all(lookahead => lookahead == 4)
-  expect guesser.stats.misses == 2
+  expect guesser.score.stats.misses == 2
 }
 
 test "guessing can be turned off" {
   var guesser = Guesser.new(0)
   _ = guesser.follow([0, 1, 2, 3])
-  expect guesser.open.is_empty() and guesser.stats == Stats { lookahead: 0 }
+  expect guesser.open.is_empty() and guesser.score.stats == Stats { lookahead: 0 }
 }
 
 test "in a burst, only the samples before the first miss are confirms" {
@@ -121,7 +121,7 @@ fn expect_same_as_eager(max_guesses: u8, samples: [Sample], burst_sizes: [u8]) {
     for sample in burst { eager.push(sample) }
     _ = guesser.judge(burst)
     _ = guesser.new_guesses()
-    expect guesser.stats == eager.stats and guesser.open.into_list() == eager.open()
+    expect guesser.score.stats == eager.stats and guesser.open.into_list() == eager.open()
   }
 }
 

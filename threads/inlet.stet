@@ -9,15 +9,19 @@ import hint
 import tasks { Notify }
 import ../sample { Sample }
 import ../speculation/batch { Batch }
-import ../speculation/guesser { Guesser, Stats }
+import ../speculation/guesser { Guesser }
 import ../speculation/queue { Queue, Slots }
+import ../speculation/score { Stats }
 import ./link { AlreadyStarted, Supply }
-import ./waiter { flood_size }
+import ./waiter { Waiter, flood_size }
 
 // An app that pushes until the queue is full and then receives can fall into step with the stages,
 // and wait for every batch to pass through all three. Taking this one in so many batches at half
 // size lets the pen get ahead again. It's rare because that receive does compete for the lock.
 const early_batch_period = 16
+
+// However large the queue is, this keeps the pen's list in its cache, and `stats` quick.
+const max_unjudged = 256
 
 pub port type Inlet {
   room: Size,  // The reserved slots that are free, once the unjudged samples have theirs.
@@ -27,7 +31,7 @@ pub port type Inlet {
   guesser: Guesser,
   outbox: Batch<Sample> = Batch {},  // This is empty between calls, and is kept for its memory.
   queue: Queue<Sample>,
-  sender: Notify,  // This is woken when a push that found no room might get a different answer.
+  sender: Waiter,  // This is woken when a push that found no room might get a different answer.
   receiver: Notify,
   has_worker: Bool = false,
   flood_batches: Size = 0,
@@ -51,7 +55,7 @@ pub fn new(max_guesses: u8, capacity: Slots, sender: Notify, receiver: Notify) -
     wake_at: capacity.real,
     guesser: Guesser.new(max_guesses),
     queue: Queue.new(capacity),
-    sender,
+    sender: Waiter.new(sender),
     receiver,
   }
 }
@@ -61,7 +65,7 @@ pub fn Inlet.push(edit self, sample: Sample) -> Refusal? uses tasks {
   if @room == 0 { return :full }
   @unjudged.push(sample)
   @room -= 1
-  if @room <= @wake_at { @hand_over() }
+  if @room <= @wake_at { @hand_over() } else if @unjudged.size == max_unjudged { @judge() }
   none
 }
 
@@ -90,7 +94,8 @@ pub fn Inlet.receive(edit self, max_real: Size, edit inbox: Batch<Sample>) -> Su
   if not @is_closed { @send_guesses() }
   may_have_more_guesses = @queue.free().guesses == 0
   @queue.take_batch(max_real, edit inbox)
-  if @room == 0 and max_real > 0 { @sender.wake_all() }
+  if @room == 0 and max_real > 0 { @sender.wake() }
+  @sender.note_batch(inbox.real_count())
   @room = @queue.free().real
   if inbox.real_count() >= flood_size and not @is_closed {
     @flood_batches += 1
@@ -115,8 +120,12 @@ fn Inlet.send_guesses(edit self) {
 pub fn Inlet.close(edit self) uses tasks {
   @is_closed = true
   @receiver.wake_all()
-  @sender.wake_all()
+  @sender.wake()
 }
+
+pub fn Inlet.sender_copy(self) -> Waiter { @sender }
+
+pub fn Inlet.store_sender(edit self, sender: Waiter) { @sender = sender }
 
 // Registers the inlet's one worker, and returns the key for it to wait on.
 pub fn Inlet.attach(edit self) -> Notify fails AlreadyStarted {
@@ -124,7 +133,4 @@ pub fn Inlet.attach(edit self) -> Notify fails AlreadyStarted {
   @receiver
 }
 
-pub fn Inlet.stats(edit self) -> Stats {
-  @judge()
-  @guesser.stats
-}
+pub fn Inlet.stats(self) -> Stats { @guesser.stats_after(@unjudged) }

@@ -5,6 +5,7 @@ import tasks { Notify }
 import ../brush/stamping { Mark }
 import ../speculation/batch { Batch }
 import ../speculation/queue { Slots }
+import ./waiter { Waiter }
 
 // What to draw. Keep one and pass it to each `receive`, so that its memory is reused.
 pub data Frame {
@@ -19,14 +20,14 @@ pub port type Outlet {
   capacity: Slots,
   marks: Batch<Mark> = Batch {},  // Guesses stay here until they're settled, so it has no confirms.
   sender: Notify,
-  receiver: Notify,  // This is woken when `is_ready` becomes true.
+  receiver: Waiter,  // This is woken when `is_ready` becomes true.
   is_sender_waiting: Bool = false,
   is_changed: Bool = false,
   is_closed: Bool = false,
 }
 
 pub fn new(capacity: Slots, sender: Notify, receiver: Notify) -> Outlet {
-  Outlet { capacity, sender, receiver }
+  Outlet { capacity, sender, receiver: Waiter.new(receiver) }
 }
 
 // Only open guesses are kept, and the guesser limits those, so there's always room for more.
@@ -42,8 +43,12 @@ pub fn Outlet.send(edit self, edit batch: Batch<Mark>, is_last: Bool) uses tasks
     @is_closed = true
   }
 
-  if not replace(edit @is_changed, true) { @receiver.wake_all() }
+  if not replace(edit @is_changed, true) { @receiver.wake() }
 }
+
+pub fn Outlet.receiver_copy(self) -> Waiter { @receiver }
+
+pub fn Outlet.store_receiver(edit self, receiver: Waiter) { @receiver = receiver }
 
 fn Outlet.is_ready(self) -> Bool { @is_changed or @is_closed }
 
@@ -55,6 +60,7 @@ pub fn Outlet.deliver_if_ready(edit self, edit frame: Frame) -> Bool? uses tasks
 // Returns false if the last frame had already been delivered.
 pub fn Outlet.deliver(edit self, edit frame: Frame) -> Bool uses tasks {
   if replace(edit @is_sender_waiting, false) { @sender.wake_all() }
+  @receiver.note_batch(@marks.real.size)
   frame.permanent.clear()
   swap(edit frame.permanent, edit @marks.real)
   frame.temporary.clear()

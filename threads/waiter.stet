@@ -17,15 +17,24 @@ const min_backoff = 16
 const max_backoff = 1024
 
 pub type Waiter {
-  pub readonly key: Notify,
+  key: Notify,
+  is_flood: Bool = false,
   backoff: Size = 0,  // The next failed spin is followed by this many waits without one.
   skips_left: Size = 0,
 }
 
 pub fn Waiter.new(key: Notify) -> Waiter { Waiter { key } }
 
-// Spins for a short time, or until the watch on this waiter's key is woken.
+pub fn Waiter.wake(self) { @key.wake_all() }
+
+// Guesses by themselves say nothing about the pen's pace.
+pub fn Waiter.note_batch(edit self, real_count: Size) {
+  if real_count > 0 { @is_flood = real_count >= flood_size }
+}
+
+// In a flood, spins for a short time, or until the watch on this waiter's key is woken.
 pub fn Waiter.spin(edit self, watch: Watch) {
+  if not @is_flood { return }
   if @skips_left > 0 {
     @skips_left -= 1
     return
@@ -43,28 +52,18 @@ pub fn Waiter.spin(edit self, watch: Watch) {
   @backoff = min(2 * @backoff + min_backoff, max_backoff)
 }
 
-// The pen and the app have no loop of ours to keep a waiter in, so each keeps one in a Seat.
-pub port type Seat { waiter: Waiter }
-
-pub fn Seat.new(key: Notify) -> Seat { Seat { waiter: Waiter.new(key) } }
-
-internal fn Seat.waiter_copy(self) -> Waiter { @waiter }
-
-internal fn Seat.store(edit self, changed: Waiter) { @waiter = changed }
-
-// Waits until the test passes, the time runs out or the task is canceled. It spins on a copy of the
-// waiter, since nothing can wait while it holds a lock.
-pub fn wait_until(
-  seat: port Seat,
-  is_flood: Bool,
+// Waits until the test passes, the time runs out or the task is canceled. This is for a copy of a
+// waiter that's kept under a lock, where it can't wait. It calls `store` with what it has learned.
+pub fn Waiter.wait_until(
+  take self,
+  store: fn(Waiter),
   timeout: Duration,
   test: nonblocking fn() -> Bool,
 ) {
-  var waiter = seat.waiter_copy()
-  key = waiter.key
-  if is_flood {
-    key.watch(watch => waiter.spin(watch))
-    seat.store(waiter)
+  key = @key
+  if @is_flood {
+    key.watch(watch => @spin(watch))
+    store(self)
   }
 
   _ = key.wait_until(timeout, test)

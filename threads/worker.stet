@@ -6,15 +6,10 @@ import ../speculation/batch { Batch }
 import ../speculation/queue { Slots }
 import ../speculation/stage { Stage }
 import ./link { Supply }
-import ./waiter as waiters { Waiter, flood_size }
+import ./waiter as waiters { Waiter }
 
 // The batches are kept between turns so that their memory is reused.
-pub type Worker<S: Step> {
-  stage: Stage<S>,
-  inbox: Batch<S.Input>,
-  outbox: Batch<S.Output>,
-  is_flood: Bool = false,
-}
+pub type Worker<S: Step> { stage: Stage<S>, inbox: Batch<S.Input>, outbox: Batch<S.Output> }
 
 pub fn Worker.new(step: S) -> Worker<S> {
   Worker { stage: Stage.new(step), inbox: Batch {}, outbox: Batch {} }
@@ -36,7 +31,6 @@ pub fn Worker.turn(
   free = room()
   supply = receive(free.real, edit @inbox)
   @stage.process(@inbox, free.guesses, edit @outbox)
-  if @inbox.real_count() > 0 { @is_flood = @inbox.real_count() >= flood_size }
 
   has_moved = not (@inbox.is_empty() and @outbox.is_empty())
   if supply is :ended or not @outbox.is_empty() { send(edit @outbox, supply is :ended) }
@@ -57,8 +51,9 @@ pub fn run<S: Step>(step: S, key: Notify, turn: nonblocking fn(edit Worker<S>) -
     if not tasks.yield_now() { fail_if_canceled() }
     key.watch(watch => {
       next = turn(edit worker)
+      waiter.note_batch(worker.inbox.real_count())
       if next is :carry_on | :stop { return }
-      if worker.is_flood { waiter.spin(watch) }
+      waiter.spin(watch)
       if next is :sleep {
         _ = watch.wait()
       } else if not watch.was_woken() {
