@@ -6,7 +6,7 @@ import ./step { Step }
 // From here on, lengths are in fixed point, with this many to each of the tablet's units.
 pub const subunits = 256
 
-pub type Coordinate = Int where -(subunits << 31) <= it <= subunits << 31
+pub type Coordinate = Int where -(subunits << 31) <= it < subunits << 31
 pub type Phase = hovering | landing | drawing
 pub data Point { phase: Phase, x: Coordinate, y: Coordinate, pressure: u16 }
 
