@@ -1,5 +1,6 @@
 // Counts the hits and the misses, and decides from those how far ahead to look.
 
+import hint
 import ../sample { Sample }
 import ./motion as motions { Motion }
 
@@ -44,6 +45,7 @@ pub fn Score.add(edit self, samples: [Sample]) {
 
 // How many samples in a row have this verdict, starting with the second.
 fn run_length(before: Sample, samples: [Sample], verdict: Verdict?) -> Size {
+  hint.no_inline()
   var motion = Motion { older: before, newer: samples[0] }
   for length, sample in samples[1..] {
     if verdict_on(motion, sample) != verdict { return length }

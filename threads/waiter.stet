@@ -55,16 +55,16 @@ pub fn Waiter.spin(edit self, watch: Watch) {
 // Waits until the test passes, the time runs out or the task is canceled. This is for a copy of a
 // waiter that's kept under a lock, where it can't wait. It calls `store` with what it has learned.
 pub fn Waiter.wait_until(
-  take self,
+  self,
   store: fn(Waiter),
   timeout: Duration,
   test: nonblocking fn() -> Bool,
 ) {
-  key = @key
   if @is_flood {
-    key.watch(watch => @spin(watch))
-    store(self)
+    var spinner = self
+    @key.watch(watch => spinner.spin(watch))
+    store(spinner)
   }
 
-  _ = key.wait_until(timeout, test)
+  _ = @key.wait_until(timeout, test)
 }
