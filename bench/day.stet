@@ -11,7 +11,7 @@ import tasks
 import unix { Process }
 import ./drawing
 
-const day_of_samples = 30_000_000
+pub const day_of_samples = 30_000_000
 
 // How the app runs the pen, the drawing and the three stages.
 pub type App =
