@@ -8,7 +8,7 @@ pub type Packed { bits: Int }
 Packed is Equal
 
 pub fn Packed.new(high: High, low: Low) -> Packed {
-  tested claim result.high() == high and result.low() == low
+  claim result.high() == high and result.low() == low
 
   Packed { bits: high * (1 << 24) + low }
 }

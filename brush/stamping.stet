@@ -115,7 +115,7 @@ pub Stamper is Step {
   Output = Mark
 
   fn advance(self, input: Nib) -> (Stamper, Mark) {
-    tested claim never panics except [distance]
+    claim never panics except [distance]
     claim never allocates
 
     match input.phase {

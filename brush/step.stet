@@ -17,3 +17,13 @@ pub spec fn state_after<S: Step>(initial: S, inputs: [S.Input]) -> S {
 pub spec fn output_at<S: Step>(initial: S, inputs: [S.Input], index: Int) -> S.Output {
   state_after(initial, inputs[..index]).advance(inputs[index]).1
 }
+
+// A run can be stopped, and carried on from the state that it had reached.
+pub proof fn state_after_both<S: Step>(initial: S, earlier: [S.Input], later: [S.Input]) {
+  claim identical(
+    state_after(initial, earlier + later),
+    state_after(state_after(initial, earlier), later),
+  )
+
+  if later.size > 0 { state_after_both(initial, earlier, later[..later.size - 1]) }
+}

@@ -47,11 +47,16 @@ pub fn Batch.append(edit self, edit later: Batch<T>, open: Size) -> Size {
 // open guesses.
 pub spec data Story<T: Plain> { items: List<T> = [], real_count: Int = 0 }
 
+pub spec fn Story.open_count(self) -> Int { @items.size - @real_count }
+
 // The clamp only gives this a value after a confirm with no open guess, at which a stage panics.
-spec fn Story.first(self, count: Int) -> [T] { @items[..min(max(count, 0), @items.size)] }
+pub spec fn Story.squashed_by(self, real: [T]) -> Story<T> {
+  kept = @items[..min(max(@real_count, 0), @items.size)]
+  Story { items: kept + real, real_count: @real_count + real.size }
+}
 
 pub spec fn Story.after(self, batch: Batch<T>) -> Story<T> {
-  confirmed = @real_count + batch.confirms
-  kept = if batch.real.size == 0 { @items[..] } else { @first(confirmed) }
-  Story { items: kept + batch.real + batch.guesses, real_count: confirmed + batch.real.size }
+  confirmed = Story { ..self, real_count: @real_count + batch.confirms }
+  settled = if batch.real.size == 0 { confirmed } else { confirmed.squashed_by(batch.real) }
+  Story { ..settled, items: settled.items + batch.guesses }
 }

@@ -11,7 +11,7 @@ pub type Guesser {
   tip: Motion = Motion {},
   score: Score,
 }
-  tested claim @open.size <= @score.max_guesses
+  claim @open.size <= @score.max_guesses
 
 pub fn Guesser.new(max_guesses: u8) -> Guesser {
   Guesser { open: Deque(), score: Score.new(max_guesses) }
@@ -29,8 +29,8 @@ pub fn Guesser.stats_after(self, samples: [Sample]) -> Stats {
 // built on a wrong one.
 pub fn Guesser.judge(edit self, samples: [Sample]) -> Size {
   spec before = (old @open).items()
-  tested claim result <= min(samples.size, before.size) and samples[..result] == before[..result]
-  tested claim if result == samples.size {
+  claim result <= min(samples.size, before.size) and samples[..result] == before[..result]
+  claim if result == samples.size {
     @open.items() == before[result..]
   } else {
     @open.is_empty() and before.get(result) != some(samples[result])

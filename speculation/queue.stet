@@ -2,7 +2,7 @@
 // allowances of slots. It usually passes a list on by swapping it for an empty one, so items aren't
 // copied. Its memory grows to fit the longest backlog, and is reused.
 
-import ./batch { Batch }
+import ./batch { Batch, Story }
 
 pub data Slots { real: Size, guesses: Size }
 
@@ -10,16 +10,24 @@ pub type Queue<T: Plain> {
   capacity: Slots,
   waiting: Batch<T> = Batch {},
   open: Size = 0,  // The receiver has taken this many guesses that haven't been settled.
+  sent: ProofOnly<Story<T>>,
+  taken: ProofOnly<Story<T>>,
 }
+  // Nothing is lost, repeated or reordered. Once the receiver has taken what's waiting, it has the
+  // same real items and open guesses as if it had been given each batch as it was sent.
+  claim identical(@taken.after(@waiting), @sent)
+  claim @taken.real_count >= 0 and @taken.open_count() >= @waiting.confirms
+  claim @open == if @waiting.real.is_empty() { @taken.open_count() - @waiting.confirms } else { 0 }
+
   // Real items and guesses each stay within their own slots.
-  tested claim @waiting.real_count() <= @capacity.real
-    and @waiting.guesses.size <= @capacity.guesses
+  claim @waiting.real_count() <= @capacity.real and @waiting.guesses.size <= @capacity.guesses
   claim every method { @capacity == old @capacity }
 
 pub fn Queue.new(capacity: Slots) -> Queue<T> {
-  tested claim result.is_empty() and result.free() == capacity
+  claim result.is_empty() and result.free() == capacity
+  claim result.sent.items.size == 0 and result.taken.items.size == 0
 
-  Queue { capacity }
+  Queue { capacity, sent: proof_only(Story {}), taken: proof_only(Story {}) }
 }
 
 pub fn Queue.is_empty(self) -> Bool { @waiting.is_empty() }
@@ -36,25 +44,29 @@ pub fn Queue.put(edit self, edit batch: Batch<T>) {
   require batch.real_count() <= @free().real and batch.guesses.size <= @free().guesses
 
   // Only a real item ever takes a reserved slot.
-  tested claim @free().real == (old self).free().real - (old batch).real_count()
+  claim @free().real == (old self).free().real - (old batch).real_count()
+  claim identical(@sent, (old @sent).after(old batch)) and identical(@taken, old @taken)
 
+  @sent = proof_only(@sent.after(batch))
   @open = @waiting.append(edit batch, @open)
 }
 
 // Overwrites the inbox with what's oldest, and stops before any real item beyond `max_real`. A
 // stage takes only as many as it can pass on, so it never has to wait while it holds one.
 pub fn Queue.take_batch(edit self, max_real: Size, edit inbox: Batch<T>) {
-  tested claim inbox.real_count() == min(max_real, (old @waiting).real_count())
+  claim inbox.real_count() == min(max_real, (old @waiting).real_count())
+  claim identical(@taken, (old @taken).after(inbox)) and identical(@sent, old @sent)
 
   inbox.clear()
   if @waiting.real_count() <= max_real {
     swap(edit inbox, edit @waiting)
     @open += inbox.guesses.size
-    return
+  } else {
+    inbox.confirms = min(@waiting.confirms, max_real)
+    @waiting.confirms -= inbox.confirms
+    inbox.real.extend(@waiting.real[..max_real - inbox.confirms])
+    @waiting.real.remove_range(0, inbox.real.size)
   }
 
-  inbox.confirms = min(@waiting.confirms, max_real)
-  @waiting.confirms -= inbox.confirms
-  inbox.real.extend(@waiting.real[..max_real - inbox.confirms])
-  @waiting.real.remove_range(0, inbox.real.size)
+  @taken = proof_only(@taken.after(inbox))
 }

@@ -18,7 +18,7 @@ pub type Score {
   last_verdict: Verdict? = none,
   pub readonly stats: Stats,
 }
-  tested claim min(@max_guesses, 1) <= @stats.lookahead <= @max_guesses
+  claim min(@max_guesses, 1) <= @stats.lookahead <= @max_guesses
 
 pub fn Score.new(max_guesses: u8) -> Score {
   Score { max_guesses, stats: Stats { lookahead: max_guesses } }
@@ -69,8 +69,8 @@ fn Score.record(edit self, verdict: Verdict, count: Size) {
   require count > 0 and @max_guesses > 0
 
   // A second miss in a row shortens the guessing, if it can be any shorter.
-  tested claim @last_verdict == verdict
-  tested claim if verdict == :miss
+  claim @last_verdict == verdict
+  claim if verdict == :miss
       and (count > 1 or old @last_verdict == :miss)
       and old @stats.lookahead > 1 {
     @stats.lookahead < old @stats.lookahead

@@ -1,7 +1,7 @@
 // Runs a step on guesses as well as on real items, and keeps a checkpoint after each guess.
 
 import hint
-import ../brush/step { Step, output_at, state_after }
+import ../brush/step { Step, output_at, state_after, state_after_both }
 import ./batch { Batch, Story }
 
 pub type Stage<S: Step> {
@@ -14,16 +14,16 @@ pub type Stage<S: Step> {
 }
   // What the next stage has been told is just what a run without guessing would make of what this
   // one has heard, and the same items are real. So a squashed guess leaves no trace.
-  tested claim @told.real_count == @heard.real_count >= 0 and @forwarded <= @checkpoints.size
-  tested claim @heard.items.size == @heard.real_count + @checkpoints.size
-  tested claim @told.items.size == @told.real_count + @forwarded
-  tested claim every index, output in @told.items {
+  claim @told.real_count == @heard.real_count >= 0 and @forwarded <= @checkpoints.size
+  claim @heard.items.size == @heard.real_count + @checkpoints.size
+  claim @told.items.size == @told.real_count + @forwarded
+  claim every index, output in @told.items {
     identical(output, output_at(@initial, @heard.items, index))
   }
 
   // The saved states and outputs are that run's too.
-  tested claim identical(@committed, state_after(@initial, @heard.items[..@heard.real_count]))
-  tested claim every ahead, checkpoint in @checkpoints.items() {
+  claim identical(@committed, state_after(@initial, @heard.items[..@heard.real_count]))
+  claim every ahead, checkpoint in @checkpoints.items() {
     identical(
       checkpoint.state,
       state_after(@initial, @heard.items[..@heard.real_count + ahead + 1]),
@@ -33,7 +33,7 @@ pub type Stage<S: Step> {
 type Checkpoint<S: Step> { state: S, output: S.Output }
 
 pub fn Stage.new(step: S) -> Stage<S> {
-  tested claim identical(result.initial, step) and result.heard.items.size == 0
+  claim identical(result.initial, step) and result.heard.items.size == 0
 
   Stage {
     committed: step,
@@ -54,24 +54,48 @@ pub fn Stage.process(
   guess_room: Size,
   edit outbox: Batch<S.Output>,
 ) {
-  tested claim identical(@heard, (old @heard).after(inbox))
-  tested claim identical(@told, (old @told).after(outbox))
-  tested claim identical(@initial, old @initial)
-  tested claim outbox.real_count() == inbox.real_count() and outbox.guesses.size <= guess_room
+  claim identical(@heard, (old @heard).after(inbox))
+  claim identical(@told, (old @told).after(outbox))
+  claim identical(@initial, old @initial)
+  claim outbox.real_count() == inbox.real_count() and outbox.guesses.size <= guess_room
 
   outbox.clear()
-  for _ in 0..inbox.confirms { @confirm(edit outbox) }
+  for confirmed in 0..inbox.confirms {
+    invariant identical(@heard, Story {
+      ..old @heard,
+      real_count: (old @heard).real_count + confirmed,
+    })
+
+    invariant outbox.real_count() == confirmed and outbox.guesses.is_empty()
+    invariant outbox.real.is_empty() or (@forwarded == 0 and outbox.confirms == old @forwarded)
+    invariant identical(@told.items, (old @told).items + outbox.real)
+
+    @confirm(edit outbox)
+  }
+
   if not inbox.real.is_empty() { @squash(inbox.real, edit outbox.real) }
-  for input in inbox.guesses { @speculate(input) }
-  for _ in 0..min(guess_room, @checkpoints.size - @forwarded) { outbox.guesses.push(@forward()) }
-  @heard = proof_only(@heard.after(inbox))
-  @told = proof_only(@told.after(outbox))
+  prove identical(@told, (old @told).after(outbox))
+
+  spec heard = @heard
+  for at, input in inbox.guesses {
+    invariant identical(@heard, Story { ..heard, items: heard.items + inbox.guesses[..at] })
+
+    @speculate(input)
+  }
+
+  spec told = @told
+  for _ in 0..min(guess_room, @checkpoints.size - @forwarded) {
+    invariant identical(@told, Story { ..told, items: told.items + outbox.guesses })
+
+    outbox.guesses.push(@forward())
+  }
 }
 
 fn Stage.speculate(edit self, input: S.Input) {
   latest = @checkpoints.last()?.state else @committed
   (state, output) = latest.advance(input)
   @checkpoints.push_back(Checkpoint { state, output })
+  @heard = proof_only(Story { ..@heard, items: @heard.items + [input] })
 }
 
 fn Stage.confirm(edit self, edit outbox: Batch<S.Output>) {
@@ -81,23 +105,59 @@ fn Stage.confirm(edit self, edit outbox: Batch<S.Output>) {
   // If the next stage never saw this guess, it has none open, and needs the item itself.
   if @forwarded == 0 {
     outbox.real.push(checkpoint.output)
+    @told = proof_only(Story { ..@told, items: @told.items + [checkpoint.output] })
   } else {
     @forwarded -= 1
     outbox.confirms += 1
   }
+
+  @heard = proof_only(Story { ..@heard, real_count: @heard.real_count + 1 })
+  @told = proof_only(Story { ..@told, real_count: @told.real_count + 1 })
 }
 
 fn Stage.squash(edit self, inputs: [S.Input], edit outputs: List<S.Output>) {
+  claim identical(@heard, (old @heard).squashed_by(inputs))
+  claim identical(outputs[..(old outputs).size], (old outputs)[..])
+  claim outputs.size == (old outputs).size + inputs.size
+  claim identical(@told, (old @told).squashed_by(outputs[(old outputs).size..]))
+  claim identical(@initial, old @initial) and @forwarded == 0
+
   @checkpoints.clear()
   @forwarded = 0
+  @heard = proof_only(@heard.squashed_by(inputs))
+  spec first = outputs.size
   @committed = advance_all(@committed, inputs, edit outputs)
+  @told = proof_only(@told.squashed_by(outputs[first..]))
+  spec earlier = (old @heard).items[..(old @heard).real_count]
+  prove every count in 0..=inputs.size {
+    identical(
+      state_after(@initial, @heard.items[..earlier.size + count]),
+      state_after(old @committed, inputs[..count]),
+    )
+  } by {
+    state_after_both(@initial, earlier, inputs[..count])
+    prove identical(@heard.items[..earlier.size + count], earlier + inputs[..count])
+  }
 }
 
 // This is the hot loop. By itself, it can keep the step's state in registers.
 fn advance_all<S: Step>(start: S, inputs: [S.Input], edit outputs: List<S.Output>) -> S {
+  spec first = (old outputs).size
+  claim identical(result, state_after(start, inputs))
+  claim outputs.size == first + inputs.size and identical(outputs[..first], (old outputs)[..])
+  claim every index in 0..inputs.size {
+    identical(outputs[first + index], output_at(start, inputs, index))
+  }
+
   hint.no_inline()
   var state = start
-  for input in inputs {
+  for at, input in inputs {
+    invariant identical(state, state_after(start, inputs[..at]))
+    invariant outputs.size == first + at and identical(outputs[..first], (old outputs)[..])
+    invariant every index in 0..at {
+      identical(outputs[first + index], output_at(start, inputs, index))
+    }
+
     (next, output) = state.advance(input)
     state = next
     outputs.push(output)
@@ -111,5 +171,6 @@ fn Stage.forward(edit self) -> S.Output {
 
   output = @checkpoints[@forwarded].output
   @forwarded += 1
+  @told = proof_only(Story { ..@told, items: @told.items + [output] })
   output
 }
