@@ -36,6 +36,8 @@ pub fn Guesser.judge(edit self, samples: [Sample]) -> Size {
     @open.is_empty() and before.get(result) != some(samples[result])
   }
 
+  claim @score.follows(old @score, samples)
+
   @score.add(samples)
   var confirms = 0
   while confirms < samples.size and @open.pop_front() == some(samples[confirms]) { confirms += 1 }

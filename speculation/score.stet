@@ -28,12 +28,19 @@ pub fn Score.new(max_guesses: u8) -> Score {
 // guess would have carried on from the two samples before it, since those confirmed any earlier
 // guesses. Hits and misses come in long runs, so it records a run at a time.
 pub fn Score.add(edit self, samples: [Sample]) {
+  claim @follows(old self, samples)
+
   if @max_guesses == 0 { return }
 
   var at = 0
   while at < samples.size {
+    invariant tally_of(self) == tally_of(old self).after_all(samples[..at])
+
+    spec before = tally_of(self)
     verdict = verdict_on(@motion, samples[at])
-    length = 1 + run_length(@motion.newer, samples[at..], verdict)
+    length = 1 + run_length(@motion, samples[at..], verdict)
+    proof run_adds_up(before, samples[at..at + length], verdict)
+    proof after_both(tally_of(old self), samples[..at], samples[at..at + length])
     if verdict is some(repeated) { @record(repeated, length) }
     at += length
     @motion = Motion {
@@ -44,10 +51,21 @@ pub fn Score.add(edit self, samples: [Sample]) {
 }
 
 // How many samples in a row have this verdict, starting with the second.
-fn run_length(before: Sample, samples: [Sample], verdict: Verdict?) -> Size {
+fn run_length(start: Motion, samples: [Sample], verdict: Verdict?) -> Size {
+  claim result < samples.size
+  claim every index in 1..=result {
+    verdict_on(motion_after(start, samples, index), samples[index]) == verdict
+  }
+
   hint.no_inline()
-  var motion = Motion { older: before, newer: samples[0] }
+  var motion = start.then(samples[0])
   for length, sample in samples[1..] {
+    invariant motion == motion_after(start, samples, length + 1)
+
+    invariant every index in 1..=length {
+      verdict_on(motion_after(start, samples, index), samples[index]) == verdict
+    }
+
     if verdict_on(motion, sample) != verdict { return length }
     motion = motion.then(sample)
   }
@@ -56,6 +74,9 @@ fn run_length(before: Sample, samples: [Sample], verdict: Verdict?) -> Size {
 }
 
 inline fn verdict_on(motion: Motion, sample: Sample) -> Verdict? {
+  claim result
+    == motion.extrapolate().map(guess => if guess == sample { Verdict.hit } else { Verdict.miss })
+
   guess = try motion.extrapolate()
 
   // With `==`, each part would be a branch, and a shaky pen makes those hard to predict.
@@ -88,4 +109,86 @@ fn Score.record(edit self, verdict: Verdict, count: Size) {
       @stats.lookahead = u8(max(Int(@stats.lookahead) >> min(repeats, 8), 1))
     }
   }
+}
+
+// Whether this is what the earlier score becomes when the samples are scored one at a time.
+pub spec fn Score.follows(self, earlier: Score, samples: [Sample]) -> Bool {
+  if earlier.max_guesses == 0 { return identical(self, earlier) }
+  tally_of(self) == tally_of(earlier).after_all(samples)
+}
+
+spec data Tally {
+  most: Int,
+  motion: Motion,
+  last: Verdict?,
+  hits: Int,
+  misses: Int,
+  lookahead: Int,
+}
+
+spec fn tally_of(score: Score) -> Tally {
+  stats = score.stats
+  Tally {
+    most: score.max_guesses,
+    motion: score.motion,
+    last: score.last_verdict,
+    hits: stats.hits,
+    misses: stats.misses,
+    lookahead: stats.lookahead,
+  }
+}
+
+spec fn Tally.after(self, sample: Sample) -> Tally {
+  moved = Tally { ..self, motion: Motion { older: @motion.newer, newer: sample } }
+  guess = @motion.extrapolate() else return moved
+  if guess == sample {
+    lookahead = if @last == :hit { min(@lookahead + 1, @most) } else { @lookahead }
+    Tally { ..moved, last: :hit, hits: @hits + 1, lookahead }
+  } else {
+    lookahead = if @last == :miss { max(@lookahead / 2, 1) } else { @lookahead }
+    Tally { ..moved, last: :miss, misses: @misses + 1, lookahead }
+  }
+}
+
+spec fn Tally.after_all(self, samples: [Sample]) -> Tally {
+  last = samples.last() else return self
+  @after_all(samples[..samples.size - 1]).after(last)
+}
+
+proof fn after_both(tally: Tally, earlier: [Sample], later: [Sample]) {
+  claim tally.after_all(earlier + later) == tally.after_all(earlier).after_all(later)
+
+  if later.size > 0 { after_both(tally, earlier, later[..later.size - 1]) }
+}
+
+spec fn motion_after(motion: Motion, run: [Sample], count: Int) -> Motion {
+  if count <= 0 or count > run.size { return motion }
+  Motion { older: if count == 1 { motion.newer } else { run[count - 2] }, newer: run[count - 1] }
+}
+
+proof fn run_adds_up(tally: Tally, run: [Sample], verdict: Verdict?) {
+  require run.size > 0 and 1 <= tally.lookahead <= tally.most <= 255
+  require every index in 0..run.size {
+    verdict_on(motion_after(tally.motion, run, index), run[index]) == verdict
+  }
+
+  spec moved = Tally { ..tally, motion: motion_after(tally.motion, run, run.size) }
+  spec repeats = if tally.last == verdict { run.size } else { run.size - 1 }
+  claim tally.after_all(run) == match verdict {
+    none => moved
+    some(:hit) => Tally {
+      ..moved,
+      last: verdict,
+      hits: tally.hits + run.size,
+      lookahead: min(tally.lookahead + repeats, tally.most),
+    }
+    some(:miss) => Tally {
+      ..moved,
+      last: verdict,
+      misses: tally.misses + run.size,
+      lookahead: max(tally.lookahead >> min(repeats, 8), 1),
+    }
+  }
+
+  if run.size > 1 { run_adds_up(tally, run[..run.size - 1], verdict) }
 }

@@ -36,6 +36,8 @@ pub port type Inlet {
   has_worker: Bool = false,
   flood_batches: Size = 0,
 }
+  // Every reserved slot that's free is on offer to the pen, however many guesses there are.
+  claim @room + @unjudged.size == @queue.free().real and @outbox.is_empty()
 
 // Why a sample wasn't accepted. `full` means that real samples fill every reserved slot.
 pub type Refusal = full | closed
@@ -61,6 +63,8 @@ pub fn new(max_guesses: u8, capacity: Slots, sender: Notify, receiver: Notify) -
 }
 
 pub fn Inlet.push(edit self, sample: Sample) -> Refusal? uses tasks {
+  claim (result is none) == (not old @is_closed and old @room > 0)
+
   if @is_closed { return :closed }
   if @room == 0 { return :full }
   @unjudged.push(sample)
