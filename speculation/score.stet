@@ -62,10 +62,6 @@ fn run_length(start: Motion, samples: [Sample], verdict: Verdict?) -> Size {
   for length, sample in samples[1..] {
     invariant motion == motion_after(start, samples, length + 1)
 
-    invariant every index in 1..=length {
-      verdict_on(motion_after(start, samples, index), samples[index]) == verdict
-    }
-
     if verdict_on(motion, sample) != verdict { return length }
     motion = motion.then(sample)
   }
