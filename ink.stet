@@ -17,6 +17,7 @@ import ./speculation/score
 import ./threads/inlet { Inlet }
 import ./threads/link { Link }
 import ./threads/outlet { Outlet }
+import ./threads/wake as wakes { Wake, wake }
 import ./threads/worker as workers { Next, Worker }
 
 pub type Sample = samples.Sample
@@ -123,14 +124,24 @@ fn stamping_turn(edit worker: Worker<Stamper>) -> Next {
 // forever.
 pub inline fn push(sample: Sample, timeout: Duration = 0s) fails Refusal | CancelReason
     uses Pen, tasks {
-  if Pen.push(sample) is some(refusal) { push_after(refusal, sample, timeout) }
+  if offer(sample) is some(refusal) { push_after(refusal, sample, timeout) }
+}
+
+inline fn offer(sample: Sample) -> Refusal? {
+  match Pen.push(sample) {
+    :accepted(stage) => {
+      wake(stage)
+      none
+    }
+    :refused(refusal) => refusal
+  }
 }
 
 fn push_after(first_refusal: Refusal, sample: Sample, timeout: Duration) {
   var refusal: Refusal? = first_refusal
   if refusal == :full and timeout > 0s {
     Pen.sender_copy().wait_until(Pen.store_sender, timeout, () => {
-      refusal = Pen.push(sample)
+      refusal = offer(sample)
       refusal != :full
     })
   }
@@ -143,10 +154,10 @@ fn push_after(first_refusal: Refusal, sample: Sample, timeout: Duration) {
 // Returns false, with an empty frame, once the pipeline is closed and every mark has been received.
 pub fn receive(edit frame: Frame, timeout: Duration = 0s) -> Bool fails CancelReason
     uses Canvas, tasks {
-  var is_open = Canvas.deliver_if_ready(edit frame)
+  var is_open = Canvas.deliver_if_ready(edit frame).map(after_delivery)
   if is_open is none and timeout > 0s {
     Canvas.receiver_copy().wait_until(Canvas.store_receiver, timeout, () => {
-      is_open = Canvas.deliver_if_ready(edit frame)
+      is_open = Canvas.deliver_if_ready(edit frame).map(after_delivery)
       is_open is not none
     })
   }
@@ -155,7 +166,13 @@ pub fn receive(edit frame: Frame, timeout: Duration = 0s) -> Bool fails CancelRe
 
   // A cancel stops the stages too, so a loop that only polls would otherwise never end.
   workers.fail_if_canceled()
-  Canvas.deliver(edit frame)
+  after_delivery(Canvas.deliver(edit frame))
+}
+
+fn after_delivery(delivery: (Bool, Wake)) -> Bool {
+  (is_open, stage) = delivery
+  wake(stage)
+  is_open
 }
 
 // Refuses any more samples. Those that were accepted still get their marks, so keep calling

@@ -145,6 +145,16 @@ test "every mark and every guess arrives while the pen rests" (
   }
 }
 
+test "a push from isolated work wakes the stages" {
+  with Ink = new() {
+    beside_stages(() => {
+      _ = tasks.sleep(1s)
+      tasks.isolated(() => push(touch(1, 1)))
+      expect frame_after([]).permanent.size == 1
+    })
+  }
+}
+
 test "a push says why it was refused" {
   with Ink = new(tiny) {
     push(lift)

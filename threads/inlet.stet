@@ -14,6 +14,7 @@ import ../speculation/queue { Queue, Slots }
 import ../speculation/score { Stats }
 import ./link { AlreadyStarted, Supply }
 import ./waiter { Waiter, flood_size }
+import ./wake { Wake }
 
 // An app that pushes until the queue is full and then receives can fall into step with the stages,
 // and wait for every batch to pass through all three. Taking this one in so many batches at half
@@ -62,25 +63,27 @@ pub fn new(max_guesses: u8, capacity: Slots, sender: Notify, receiver: Notify) -
   }
 }
 
-pub fn Inlet.push(edit self, sample: Sample) -> Refusal? uses tasks {
-  claim (result is none) == (not old @is_closed and old @room > 0)
+pub type Answer = accepted(Wake) | refused(Refusal)
 
-  if @is_closed { return :closed }
-  if @room == 0 { return :full }
+pub fn Inlet.push(edit self, sample: Sample) -> Answer {
+  claim (result is :accepted(_)) == (not old @is_closed and old @room > 0)
+
+  if @is_closed { return :refused(:closed) }
+  if @room == 0 { return :refused(:full) }
   @unjudged.push(sample)
   @room -= 1
-  if @room <= @wake_at { @hand_over() } else if @unjudged.size == max_unjudged { @judge() }
-  none
-}
+  if @room <= @wake_at {
+    @judge()
+    @wake_at = 0
+    return :accepted(@receiver)
+  }
 
-fn Inlet.hand_over(edit self) {
-  hint.no_inline()
-  @judge()
-  @receiver.wake_all()
-  @wake_at = 0
+  if @unjudged.size == max_unjudged { @judge() }
+  :accepted(none)
 }
 
 fn Inlet.judge(edit self) {
+  hint.no_inline()
   @outbox.confirms = @guesser.judge(@unjudged)
 
   // This copies so that the pen can keep its list in its own core's cache. Each push would
@@ -91,25 +94,25 @@ fn Inlet.judge(edit self) {
   @queue.put(edit @outbox)
 }
 
-pub fn Inlet.receive(edit self, max_real: Size, edit inbox: Batch<Sample>) -> Supply uses tasks {
+pub fn Inlet.receive(edit self, max_real: Size, edit inbox: Batch<Sample>) -> (Supply, Wake) {
   @judge()
 
   // Any guess made before now would have been settled without being seen.
   if not @is_closed { @send_guesses() }
   may_have_more_guesses = @queue.free().guesses == 0
   @queue.take_batch(max_real, edit inbox)
-  if @room == 0 and max_real > 0 { @sender.wake() }
+  pen: Wake = if @room == 0 and max_real > 0 { @sender.key } else { none }
   @sender.note_batch(inbox.real_count())
   @room = @queue.free().real
   if inbox.real_count() >= flood_size and not @is_closed {
     @flood_batches += 1
     @wake_at = if @flood_batches % early_batch_period == 0 { @room / 2 } else { 0 }
-    return :filling
+    return (:filling, pen)
   }
 
   @wake_at = if @queue.is_empty() { @room } else { 0 }
-  if not @queue.is_empty() { return :more }
-  if @is_closed { :ended } else if may_have_more_guesses { :more } else { :drained }
+  if not @queue.is_empty() { return (:more, pen) }
+  (if @is_closed { :ended } else if may_have_more_guesses { :more } else { :drained }, pen)
 }
 
 fn Inlet.send_guesses(edit self) {
@@ -124,7 +127,7 @@ fn Inlet.send_guesses(edit self) {
 pub fn Inlet.close(edit self) uses tasks {
   @is_closed = true
   @receiver.wake_all()
-  @sender.wake()
+  @sender.key.wake_all()
 }
 
 pub fn Inlet.sender_copy(self) -> Waiter { @sender }

@@ -12,42 +12,41 @@ fn Inlet.drain(edit self) -> Batch<Sample> {
 
 test "a sample that's refused can be pushed again" {
   var inlet = small_inlet()
-  for x in 0..3 { expect inlet.push(touch(x, 0)) is none }
-  expect inlet.push(touch(3, 0)) == :full
+  for x in 0..3 { expect inlet.push(touch(x, 0)) is :accepted(_) }
+  expect inlet.push(touch(3, 0)) == :refused(:full)
   expect inlet.drain()
     == Batch { real: [touch(0, 0), touch(1, 0), touch(2, 0)], guesses: [touch(3, 0)] }
-  expect inlet.push(touch(3, 0)) is none
+  expect inlet.push(touch(3, 0)) is :accepted(_)
   expect inlet.drain() == Batch { confirms: 1, guesses: [touch(4, 0)] }
 }
 
 test "nothing is accepted or guessed after closing" {
   var inlet = small_inlet()
-  for x in 0..2 { expect inlet.push(touch(x, 0)) is none }
+  for x in 0..2 { expect inlet.push(touch(x, 0)) is :accepted(_) }
   inlet.close()
-  expect inlet.push(touch(2, 0)) == :closed
+  expect inlet.push(touch(2, 0)) == :refused(:closed)
   expect inlet.drain().real_count() == 2
   expect inlet.drain().is_empty()
 }
 
 test "the stats count samples that no stage has taken yet" {
   var inlet = small_inlet()
-  for x in 0..3 { expect inlet.push(touch(x, 0)) is none }
+  for x in 0..3 { expect inlet.push(touch(x, 0)) is :accepted(_) }
   expect inlet.stats() == Stats { hits: 1, lookahead: 4 }
-  expect inlet.push(touch(3, 0)) == :full
+  expect inlet.push(touch(3, 0)) == :refused(:full)
   expect inlet.drain().real_count() == 3
 }
 
 test "a flood is taken when it fills the queue, and now and then at half that" {
   var inlet = new(4, Slots { real: 100, guesses: 4 }, Notify.new(), Notify.new())
   var inbox = Batch<Sample> {}, sizes = List<Int>()
-  for x in 0..flood_size { expect inlet.push(touch(x, 0)) is none }
+  for x in 0..flood_size { expect inlet.push(touch(x, 0)) is :accepted(_) }
   for _ in 0..early_batch_period {
-    expect inlet.receive(100, edit inbox) == :filling
-    key = inlet.receiver
-    sizes.push(key.watch(watch => {
-      while not watch.was_woken() { expect inlet.push(touch(0, 0)) is none }
-      100 - inlet.room
-    }))
+    expect inlet.receive(100, edit inbox).0 == :filling
+    var answer = Answer.accepted(none)
+    while answer == :accepted(none) { answer = inlet.push(touch(0, 0)) }
+    expect answer == :accepted(inlet.receiver)
+    sizes.push(100 - inlet.room)
   }
 
   expect sizes == List.filled(early_batch_period - 1, 100) + [50]

@@ -4,6 +4,7 @@
 import tasks { Notify }
 import ../speculation/batch { Batch }
 import ../speculation/queue { Queue, Slots }
+import ./wake { Wake }
 
 pub port type Link<T: Plain> {
   queue: Queue<T>,
@@ -46,16 +47,24 @@ pub fn Link.room(edit self) -> Slots {
   free
 }
 
-pub fn Link.send(edit self, edit batch: Batch<T>, is_last: Bool) uses tasks {
+pub fn Link.send(edit self, edit batch: Batch<T>, is_last: Bool) -> Wake {
   // A receiver that has left something here is either awake or waiting for room further on.
   was_empty = @queue.is_empty()
   @queue.put(edit batch)
   if is_last { @is_closed = true }
-  if was_empty { @receiver.wake_all() }
+  if was_empty { @receiver } else { none }
 }
 
-pub fn Link.receive(edit self, max_real: Size, edit inbox: Batch<T>) -> Supply uses tasks {
+pub fn Link.receive(edit self, max_real: Size, edit inbox: Batch<T>) -> (Supply, Wake) {
   @queue.take_batch(max_real, edit inbox)
-  if not inbox.is_empty() and replace(edit @is_sender_waiting, false) { @sender.wake_all() }
-  if not @queue.is_empty() { :more } else if @is_closed { :ended } else { :drained }
+  supply: Supply = if not @queue.is_empty() {
+    :more
+  } else if @is_closed {
+    :ended
+  } else {
+    :drained
+  }
+
+  is_due = not inbox.is_empty() and replace(edit @is_sender_waiting, false)
+  (supply, if is_due { @sender } else { none })
 }

@@ -6,6 +6,7 @@ import ../brush/stamping { Mark }
 import ../speculation/batch { Batch }
 import ../speculation/queue { Slots }
 import ./waiter { Waiter }
+import ./wake { Wake }
 
 // What to draw. Keep one and pass it to each `receive`, so that its memory is reused.
 pub data Frame {
@@ -36,14 +37,14 @@ pub fn Outlet.room(edit self) -> Slots {
   Slots { ..@capacity, real: @capacity.real - @marks.real.size }
 }
 
-pub fn Outlet.send(edit self, edit batch: Batch<Mark>, is_last: Bool) uses tasks {
+pub fn Outlet.send(edit self, edit batch: Batch<Mark>, is_last: Bool) -> Wake {
   _ = @marks.append(edit batch, open: 0)
   if is_last {
     @marks.guesses.clear()
     @is_closed = true
   }
 
-  if not replace(edit @is_changed, true) { @receiver.wake() }
+  if replace(edit @is_changed, true) { none } else { @receiver.key }
 }
 
 pub fn Outlet.receiver_copy(self) -> Waiter { @receiver }
@@ -53,17 +54,17 @@ pub fn Outlet.store_receiver(edit self, receiver: Waiter) { @receiver = receiver
 fn Outlet.is_ready(self) -> Bool { @is_changed or @is_closed }
 
 // Returns none, and leaves the frame alone, if nothing has changed.
-pub fn Outlet.deliver_if_ready(edit self, edit frame: Frame) -> Bool? uses tasks {
+pub fn Outlet.deliver_if_ready(edit self, edit frame: Frame) -> (Bool, Wake)? {
   if @is_ready() { @deliver(edit frame) } else { none }
 }
 
 // Returns false if the last frame had already been delivered.
-pub fn Outlet.deliver(edit self, edit frame: Frame) -> Bool uses tasks {
-  if replace(edit @is_sender_waiting, false) { @sender.wake_all() }
+pub fn Outlet.deliver(edit self, edit frame: Frame) -> (Bool, Wake) {
   @receiver.note_batch(@marks.real.size)
   frame.permanent.clear()
   swap(edit frame.permanent, edit @marks.real)
   frame.temporary.clear()
   frame.temporary.extend(@marks.guesses)
-  replace(edit @is_changed, false) or not @is_closed
+  is_open = replace(edit @is_changed, false) or not @is_closed
+  (is_open, if replace(edit @is_sender_waiting, false) { @sender } else { none })
 }

@@ -17,15 +17,13 @@ const min_backoff = 16
 const max_backoff = 1024
 
 pub type Waiter {
-  key: Notify,
+  pub readonly key: Notify,
   is_flood: Bool = false,
   backoff: Size = 0,  // The next failed spin is followed by this many waits without one.
   skips_left: Size = 0,
 }
 
 pub fn Waiter.new(key: Notify) -> Waiter { Waiter { key } }
-
-pub fn Waiter.wake(self) { @key.wake_all() }
 
 // Guesses by themselves say nothing about the pen's pace.
 pub fn Waiter.note_batch(edit self, real_count: Size) {

@@ -7,6 +7,7 @@ import ../speculation/queue { Slots }
 import ../speculation/stage { Stage }
 import ./link { Supply }
 import ./waiter as waiters { Waiter }
+import ./wake as wakes { Wake, wake }
 
 // The batches are kept between turns so that their memory is reused.
 pub type Worker<S: Step> { stage: Stage<S>, inbox: Batch<S.Input>, outbox: Batch<S.Output> }
@@ -24,16 +25,17 @@ pub type Next = carry_on | nap | sleep | stop
 // Moves one batch through the stage without waiting.
 pub fn Worker.turn(
   edit self,
-  receive: fn(Size, edit Batch<S.Input>) -> Supply,
+  receive: fn(Size, edit Batch<S.Input>) -> (Supply, Wake),
   room: fn() -> Slots,
-  send: fn(edit Batch<S.Output>, Bool),
+  send: fn(edit Batch<S.Output>, Bool) -> Wake,
 ) -> Next {
   free = room()
-  supply = receive(free.real, edit @inbox)
+  (supply, sender) = receive(free.real, edit @inbox)
+  wake(sender)
   @stage.process(@inbox, free.guesses, edit @outbox)
 
   has_moved = not (@inbox.is_empty() and @outbox.is_empty())
-  if supply is :ended or not @outbox.is_empty() { send(edit @outbox, supply is :ended) }
+  if supply is :ended or not @outbox.is_empty() { wake(send(edit @outbox, supply is :ended)) }
   if supply is :ended { return :stop }
   if supply is :filling { return :nap }
 

@@ -30,16 +30,17 @@ fn send_all(key: Notify, batches: [Batch<Int>]) {
     })
 
     outbox = next
-    Before.send(edit outbox, false)
+    wake(Before.send(edit outbox, false))
   }
 
-  Before.send(edit outbox, true)
+  wake(Before.send(edit outbox, true))
 }
 
 fn receive_real_items(key: Notify) -> List<Int> {
   var inbox = Batch<Int> {}, listener = Listener {}
   expect key.wait_until(() => {
-    supply = After.receive(1, edit inbox)
+    (supply, sender) = After.receive(1, edit inbox)
+    wake(sender)
     listener.hear(inbox)
     supply is :ended
   })
