@@ -3,6 +3,7 @@
 ## Open questions
 - Must a guess match a sample's pressure, or only its position? The spec speaks of guessed "positions" that match "real integer samples". We compare the whole sample, since pressure sets the width, and the permanent marks would otherwise change. So a tablet with noisy pressure gets few confirmations. It still gets temporary marks.
 - Should guessing stop altogether after enough misses? The spec says that it "shortens". We never go below one guess, since that guess is how we learn that the pen is predictable again.
+- May the default `reserved_slots` be larger than 256? At 4,096, five threads on four cores draw a flood two or three times as fast. We kept 256, since it decides when a push is refused, and how far the ink can fall behind.
 
 ## Rules that must always hold
 1. My finished drawing is exactly what I'd have got with guessing turned off.
@@ -15,6 +16,8 @@
 ## Other rules that a user would notice
 - A guess carries on at the rate of the last two samples, in position and in pressure. Nothing is guessed before a stroke's second sample, and a lift is never guessed.
 - The lookahead starts at `max_guesses`. A miss that follows a miss halves it, and a hit that follows a hit adds one. It carries over between strokes.
+- The stats count each sample that could have been guessed as a hit or a miss, even in a burst that came before any stage saw the guess. So they don't depend on the threads' timing.
+- Once a stage has taken 32 or more samples at a time, the next ones wait until they fill the first queue, or for about 0.1 ms. Under a test's simulated clock that's 1 ms. In such a flood, a call that has to wait spins for up to about 40 microseconds first.
 - A pressure of 0 ends the stroke, and the smoothed line then runs on to within one dab's spacing of where the pen last touched. The lifted sample's position is ignored, and further ones make empty marks.
 - Pressure above the brush's `full_pressure` counts as full.
 - Pressing harder without moving grows a dot.

@@ -61,17 +61,36 @@ The demo draws a compass rose, with the ink that was taken back in red:
     stet build demo/main.stet -o tmp/demo && tmp/demo > tmp/rose.svg
 
 ## Speed
-bench/main.stet sends an hour of samples at 1,000 Hz through real threads. On a shared machine with four cores, it handles about 10 million samples a second, with or without guessing. At a tablet's pace, where the threads sleep between samples, a mark arrives about 0.1 ms after its sample, and within 0.3 ms at the 99th percentile. The noisiest runs there gave 0.7 million, 0.2 ms and 4 ms.
+bench/day.stet times a day's drawing, which is 30 million samples, for an app that reads every dab:
+
+    stet build bench/day.stet -o tmp/day
+    tmp/day flood event_loop
+    tmp/day paced threads
+
+These are medians from a shared machine with four cores, where the times on threads vary by half or more from run to run.
+
+| The app | The whole day, as fast as it's accepted | At a tablet's pace: sample to mark | Processor time in 10 s of that |
+|-|-|-|-|
+| Five threads, as above | 1.9 s | 0.1 ms | 1.4 s |
+| One event loop, and three stage threads | 2.0 s, or 1.2 s when the machine is quiet | 0.1 ms | 1.6 s |
+| Five tasks on one thread | 1.1 s | 0.003 ms | 0.2 s |
+
+At a tablet's pace, nearly all of the delay and the processor time go on waking threads, and the 99th percentile there is about 1 ms. In a flood, threads spin briefly before they sleep, and each push spends about 17 ns on its lock. If you replay long recordings with more threads than cores, raise `reserved_slots`: at 4,096, five threads take about a second for the day.
+
+A mark takes 48 bytes. The queues grow only as they're used, to about 100 KB in all with the default settings.
+
+bench/main.stet compares guessing with no guessing, for steady and shaky hands.
 
 ## What's proved
-- **The guesser** confirms its oldest open guess exactly when that equals the real sample. Otherwise it drops every open guess, so nothing after a wrong one is confirmed. A second miss in a row shortens the lookahead, unless it's already 1.
-- **Each of the three stages** sends on just what its step would make of the same input without guessing, so a squashed guess leaves no trace. It sends one real message for each that it gets, and no more guesses than it's told there's room for.
-- **A queue** gives its reserved slots only to real messages, and doesn't lose, repeat or reorder any.
+- **The guesser** confirms an open guess exactly when it, and each open guess before it, equals its real sample. At the first that doesn't, it drops them all. However the samples are divided into bursts, it counts the same hits and misses, and a second miss in a row halves the lookahead, down to 1.
+- **Each of the three stages** sends on just what its step would make of the same input without guessing, so a squashed guess leaves no trace. It sends one confirm or real item for each that it gets, and no more guesses than it's told there's room for.
+- **A queue** gives its reserved slots only to confirms and real items, and doesn't lose, repeat or reorder any. An open pipeline accepts a sample whenever its first queue has a reserved slot free.
 - **The brush's steps** don't allocate or panic, apart from the range of one square root, which is checked at run time.
 
 ## What's only tested
 - That these parts, joined together, give the app exactly the permanent marks of a plain loop, and no stale temporary ones. Generated schedules stall each thread in turn, and also check that guessing never costs a real sample a turn.
-- Locks, wake-ups, timeouts and closing, by simulation and on real threads.
-- The shape of the line, against a model that lays one dab at a time.
+- Locks, wake-ups, spinning, timeouts and closing, by simulation and on real threads.
+- Where the guesses go, and what `stats` returns, against a guesser that takes one sample at a time.
+- The shape of the line, against a model that lays one dab at a time, and packed marks against plain ones, bit for bit.
 
-A confirm with no open guess, or a message put in a full queue, would be a bug in this package. Both are checked at run time, and panic.
+A confirm with no open guess, or a batch put in a queue that has no room for it, would be a bug in this package. Both are checked at run time, and panic.

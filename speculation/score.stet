@@ -5,8 +5,8 @@ import ../sample { Sample }
 import ./motion as motions { Motion }
 
 pub data Stats {
-  hits: Size = 0,    // Real samples that confirmed a guess.
-  misses: Size = 0,  // Real samples that squashed at least one.
+  hits: Size = 0,    // Real samples that were just as guessed.
+  misses: Size = 0,  // Real samples that weren't.
   lookahead: u8,     // How many guesses may be open now.
 }
 
