@@ -1,6 +1,5 @@
 // Counts the hits and the misses, and decides from those how far ahead to look.
 
-import hint
 import ../sample { Sample }
 import ./motion as motions { Motion }
 
@@ -57,7 +56,6 @@ fn run_length(start: Motion, samples: [Sample], verdict: Verdict?) -> Size {
     verdict_on(motion_after(start, samples, index), samples[index]) == verdict
   }
 
-  hint.no_inline()
   var motion = start.then(samples[0])
   for length, sample in samples[1..] {
     invariant motion == motion_after(start, samples, length + 1)

@@ -1,6 +1,5 @@
 // Runs a step on guesses as well as on real items, and keeps a checkpoint after each guess.
 
-import hint
 import ../brush/step { Step, output_at, state_after, state_after_both }
 import ./batch { Batch, Story }
 
@@ -136,7 +135,7 @@ fn Stage.squash(edit self, inputs: [S.Input], edit outputs: List<S.Output>) {
   }
 }
 
-// This is the hot loop. By itself, it can keep the step's state in registers.
+// This is the hot loop. The state is a local, so that it can stay in registers.
 fn advance_all<S: Step>(start: S, inputs: [S.Input], edit outputs: List<S.Output>) -> S {
   spec first = (old outputs).size
   claim identical(result, state_after(start, inputs))
@@ -145,7 +144,6 @@ fn advance_all<S: Step>(start: S, inputs: [S.Input], edit outputs: List<S.Output
     identical(outputs[first + index], output_at(start, inputs, index))
   }
 
-  hint.no_inline()
   var state = start
   for at, input in inputs {
     invariant outputs.size == first + at and identical(outputs[..first], (old outputs)[..])

@@ -5,7 +5,6 @@
 // Sharing that lock with a busy pen would slow both threads down several times. So in a flood, the
 // first stage stays away until the pen has filled the queue, or has gone quiet.
 
-import hint
 import tasks { Notify }
 import ../sample { Sample }
 import ../speculation/batch { Batch }
@@ -83,7 +82,6 @@ pub fn Inlet.push(edit self, sample: Sample) -> Answer {
 }
 
 fn Inlet.judge(edit self) {
-  hint.no_inline()
   @outbox.confirms = @guesser.judge(@unjudged)
 
   // This copies so that the pen can keep its list in its own core's cache. Each push would
