@@ -9,8 +9,9 @@ import tasks { Notify, Watch }
 // A batch this large means a flood. A tablet's own pace never makes one, so it never costs a spin.
 pub const flood_size = 32
 
-// Each takes about 25 ns, so together they outlast a few wake-ups.
-const max_spins = 1600
+// Each takes about 250 ns, so together they outlast a few wake-ups. Quicker looks would have to be
+// many more, and a simulated test takes thousands of extra waits for a hang.
+const max_looks = 150
 
 // The limits on how many waits go without a spin after one has come to nothing.
 const min_backoff = 16
@@ -38,9 +39,9 @@ pub fn Waiter.spin(edit self, watch: Watch) {
     return
   }
 
-  // Sleeping for no time lets in wakes from other threads, and lets this one's other tasks run.
-  for _ in 0..max_spins {
-    if watch.was_woken() or tasks.sleep(0s) is not :woke {
+  // Waiting for no time lets in wakes from other threads, and lets this one's other tasks run.
+  for _ in 0..max_looks {
+    if watch.wait(0s) is :woke | :canceled {
       @backoff = max(@backoff - 1, 0)
       return
     }

@@ -31,6 +31,8 @@ test "a wait in a flood still ends at its timeout, or at its caller's deadline" 
     for _ in 0..2 {
       flooded().wait_until(_ => {}, forever, () => false)
     }
+
+    expect tasks.cancel_reason() == :timed_out
   })
 
   expect Clock.monotonic() - start == 2s
