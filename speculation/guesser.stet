@@ -1,8 +1,8 @@
 // Guesses the pen's next samples, and judges the guesses as the real ones arrive.
 
 import ../sample { Sample }
-import ./motion { Motion }
-import ./score { Score, Stats }
+import ./motion { Motion, motion_after }
+import ./score { Score, Stats, hits_then_miss, tally_of }
 
 pub type Guesser {
   open: Deque<Sample>,  // Oldest first.
@@ -12,6 +12,11 @@ pub type Guesser {
   score: Score,
 }
   claim @open.size <= @score.max_guesses
+
+  // The score works out a guess of its own for each sample. The open guesses are those same ones,
+  // and so will the next be.
+  claim @score.motion.foresees(@open.items())
+  claim @tip == motion_after(@score.motion, @open.items(), @open.size)
 
 pub fn Guesser.new(max_guesses: u8) -> Guesser {
   Guesser { open: Deque(), score: Score.new(max_guesses) }
@@ -38,6 +43,23 @@ pub fn Guesser.judge(edit self, samples: [Sample]) -> Size {
 
   claim @score.follows(old @score, samples)
 
+  // A sample that confirms an open guess is a hit, and one that squashes it is a miss. These are
+  // the scores just after those samples, since the rest of a burst goes on to change them.
+  spec was = tally_of(old @score)
+  spec confirmed = was.after_all(samples[..result])
+  spec squashed = was.after_all(samples[..min(result + 1, samples.size)])
+  spec is_squash = result < min(samples.size, before.size)
+  claim confirmed.hits == was.hits + result and confirmed.misses == was.misses
+  claim if is_squash { squashed.last == :miss and squashed.misses == was.misses + 1 }
+
+  // A second such miss in a row shortens the guessing, if it can be any shorter.
+  spec is_repeat = is_squash and confirmed.last == :miss and confirmed.lookahead > 1
+  claim if is_repeat { squashed.lookahead < confirmed.lookahead }
+
+  // When samples come one at a time, that's what the score itself shows.
+  claim if samples.size == 1 and is_squash { @score.last_verdict == :miss }
+  claim if samples.size == 1 and is_repeat { @score.stats.lookahead < was.lookahead }
+
   @score.add(samples)
   var confirms = 0
   while confirms < samples.size and @open.pop_front() == some(samples[confirms]) { confirms += 1 }
@@ -46,6 +68,7 @@ pub fn Guesser.judge(edit self, samples: [Sample]) -> Size {
     @tip = @score.motion
   }
 
+  proof hits_then_miss(was, before, samples, confirms)
   confirms
 }
 

@@ -20,3 +20,14 @@ pub inline fn Motion.extrapolate(self) -> Sample? {
 }
 
 fn carry_on(older: Int, newer: Int) -> Int { newer + (newer - older) }
+
+// The motion once the pen has gone on through the first `count` samples of the run.
+pub spec fn motion_after(motion: Motion, run: [Sample], count: Int) -> Motion {
+  if count <= 0 or count > run.size { return motion }
+  Motion { older: if count == 1 { motion.newer } else { run[count - 2] }, newer: run[count - 1] }
+}
+
+// Whether each sample of the run is the guess that the two before it lead to.
+pub spec fn Motion.foresees(self, run: [Sample]) -> Bool {
+  every index, sample in run { motion_after(self, run, index).extrapolate() == sample }
+}

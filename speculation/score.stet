@@ -1,7 +1,7 @@
 // Counts the hits and the misses, and decides from those how far ahead to look.
 
 import ../sample { Sample }
-import ./motion as motions { Motion }
+import ./motion as motions { Motion, motion_after }
 
 pub data Stats {
   hits: Size = 0,    // Real samples that were just as guessed.
@@ -9,12 +9,12 @@ pub data Stats {
   lookahead: u8,     // How many guesses may be open now.
 }
 
-type Verdict = hit | miss
+pub type Verdict = hit | miss
 
 pub type Score {
   pub readonly max_guesses: u8,
   pub readonly motion: Motion = Motion {},  // The two newest real samples.
-  last_verdict: Verdict? = none,
+  pub readonly last_verdict: Verdict? = none,
   pub readonly stats: Stats,
 }
   claim min(@max_guesses, 1) <= @stats.lookahead <= @max_guesses
@@ -111,7 +111,8 @@ pub spec fn Score.follows(self, earlier: Score, samples: [Sample]) -> Bool {
   tally_of(self) == tally_of(earlier).after_all(samples)
 }
 
-spec data Tally {
+// A score whose samples are taken one at a time.
+pub spec data Tally {
   most: Int,
   motion: Motion,
   last: Verdict?,
@@ -120,7 +121,7 @@ spec data Tally {
   lookahead: Int,
 }
 
-spec fn tally_of(score: Score) -> Tally {
+pub spec fn tally_of(score: Score) -> Tally {
   stats = score.stats
   Tally {
     most: score.max_guesses,
@@ -144,20 +145,17 @@ spec fn Tally.after(self, sample: Sample) -> Tally {
   }
 }
 
-spec fn Tally.after_all(self, samples: [Sample]) -> Tally {
+pub spec fn Tally.after_all(self, samples: [Sample]) -> Tally {
+  claim result.motion == motion_after(@motion, samples, samples.size) and result.most == @most
+
   last = samples.last() else return self
   @after_all(samples[..samples.size - 1]).after(last)
 }
 
-proof fn after_both(tally: Tally, earlier: [Sample], later: [Sample]) {
+pub proof fn after_both(tally: Tally, earlier: [Sample], later: [Sample]) {
   claim tally.after_all(earlier + later) == tally.after_all(earlier).after_all(later)
 
   if later.size > 0 { after_both(tally, earlier, later[..later.size - 1]) }
-}
-
-spec fn motion_after(motion: Motion, run: [Sample], count: Int) -> Motion {
-  if count <= 0 or count > run.size { return motion }
-  Motion { older: if count == 1 { motion.newer } else { run[count - 2] }, newer: run[count - 1] }
 }
 
 proof fn run_adds_up(tally: Tally, run: [Sample], verdict: Verdict?) {
@@ -185,4 +183,19 @@ proof fn run_adds_up(tally: Tally, run: [Sample], verdict: Verdict?) {
   }
 
   if run.size > 1 { run_adds_up(tally, run[..run.size - 1], verdict) }
+}
+
+// Samples that match the guesses are all hits, and the first that doesn't is a miss.
+pub proof fn hits_then_miss(tally: Tally, guesses: [Sample], samples: [Sample], hits: Int) {
+  require tally.motion.foresees(guesses) and 0 <= hits <= min(guesses.size, samples.size)
+  require samples[..hits] == guesses[..hits]
+
+  spec confirmed = tally.after_all(samples[..hits])
+  claim confirmed.hits == tally.hits + hits and confirmed.misses == tally.misses
+  claim if hits < min(guesses.size, samples.size) and samples[hits] != guesses[hits] {
+    squashed = tally.after_all(samples[..=hits])
+    squashed.last == :miss and squashed.misses == tally.misses + 1
+  }
+
+  if hits > 0 { hits_then_miss(tally, guesses, samples, hits - 1) }
 }
