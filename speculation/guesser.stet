@@ -5,11 +5,11 @@ import ./motion { Motion, motion_after }
 import ./score { Score, Stats, hits_then_miss, tally_of }
 
 pub type Guesser {
-  open: Deque<Sample>,  // Oldest first.
+  pub readonly open: Deque<Sample>,  // Oldest first.
 
   // The two newest samples, counting the open guesses. The next guess carries on from these.
   tip: Motion = Motion {},
-  score: Score,
+  pub readonly score: Score,
 }
   claim @open.size <= @score.max_guesses
 
@@ -19,6 +19,9 @@ pub type Guesser {
   claim @tip == motion_after(@score.motion, @open.items(), @open.size)
 
 pub fn Guesser.new(max_guesses: u8) -> Guesser {
+  claim result.open.is_empty() and result.score.stats == Stats { lookahead: max_guesses }
+  claim result.score.max_guesses == max_guesses
+
   Guesser { open: Deque(), score: Score.new(max_guesses) }
 }
 
@@ -72,9 +75,16 @@ pub fn Guesser.judge(edit self, samples: [Sample]) -> Size {
   confirms
 }
 
+// Whether fewer guesses are open than may be, and there's something to base another on.
+pub spec fn Guesser.has_more(self) -> Bool {
+  motion = motion_after(@score.motion, @open.items(), @open.size)
+  @open.size < @score.stats.lookahead and motion.extrapolate() is not none
+}
+
 // Opens one more guess, unless enough are open or there's nothing to go on. The caller has to send
 // each guess that it gets.
 pub fn Guesser.guess(edit self) -> Sample? {
+  claim (result is not none) == (old self).has_more()
   claim if result is some(guess) {
     @open.items() == (old @open).items() + [guess] and @open.size <= @score.stats.lookahead
   } else {

@@ -11,6 +11,17 @@ pub fn Motion.then(self, sample: Sample) -> Motion { Motion { older: @newer, new
 // Assumes that the position and the pressure keep changing at the same rate. It never guesses a
 // landing or a lift.
 pub inline fn Motion.extrapolate(self) -> Sample? {
+  // There's a guess whenever the pen is down, unless it would be off the tablet.
+  spec x = 2 * @newer.x - @older.x
+  spec y = 2 * @newer.y - @older.y
+  spec is_on_tablet = -(1 << 31) <= min(x, y) and max(x, y) < 1 << 31
+  claim (result is not none) == (@older.pressure > 0 and @newer.pressure > 0 and is_on_tablet)
+  claim if result is some(guess) {
+    guess.x == x
+      and guess.y == y
+      and guess.pressure == min(max(2 * @newer.pressure - @older.pressure, 1), 65_535)
+  }
+
   if not (@older.is_touching() and @newer.is_touching()) { return none }
   Sample {
     x: try i32.of(carry_on(@older.x, @newer.x)),

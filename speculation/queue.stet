@@ -45,6 +45,7 @@ pub fn Queue.put(edit self, edit batch: Batch<T>) {
 
   // Only a real item ever takes a reserved slot.
   claim @free().real == (old self).free().real - (old batch).real_count()
+  claim @free().guesses >= (old self).free().guesses - (old batch).guesses.size
   claim identical(@sent, (old @sent).after(old batch)) and identical(@taken, old @taken)
 
   @sent = proof_only(@sent.after(batch))
@@ -56,6 +57,11 @@ pub fn Queue.put(edit self, edit batch: Batch<T>) {
 pub fn Queue.take_batch(edit self, max_real: Size, edit inbox: Batch<T>) {
   claim inbox.real_count() == min(max_real, (old @waiting).real_count())
   claim identical(@taken, (old @taken).after(inbox)) and identical(@sent, old @sent)
+
+  // A guess is held back only behind a real item that has to wait.
+  claim if (old @waiting).real_count() <= max_real {
+    identical(@taken, @sent) and @is_empty() and @free() == @capacity
+  }
 
   inbox.clear()
   if @waiting.real_count() <= max_real {

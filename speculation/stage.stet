@@ -43,7 +43,11 @@ pub fn Stage.new(step: S) -> Stage<S> {
   }
 }
 
-pub fn Stage.has_unsent_guesses(self) -> Bool { @forwarded < @checkpoints.size }
+pub fn Stage.has_unsent_guesses(self) -> Bool {
+  claim result == (@told.items.size < @heard.items.size)
+
+  @forwarded < @checkpoints.size
+}
 
 // Handles a batch, and overwrites the outbox with the one for the next stage: a confirm or a real
 // item for each that came in, and then at most `guess_room` guesses.
@@ -57,6 +61,9 @@ pub fn Stage.process(
   claim identical(@told, (old @told).after(outbox))
   claim identical(@initial, old @initial)
   claim outbox.real_count() == inbox.real_count() and outbox.guesses.size <= guess_room
+
+  // A guess is held back only for lack of room.
+  claim outbox.guesses.size == guess_room or @told.items.size == @heard.items.size
 
   outbox.clear()
   for confirmed in 0..inbox.confirms {
