@@ -50,9 +50,12 @@ pub spec data Story<T: Plain> { items: List<T> = [], real_count: Int = 0 }
 pub spec fn Story.open_count(self) -> Int { @items.size - @real_count }
 
 // The clamp only gives this a value after a confirm with no open guess, at which a stage panics.
+pub spec fn Story.real(self) -> [T] { @items[..min(max(@real_count, 0), @items.size)] }
+
+pub spec fn Story.open(self) -> [T] { @items[@real().size..] }
+
 pub spec fn Story.squashed_by(self, real: [T]) -> Story<T> {
-  kept = @items[..min(max(@real_count, 0), @items.size)]
-  Story { items: kept + real, real_count: @real_count + real.size }
+  Story { items: @real() + real, real_count: @real_count + real.size }
 }
 
 pub spec fn Story.after(self, batch: Batch<T>) -> Story<T> {

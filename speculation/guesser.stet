@@ -20,13 +20,15 @@ pub type Guesser {
 
 pub fn Guesser.new(max_guesses: u8) -> Guesser {
   claim result.open.is_empty() and result.score.stats == Stats { lookahead: max_guesses }
-  claim result.score.max_guesses == max_guesses
+  claim identical(result.score, Score.new(max_guesses))
 
   Guesser { open: Deque(), score: Score.new(max_guesses) }
 }
 
 // What the stats will be once these samples have been judged.
 pub fn Guesser.stats_after(self, samples: [Sample]) -> Stats {
+  claim if @score.max_guesses > 0 { tally_of(@score).after_all(samples).shows(result) }
+
   var later = @score
   later.add(samples)
   later.stats

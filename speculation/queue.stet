@@ -7,17 +7,19 @@ import ./batch { Batch, Story }
 pub data Slots { real: Size, guesses: Size }
 
 pub type Queue<T: Plain> {
-  capacity: Slots,
+  pub readonly capacity: Slots,
   waiting: Batch<T> = Batch {},
   open: Size = 0,  // The receiver has taken this many guesses that haven't been settled.
-  sent: ProofOnly<Story<T>>,
-  taken: ProofOnly<Story<T>>,
+  pub readonly sent: ProofOnly<Story<T>>,
+  pub readonly taken: ProofOnly<Story<T>>,
 }
   // Nothing is lost, repeated or reordered. Once the receiver has taken what's waiting, it has the
   // same real items and open guesses as if it had been given each batch as it was sent.
   claim identical(@taken.after(@waiting), @sent)
   claim @taken.real_count >= 0 and @taken.open_count() >= @waiting.confirms
   claim @open == if @waiting.real.is_empty() { @taken.open_count() - @waiting.confirms } else { 0 }
+  claim @taken.real_count + @waiting.real_count() == @sent.real_count <= @sent.items.size
+  claim identical(@taken.real(), @sent.items[..@taken.real_count])
 
   // Real items and guesses each stay within their own slots.
   claim @waiting.real_count() <= @capacity.real and @waiting.guesses.size <= @capacity.guesses
@@ -56,6 +58,7 @@ pub fn Queue.put(edit self, edit batch: Batch<T>) {
 // stage takes only as many as it can pass on, so it never has to wait while it holds one.
 pub fn Queue.take_batch(edit self, max_real: Size, edit inbox: Batch<T>) {
   claim inbox.real_count() == min(max_real, (old @waiting).real_count())
+  claim inbox.confirms <= (old @taken).open_count()
   claim identical(@taken, (old @taken).after(inbox)) and identical(@sent, old @sent)
 
   // A guess is held back only behind a real item that has to wait.

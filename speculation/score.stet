@@ -121,6 +121,14 @@ pub spec data Tally {
   lookahead: Int,
 }
 
+// The tally of a pipeline that has been given these samples.
+pub spec fn tally_for(max_guesses: u8, samples: [Sample]) -> Tally {
+  most = Int(max_guesses)
+  Tally { most, motion: Motion {}, last: none, hits: 0, misses: 0, lookahead: most }.after_all(
+    samples
+  )
+}
+
 pub spec fn tally_of(score: Score) -> Tally {
   stats = score.stats
   Tally {
@@ -131,6 +139,10 @@ pub spec fn tally_of(score: Score) -> Tally {
     misses: stats.misses,
     lookahead: stats.lookahead,
   }
+}
+
+pub spec fn Tally.shows(self, stats: Stats) -> Bool {
+  stats.hits == @hits and stats.misses == @misses and stats.lookahead == @lookahead
 }
 
 spec fn Tally.after(self, sample: Sample) -> Tally {
@@ -152,10 +164,16 @@ pub spec fn Tally.after_all(self, samples: [Sample]) -> Tally {
   @after_all(samples[..samples.size - 1]).after(last)
 }
 
-pub proof fn after_both(tally: Tally, earlier: [Sample], later: [Sample]) {
+proof fn after_both(tally: Tally, earlier: [Sample], later: [Sample]) {
   claim tally.after_all(earlier + later) == tally.after_all(earlier).after_all(later)
 
   if later.size > 0 { after_both(tally, earlier, later[..later.size - 1]) }
+}
+
+pub proof fn tally_carries_on(max_guesses: u8, earlier: [Sample], later: [Sample]) {
+  claim tally_for(max_guesses, earlier + later) == tally_for(max_guesses, earlier).after_all(later)
+
+  after_both(tally_for(max_guesses, []), earlier, later)
 }
 
 proof fn run_adds_up(tally: Tally, run: [Sample], verdict: Verdict?) {

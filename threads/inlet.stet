@@ -7,10 +7,10 @@
 
 import tasks { Notify }
 import ../sample { Sample }
-import ../speculation/batch { Batch }
+import ../speculation/batch { Batch, Story }
 import ../speculation/guesser { Guesser }
 import ../speculation/queue { Queue, Slots }
-import ../speculation/score { Stats }
+import ../speculation/score { Stats, tally_carries_on, tally_for, tally_of }
 import ./link { AlreadyStarted, Supply }
 import ./waiter { Waiter, flood_size }
 import ./wake { Wake }
@@ -25,19 +25,42 @@ const max_unjudged = 256
 
 pub port type Inlet {
   room: Size,  // The reserved slots that are free, once the unjudged samples have theirs.
-  is_closed: Bool = false,
+  pub readonly is_closed: Bool = false,
   wake_at: Size,  // A push that leaves no more room than this wakes the receiver.
   unjudged: List<Sample> = [],
-  guesser: Guesser,
+  pub readonly guesser: Guesser,
   outbox: Batch<Sample> = Batch {},  // This is empty between calls, and is kept for its memory.
-  queue: Queue<Sample>,
+  pub readonly queue: Queue<Sample>,
   sender: Waiter,  // This is woken when a push that found no room might get a different answer.
   receiver: Notify,
   has_worker: Bool = false,
   flood_batches: Size = 0,
+  pub readonly accepted: ProofOnly<List<Sample>> = proof_only([]),
 }
   // Every reserved slot that's free is on offer to the pen, however many guesses there are.
   claim @room + @unjudged.size == @queue.free().real and @outbox.is_empty()
+
+  // The confirms and real items that have been queued stand for just the samples that were
+  // accepted, in their order. So a guess is confirmed only if it's what the pen really did.
+  claim @accepted == @queue.sent.real() + @unjudged
+  claim @queue.sent.open() == @guesser.open.items()
+
+  // Each of those samples has been scored once.
+  claim if @max_guesses() > 0 {
+    tally_of(@guesser.score) == tally_for(@max_guesses(), @queue.sent.real())
+  }
+
+  claim every method except [push] { @accepted == old @accepted }
+  claim every method except [receive] { identical(@queue.taken, old @queue.taken) }
+  claim every method except [close] { @is_closed == old @is_closed }
+  claim every method {
+    @queue.capacity == old @queue.capacity and @max_guesses() == (old self).max_guesses()
+  }
+
+pub spec fn Inlet.max_guesses(self) -> u8 { @guesser.score.max_guesses }
+
+// How many accepted samples the first stage hasn't taken.
+pub spec fn Inlet.backlog(self) -> Int { @accepted.size - @queue.taken.real_count }
 
 // Why a sample wasn't accepted. `full` means that real samples fill every reserved slot.
 pub type Refusal = full | closed
@@ -52,6 +75,9 @@ Refusal is Shown {
 }
 
 pub fn new(max_guesses: u8, capacity: Slots, sender: Notify, receiver: Notify) -> Inlet {
+  claim result.accepted.size == 0 and result.queue.taken.items.size == 0 and not result.is_closed
+  claim result.queue.capacity == capacity and result.max_guesses() == max_guesses
+
   Inlet {
     room: capacity.real,
     wake_at: capacity.real,
@@ -65,11 +91,26 @@ pub fn new(max_guesses: u8, capacity: Slots, sender: Notify, receiver: Notify) -
 pub type Answer = accepted(Wake) | refused(Refusal)
 
 pub fn Inlet.push(edit self, sample: Sample) -> Answer {
-  claim (result is :accepted(_)) == (not old @is_closed and old @room > 0)
+  // Only real samples can crowd a sample out. One that's accepted is kept, and one that's refused
+  // changes nothing.
+  claim if old @is_closed {
+    result == :refused(:closed)
+  } else if (old self).backlog() == @queue.capacity.real {
+    result == :refused(:full)
+  } else {
+    result is :accepted(_)
+  }
+
+  claim if result is :accepted(_) {
+    @accepted == old @accepted + [sample]
+  } else {
+    identical(self, old self)
+  }
 
   if @is_closed { return :refused(:closed) }
   if @room == 0 { return :refused(:full) }
   @unjudged.push(sample)
+  @accepted = proof_only(@accepted + [sample])
   @room -= 1
   if @room <= @wake_at {
     @judge()
@@ -82,6 +123,9 @@ pub fn Inlet.push(edit self, sample: Sample) -> Answer {
 }
 
 fn Inlet.judge(edit self) {
+  claim @unjudged.is_empty() and @room == old @room
+
+  proof tally_carries_on(@max_guesses(), @queue.sent.real(), @unjudged)
   @outbox.confirms = @guesser.judge(@unjudged)
 
   // This copies so that the pen can keep its list in its own core's cache. Each push would
@@ -90,9 +134,22 @@ fn Inlet.judge(edit self) {
   @outbox.real.extend(@unjudged[@outbox.confirms..])
   @unjudged.clear()
   @queue.put(edit @outbox)
+  prove @queue.sent.real() == @accepted
 }
 
 pub fn Inlet.receive(edit self, max_real: Size, edit inbox: Batch<Sample>) -> (Supply, Wake) {
+  claim identical(@queue.taken, (old @queue.taken).after(inbox))
+  claim inbox.confirms <= (old @queue.taken).open_count()
+  claim inbox.real_count() == min(max_real, (old self).backlog())
+  claim (result.0 is :ended) == (@is_closed and @backlog() == 0)
+
+  // A stage that has caught up with the pen gets every guess that may be made, or as many as fit.
+  claim if @backlog() == 0 and not @is_closed {
+    @queue.taken.open() == @guesser.open.items()
+      and (not @guesser.has_more()
+        or (inbox.guesses.size == @queue.capacity.guesses and result.0 is :more | :filling))
+  }
+
   @judge()
 
   // Any guess made before now would have been settled without being seen.
@@ -114,7 +171,13 @@ pub fn Inlet.receive(edit self, max_real: Size, edit inbox: Batch<Sample>) -> (S
 }
 
 fn Inlet.send_guesses(edit self) {
-  for _ in 0..@queue.free().guesses {
+  claim not @guesser.has_more() or @queue.free().guesses == 0
+  claim @unjudged == old @unjudged and @room == old @room
+
+  for made in 0..@queue.free().guesses {
+    invariant @guesser.open.items() == (old @guesser.open).items() + @outbox.guesses
+    invariant @outbox.guesses.size == made and identical(@guesser.score, old @guesser.score)
+
     guess = @guesser.guess() else break
     @outbox.guesses.push(guess)
   }
@@ -123,6 +186,8 @@ fn Inlet.send_guesses(edit self) {
 }
 
 pub fn Inlet.close(edit self) uses tasks {
+  claim @is_closed
+
   @is_closed = true
   @receiver.wake_all()
   @sender.key.wake_all()
@@ -138,4 +203,9 @@ pub fn Inlet.attach(edit self) -> Notify fails AlreadyStarted {
   @receiver
 }
 
-pub fn Inlet.stats(self) -> Stats { @guesser.stats_after(@unjudged) }
+pub fn Inlet.stats(self) -> Stats {
+  claim if @max_guesses() > 0 { tally_for(@max_guesses(), @accepted).shows(result) }
+
+  proof tally_carries_on(@max_guesses(), @queue.sent.real(), @unjudged)
+  @guesser.stats_after(@unjudged)
+}
