@@ -3,7 +3,7 @@
 
 import tasks { Notify }
 import ../brush/stamping { Mark }
-import ../speculation/batch { Batch }
+import ../speculation/batch { Batch, Story }
 import ../speculation/queue { Slots }
 import ./waiter { Waiter }
 import ./wake { Wake }
@@ -18,26 +18,67 @@ pub data Frame {
 }
 
 pub port type Outlet {
-  capacity: Slots,
+  pub readonly capacity: Slots,
   marks: Batch<Mark> = Batch {},  // Guesses stay here until they're settled, so it has no confirms.
   sender: Notify,
   receiver: Waiter,  // This is woken when `is_ready` becomes true.
   is_sender_waiting: Bool = false,
   is_changed: Bool = false,
-  is_closed: Bool = false,
+  pub readonly is_closed: Bool = false,
+  pub readonly heard: ProofOnly<Story<Mark>>,
+  pub readonly delivered: ProofOnly<List<Mark>> = proof_only([]),  // Every frame's permanent marks.
+}
+  // A mark becomes permanent just when it's confirmed or arrives as real, and is delivered once.
+  claim 0 <= @heard.real_count <= @heard.items.size and @marks.confirms == 0
+  claim identical(@delivered + @marks.real, @heard.real())
+  claim identical(@marks.guesses[..], @temporary())
+
+  // An app that waits for a change isn't left waiting while there's a permanent mark for it.
+  claim @is_changed or @marks.real.is_empty()
+  claim @marks.real.size <= @capacity.real
+
+  claim every method except [send] {
+    identical(@heard, old @heard) and @is_closed == old @is_closed
+  }
+  claim every method except [deliver, deliver_if_ready] { identical(@delivered, old @delivered) }
+  claim every method { @capacity == old @capacity }
+
+// The open guesses. After the last batch, nothing could ever settle them, so they're dropped.
+pub spec fn Outlet.temporary(self) -> [Mark] {
+  if @is_closed { [] } else { @heard.open() }
+}
+
+// How many permanent marks the app hasn't received.
+pub spec fn Outlet.backlog(self) -> Int { @heard.real_count - @delivered.size }
+
+// Whether the frame has brought the app up to date, from when the outlet was `earlier`.
+pub spec fn Outlet.has_filled(self, frame: Frame, earlier: Outlet) -> Bool {
+  identical(@delivered, earlier.delivered + frame.permanent)
+    and @backlog() == 0
+    and identical(frame.temporary[..], @temporary())
 }
 
 pub fn new(capacity: Slots, sender: Notify, receiver: Notify) -> Outlet {
-  Outlet { capacity, sender, receiver: Waiter.new(receiver) }
+  claim result.heard.items.size == 0 and result.capacity == capacity and not result.is_closed
+
+  Outlet { capacity, sender, receiver: Waiter.new(receiver), heard: proof_only(Story {}) }
 }
 
 // Only open guesses are kept, and the guesser limits those, so there's always room for more.
 pub fn Outlet.room(edit self) -> Slots {
+  claim result.real == @capacity.real - @backlog() and result.guesses == @capacity.guesses
+
   @is_sender_waiting = @marks.real.size == @capacity.real
   Slots { ..@capacity, real: @capacity.real - @marks.real.size }
 }
 
 pub fn Outlet.send(edit self, edit batch: Batch<Mark>, is_last: Bool) -> Wake {
+  require not @is_closed and batch.real_count() <= @capacity.real - @marks.real.size
+
+  claim identical(@heard, (old @heard).after(old batch)) and batch.is_empty()
+  claim @is_closed == is_last and @is_ready()
+
+  @heard = proof_only(@heard.after(batch))
   _ = @marks.append(edit batch, open: 0)
   if is_last {
     @marks.guesses.clear()
@@ -55,11 +96,25 @@ fn Outlet.is_ready(self) -> Bool { @is_changed or @is_closed }
 
 // Returns none, and leaves the frame alone, if nothing has changed.
 pub fn Outlet.deliver_if_ready(edit self, edit frame: Frame) -> (Bool, Wake)? {
+  claim (result is not none) == (old self).is_ready()
+  claim if result is some((is_open, _)) {
+    @has_filled(frame, old self) and (is_open or (@is_closed and frame.permanent.is_empty()))
+  } else {
+    identical(self, old self) and identical(frame, old frame) and @backlog() == 0
+  }
+
   if @is_ready() { @deliver(edit frame) } else { none }
 }
 
 // Returns false if the last frame had already been delivered.
 pub fn Outlet.deliver(edit self, edit frame: Frame) -> (Bool, Wake) {
+  // Nothing is left in the frame from the last one.
+  claim @has_filled(frame, old self)
+  claim result.0 or (@is_closed and frame.permanent.is_empty())
+  claim if @is_closed and not old @is_changed { not result.0 }
+  claim not @is_changed
+
+  @delivered = proof_only(@delivered + @marks.real)
   @receiver.note_batch(@marks.real.size)
   frame.permanent.clear()
   swap(edit frame.permanent, edit @marks.real)
