@@ -41,9 +41,10 @@ pub fn Queue.free(self) -> Slots {
   }
 }
 
-// This leaves the batch empty.
 pub fn Queue.put(edit self, edit batch: Batch<T>) {
   require batch.real_count() <= @free().real and batch.guesses.size <= @free().guesses
+
+  claim batch.is_empty()
 
   // Only a real item ever takes a reserved slot.
   claim @free().real == (old self).free().real - (old batch).real_count()
@@ -59,6 +60,7 @@ pub fn Queue.put(edit self, edit batch: Batch<T>) {
 pub fn Queue.take_batch(edit self, max_real: Size, edit inbox: Batch<T>) {
   claim inbox.real_count() == min(max_real, (old @waiting).real_count())
   claim inbox.confirms <= (old @taken).open_count()
+  claim @free().guesses >= (old self).free().guesses
   claim identical(@taken, (old @taken).after(inbox)) and identical(@sent, old @sent)
 
   // A guess is held back only behind a real item that has to wait.

@@ -7,9 +7,9 @@ pub type Stage<S: Step> {
   committed: S,  // Only real items and confirmed guesses have gone into this.
   checkpoints: Deque<Checkpoint<S>>,  // There's one for each open guess, oldest first.
   forwarded: Size = 0,  // The next stage has been sent this many of them. The rest wait for room.
-  initial: ProofOnly<S>,
-  heard: ProofOnly<Story<S.Input>>,
-  told: ProofOnly<Story<S.Output>>,
+  pub readonly initial: ProofOnly<S>,
+  pub readonly heard: ProofOnly<Story<S.Input>>,
+  pub readonly told: ProofOnly<Story<S.Output>>,
 }
   // What the next stage has been told is just what a run without guessing would make of what this
   // one has heard, and the same items are real. So a squashed guess leaves no trace.
@@ -60,6 +60,7 @@ pub fn Stage.process(
   claim identical(@heard, (old @heard).after(inbox))
   claim identical(@told, (old @told).after(outbox))
   claim identical(@initial, old @initial)
+  claim outbox.confirms <= (old @told).open_count()
   claim outbox.real_count() == inbox.real_count() and outbox.guesses.size <= guess_room
 
   // A guess is held back only for lack of room.
@@ -73,6 +74,7 @@ pub fn Stage.process(
     })
 
     invariant outbox.real_count() == confirmed and outbox.guesses.is_empty()
+    invariant outbox.confirms + @forwarded == old @forwarded
     invariant outbox.real.is_empty() or (@forwarded == 0 and outbox.confirms == old @forwarded)
     invariant identical(@told.items, (old @told).items + outbox.real)
 

@@ -7,13 +7,21 @@ import ../speculation/queue { Queue, Slots }
 import ./wake { Wake }
 
 pub port type Link<T: Plain> {
-  queue: Queue<T>,
+  pub readonly queue: Queue<T>,
   sender: Notify,
   receiver: Notify,
   is_sender_waiting: Bool = false,
   has_worker: Bool = false,
-  is_closed: Bool = false,
+  pub readonly is_closed: Bool = false,
 }
+  claim every method except [send] {
+    identical(@queue.sent, old @queue.sent) and @is_closed == old @is_closed
+  }
+  claim every method except [send, receive] { identical(@queue, old @queue) }
+  claim every method { @queue.capacity == old @queue.capacity }
+
+// How many confirms and real items are waiting.
+pub spec fn Link.backlog(self) -> Int { @queue.sent.real_count - @queue.taken.real_count }
 
 // What's left after a receive.
 pub type Supply =
@@ -30,6 +38,9 @@ AlreadyStarted is Shown {
 }
 
 pub fn new<T: Plain>(capacity: Slots, sender: Notify, receiver: Notify) -> Link<T> {
+  claim result.queue.sent.items.size == 0 and result.queue.taken.items.size == 0
+  claim result.queue.capacity == capacity and not result.is_closed
+
   Link { queue: Queue.new(capacity), sender, receiver }
 }
 
@@ -42,12 +53,20 @@ pub fn Link.attach(edit self) -> Notify fails AlreadyStarted {
 // There's only one sender, so the room can't shrink before it's used. If either kind of slot has
 // run out, the sender will be woken by the next receive that takes something.
 pub fn Link.room(edit self) -> Slots {
+  // Every reserved slot that's free is on offer, however many guesses there are.
+  claim result == @queue.free() and result.real == @queue.capacity.real - @backlog()
+
   free = @queue.free()
   @is_sender_waiting = free.real == 0 or free.guesses == 0
   free
 }
 
 pub fn Link.send(edit self, edit batch: Batch<T>, is_last: Bool) -> Wake {
+  require not @is_closed
+
+  claim identical(@queue.sent, (old @queue.sent).after(old batch)) and batch.is_empty()
+  claim identical(@queue.taken, old @queue.taken) and @is_closed == is_last
+
   // A receiver that has left something here is either awake or waiting for room further on.
   was_empty = @queue.is_empty()
   @queue.put(edit batch)
@@ -56,6 +75,15 @@ pub fn Link.send(edit self, edit batch: Batch<T>, is_last: Bool) -> Wake {
 }
 
 pub fn Link.receive(edit self, max_real: Size, edit inbox: Batch<T>) -> (Supply, Wake) {
+  claim identical(@queue.taken, (old @queue.taken).after(inbox))
+  claim inbox.confirms <= (old @queue.taken).open_count()
+  claim inbox.real_count() == min(max_real, (old self).backlog())
+  claim @queue.free().guesses >= (old @queue).free().guesses
+  claim (result.0 is :ended) == (@is_closed and @backlog() == 0)
+
+  // A receiver that has caught up has every guess too, and one that hasn't is told so.
+  claim if @backlog() == 0 { identical(@queue.taken, @queue.sent) } else { result.0 is :more }
+
   @queue.take_batch(max_real, edit inbox)
   supply: Supply = if not @queue.is_empty() {
     :more

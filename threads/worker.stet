@@ -10,9 +10,15 @@ import ./waiter as waiters { Waiter }
 import ./wake as wakes { Wake, wake }
 
 // The batches are kept between turns so that their memory is reused.
-pub type Worker<S: Step> { stage: Stage<S>, inbox: Batch<S.Input>, outbox: Batch<S.Output> }
+pub type Worker<S: Step> {
+  pub readonly stage: Stage<S>,
+  inbox: Batch<S.Input>,
+  outbox: Batch<S.Output>,
+}
 
 pub fn Worker.new(step: S) -> Worker<S> {
+  claim identical(result.stage.initial, step) and result.stage.heard.items.size == 0
+
   Worker { stage: Stage.new(step), inbox: Batch {}, outbox: Batch {} }
 }
 
