@@ -64,11 +64,11 @@ locked port Chosen = Settings { chosen_brush }
 fn Settings.chosen_brush(self) -> Brush { @brush }
 
 pub type Pipeline {
-  settings: Settings,
-  pen: Inlet,
-  points: Link<Point>,
-  nibs: Link<Nib>,
-  canvas: Outlet,
+  internal settings: Settings,
+  internal pen: Inlet,
+  internal points: Link<Point>,
+  internal nibs: Link<Nib>,
+  internal canvas: Outlet,
 }
 
 pub Pipeline is Ink {

@@ -27,3 +27,19 @@ pub proof fn state_after_both<S: Step>(initial: S, earlier: [S.Input], later: [S
 
   if later.size > 0 { state_after_both(initial, earlier, later[..later.size - 1]) }
 }
+
+// All that a run without guessing makes of the inputs.
+pub spec fn outputs<S: Step>(initial: S, inputs: [S.Input]) -> [S.Output] {
+  claim result.size == inputs.size
+  claim every index, output in result { identical(output, output_at(initial, inputs, index)) }
+
+  if inputs.size == 0 { return [] }
+  outputs(initial, inputs[..inputs.size - 1]) + [output_at(initial, inputs, inputs.size - 1)]
+}
+
+// Later inputs don't change the earlier outputs.
+pub proof fn outputs_of_first<S: Step>(initial: S, inputs: [S.Input], count: Int) {
+  require 0 <= count <= inputs.size
+
+  claim identical(outputs(initial, inputs[..count]), outputs(initial, inputs)[..count])
+}

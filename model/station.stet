@@ -2,7 +2,7 @@
 // can run between any two. So this runs the real turn, but gives it room that was asked for at an
 // earlier step, and holds on to what it sends until a later one.
 
-import ../brush/step { Step }
+import ../brush/step { Step, outputs, outputs_of_first }
 import ../brush/smoothing { Smoother }
 import ../speculation/batch { Batch, Story }
 import ../speculation/queue { Slots }
@@ -100,4 +100,61 @@ fn Station.turn(edit self, free: Slots, receive: fn(Size, edit Batch<S.Input>) -
       none
     },
   )
+}
+
+// The queue after a station, as its sender sees it.
+pub spec data Sink<T: Plain> { sent: Story<T>, free_real: Int, free_guesses: Int, is_closed: Bool }
+
+pub spec fn sink_of<T: Plain>(link: Link<T>) -> Sink<T> {
+  free = link.queue.free()
+  Sink {
+    sent: link.queue.sent,
+    free_real: free.real,
+    free_guesses: free.guesses,
+    is_closed: link.is_closed,
+  }
+}
+
+// Whether the queue after a station has been sent all that the station has made, apart from a batch
+// that it's holding, and still has the room that the station is counting on.
+pub spec fn Station.feeds(self, sink: Sink<S.Output>) -> Bool {
+  if sink.is_closed != @has_stopped() { return false }
+  match @call {
+    :room => @held.is_empty() and identical(sink.sent, @told())
+    :receive(asked) => @held.is_empty()
+      and identical(sink.sent, @told())
+      and @next is not :stop
+      and asked.real <= sink.free_real
+      and asked.guesses <= sink.free_guesses
+    :send(is_last) => identical(sink.sent.after(@held), @told())
+      and @held.confirms <= sink.sent.open_count()
+      and is_last == (@next is :stop)
+      and @held.real_count() <= sink.free_real
+      and @held.guesses.size <= sink.free_guesses
+  }
+}
+
+// Whether a station has heard just what was taken from the queue before it, and hasn't stopped
+// early.
+pub spec fn Station.drains(self, taken: Story<S.Input>, is_over: Bool) -> Bool {
+  identical(@heard(), taken) and (@next is not :stop or is_over)
+}
+
+pub spec fn Station.drains_link(self, link: Link<S.Input>) -> Bool {
+  @drains(link.queue.taken, link.is_closed and link.backlog() == 0)
+}
+
+// If a station has been hearing these inputs, the real items that it has sent are their outputs.
+pub proof fn passes_on<S: Step>(station: Station<S>, inputs: [S.Input], sink: Sink<S.Output>) {
+  require station.feeds(sink) and 0 <= sink.sent.real_count <= sink.sent.items.size
+  require station.heard().real_count <= inputs.size
+  require identical(station.heard().real(), inputs[..station.heard().real_count])
+
+  spec initial = station.worker.stage.initial
+  claim sink.sent.real_count <= station.heard().real_count
+  claim identical(sink.sent.real(), outputs(initial, inputs)[..sink.sent.real_count])
+  claim if sink.is_closed { sink.sent.real_count == station.heard().real_count }
+
+  prove identical(station.told().real(), outputs(initial, station.heard().real()))
+  outputs_of_first(initial, inputs, station.heard().real_count)
 }

@@ -1,0 +1,40 @@
+// A model that got stuck would keep every claim, so this checks that it always draws to the end.
+
+import ./tests/plain { Gesture }
+
+type Thread = pen | smoothing | width | stamping | app
+type FewSlots = u8 where 1 <= it <= 4
+type Gestures = List<Gesture> where it.size <= 48
+
+test "the model finishes its drawing, whatever the order of its locked calls" (
+  gestures: Gestures,
+  order: List<Thread>,
+  guesses: plain.Steps,
+  reserved: FewSlots,
+  spare: FewSlots,
+) {
+  script = plain.perform(gestures)
+  var system =
+    System.new(Settings { max_guesses: guesses, reserved_slots: reserved, guess_slots: spare })
+  var frame = Frame {}, marks = List<Mark>(), pushed = 0, is_open = true
+  while is_open {
+    for thread in order + Thread.all {
+      match thread {
+        :pen => if pushed == script.size {
+          system.close()
+        } else if system.push(script[pushed]) {
+          pushed += 1
+        }
+        :smoothing => system.step_smoothing()
+        :width => system.step_width()
+        :stamping => system.step_stamping()
+        :app => {
+          is_open = system.receive(edit frame)
+          marks.extend(frame.permanent)
+        }
+      }
+    }
+  }
+
+  expect marks == plain.marks(Brush {}, script)
+}
