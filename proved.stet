@@ -1,6 +1,9 @@
 // Joins the proved parts into a whole pipeline, and proves its rules for every order in which the
 // threads could make their locked calls. Each method here is one such call, on the real parts.
 //
+// No call panics, so no confirm comes without an open guess, and no batch finds its queue too full.
+// The exceptions are a count of 2^56 hits or misses, and the range of the brush's square root.
+//
 // This file is only here for its proofs. What it leaves out is the code that makes those calls,
 // which is the ports in ink.stet, the loop in `workers.run`, and all the sleeping and waking.
 
@@ -12,6 +15,7 @@ import ./brush/width { Nib, Widener }
 import ./ink { Pipeline, Settings }
 import ./model/station as stations { Sink, Station, passes_on, sink_of }
 import ./sample { Sample }
+import ./speculation/score { Score }
 import ./threads/inlet { Inlet }
 import ./threads/link { Link }
 import ./threads/outlet { Frame, Outlet }
@@ -76,6 +80,8 @@ pub fn System.new(settings: Settings) -> System {
 
 // Returns whether the sample was accepted.
 pub fn System.push(edit self, sample: Sample) -> Bool {
+  claim never panics except [Score.record]
+
   // A sample is refused only after a close, or if real samples fill every reserved slot.
   claim result == (not @pen.is_closed and (old @pen).backlog() < @settings.reserved_slots)
   claim if result {
@@ -87,9 +93,15 @@ pub fn System.push(edit self, sample: Sample) -> Bool {
   @pen.push(sample) is :accepted(_)
 }
 
-pub fn System.close(edit self) { @pen.close() }
+pub fn System.close(edit self) {
+  claim never panics
+
+  @pen.close()
+}
 
 pub fn System.step_smoothing(edit self) {
+  claim never panics except [Score.record]
+
   if @smoothing.has_stopped() { return }
   match @smoothing.call {
     :room => @smoothing.call = :receive(@points.room())
@@ -102,6 +114,8 @@ pub fn System.step_smoothing(edit self) {
 }
 
 pub fn System.step_width(edit self) {
+  claim never panics
+
   if @width.has_stopped() { return }
   match @width.call {
     :room => @width.call = :receive(@nibs.room())
@@ -114,6 +128,8 @@ pub fn System.step_width(edit self) {
 }
 
 pub fn System.step_stamping(edit self) {
+  claim never panics except [stamping.distance]
+
   if @stamping.has_stopped() { return }
   match @stamping.call {
     :room => @stamping.call = :receive(@canvas.room())
@@ -127,6 +143,7 @@ pub fn System.step_stamping(edit self) {
 
 // Returns false after the last frame.
 pub fn System.receive(edit self, edit frame: Frame) -> Bool {
+  claim never panics
   claim identical(@canvas.delivered, old @canvas.delivered + frame.permanent)
 
   // The permanent marks so far are those of the accepted samples, in order and with no guessing.

@@ -2,10 +2,12 @@
 // can run between any two. So this runs the real turn, but gives it room that was asked for at an
 // earlier step, and holds on to what it sends until a later one.
 
-import ../brush/step { Step, outputs, outputs_of_first }
 import ../brush/smoothing { Smoother }
+import ../brush/stamping
+import ../brush/step { Step, outputs, outputs_of_first }
 import ../speculation/batch { Batch, Story }
 import ../speculation/queue { Slots }
+import ../speculation/score { Score }
 import ../threads/inlet { Inlet }
 import ../threads/link { Link, Supply }
 import ../threads/wake { Wake }
@@ -65,6 +67,7 @@ pub spec fn Station.has_turned(
 pub fn turn_from_link<S: Step>(edit station: Station<S>, free: Slots, edit source: Link<S.Input>) {
   proved require identical(station.heard(), source.queue.taken) and station.held.is_empty()
 
+  claim never panics except [stamping.distance]
   claim identical(station.heard(), source.queue.taken)
   claim station.has_turned(old station, free, (old source).backlog(), source.is_closed)
   claim source.backlog() == (old source).backlog() - station.held.real_count()
@@ -80,6 +83,7 @@ pub fn turn_from_link<S: Step>(edit station: Station<S>, free: Slots, edit sourc
 pub fn turn_from_pen(edit station: Station<Smoother>, free: Slots, edit pen: Inlet) {
   proved require identical(station.heard(), pen.queue.taken) and station.held.is_empty()
 
+  claim never panics except [Score.record]
   claim identical(station.heard(), pen.queue.taken)
   claim station.has_turned(old station, free, (old pen).backlog(), pen.is_closed)
   claim pen.backlog() == (old pen).backlog() - station.held.real_count()

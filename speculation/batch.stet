@@ -9,7 +9,7 @@ pub data Batch<T: Plain> {
   guesses: List<T> = [],  // Provisional items, which follow the open guesses.
 }
 
-pub fn Batch.real_count(self) -> Size { @confirms + @real.size }
+pub fn Batch.real_count(self) -> Int { @confirms + @real.size }
 
 pub fn Batch.is_empty(self) -> Bool { @confirms == 0 and @real.is_empty() and @guesses.is_empty() }
 
@@ -24,6 +24,7 @@ pub fn Batch.clear(edit self) {
 // is settled here, so the receiver never spends time on it.
 pub fn Batch.append(edit self, edit later: Batch<T>, open: Size) -> Size {
   require later.confirms <= open + @guesses.size, "a confirm came with no open guess"
+  proved require @confirms + later.confirms <= Size.largest()
 
   passed_on = min(later.confirms, open)
   @confirms += passed_on

@@ -41,9 +41,22 @@ pub fn Queue.free(self) -> Slots {
   }
 }
 
-pub fn Queue.put(edit self, edit batch: Batch<T>) {
-  require batch.real_count() <= @free().real and batch.guesses.size <= @free().guesses
+// Whether there's room for the batch, and an open guess for each of its confirms.
+pub fn Queue.accepts(self, batch: Batch<T>) -> Bool {
+  claim result
+    == (batch.confirms <= @sent.open_count()
+      and batch.confirms + batch.real.size <= @free().real
+      and batch.guesses.size <= @free().guesses)
 
+  batch.confirms - @open <= @waiting.guesses.size
+    and batch.confirms <= @free().real - batch.real.size
+    and batch.guesses.size <= @free().guesses
+}
+
+pub fn Queue.put(edit self, edit batch: Batch<T>) {
+  require @accepts(batch)
+
+  claim never panics
   claim batch.is_empty()
 
   // Only a real item ever takes a reserved slot.
@@ -57,7 +70,7 @@ pub fn Queue.put(edit self, edit batch: Batch<T>) {
 
 // Overwrites the inbox with what's oldest, and stops before any real item beyond `max_real`. A
 // stage takes only as many as it can pass on, so it never has to wait while it holds one.
-pub fn Queue.take_batch(edit self, max_real: Size, edit inbox: Batch<T>) {
+pub inline fn Queue.take_batch(edit self, max_real: Size, edit inbox: Batch<T>) {
   claim inbox.real_count() == min(max_real, (old @waiting).real_count())
   claim inbox.confirms <= (old @taken).open_count()
   claim @free().guesses >= (old self).free().guesses

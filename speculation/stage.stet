@@ -57,6 +57,8 @@ pub fn Stage.process(
   guess_room: Size,
   edit outbox: Batch<S.Output>,
 ) {
+  require inbox.confirms <= @checkpoints.size, "a confirm came with no open guess"
+
   claim identical(@heard, (old @heard).after(inbox))
   claim identical(@told, (old @told).after(outbox))
   claim identical(@initial, old @initial)
@@ -102,7 +104,9 @@ fn Stage.speculate(edit self, input: S.Input) {
 }
 
 fn Stage.confirm(edit self, edit outbox: Batch<S.Output>) {
-  checkpoint = @checkpoints.pop_front() else panic("a confirm came with no open guess")
+  require not @checkpoints.is_empty() and outbox.confirms < Size.largest()
+
+  checkpoint = @checkpoints.pop_front() else never
   @committed = checkpoint.state
 
   // If the next stage never saw this guess, it has none open, and needs the item itself.

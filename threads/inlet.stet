@@ -34,7 +34,7 @@ pub port type Inlet {
   sender: Waiter,  // This is woken when a push that found no room might get a different answer.
   receiver: Notify,
   has_worker: Bool = false,
-  flood_batches: Size = 0,
+  flood_batches: Size = 0,  // This wraps around at `early_batch_period`.
   pub readonly accepted: ProofOnly<List<Sample>> = proof_only([]),
 }
   // Every reserved slot that's free is on offer to the pen, however many guesses there are.
@@ -160,8 +160,8 @@ pub fn Inlet.receive(edit self, max_real: Size, edit inbox: Batch<Sample>) -> (S
   @sender.note_batch(inbox.real_count())
   @room = @queue.free().real
   if inbox.real_count() >= flood_size and not @is_closed {
-    @flood_batches += 1
-    @wake_at = if @flood_batches % early_batch_period == 0 { @room / 2 } else { 0 }
+    @flood_batches = (@flood_batches + 1) % early_batch_period
+    @wake_at = if @flood_batches == 0 { @room / 2 } else { 0 }
     return (:filling, pen)
   }
 

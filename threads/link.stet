@@ -62,7 +62,7 @@ pub fn Link.room(edit self) -> Slots {
 }
 
 pub fn Link.send(edit self, edit batch: Batch<T>, is_last: Bool) -> Wake {
-  require not @is_closed
+  require not @is_closed and @queue.accepts(batch)
 
   claim identical(@queue.sent, (old @queue.sent).after(old batch)) and batch.is_empty()
   claim identical(@queue.taken, old @queue.taken) and @is_closed == is_last
@@ -74,7 +74,7 @@ pub fn Link.send(edit self, edit batch: Batch<T>, is_last: Bool) -> Wake {
   if was_empty { @receiver } else { none }
 }
 
-pub fn Link.receive(edit self, max_real: Size, edit inbox: Batch<T>) -> (Supply, Wake) {
+pub inline fn Link.receive(edit self, max_real: Size, edit inbox: Batch<T>) -> (Supply, Wake) {
   claim identical(@queue.taken, (old @queue.taken).after(inbox))
   claim inbox.confirms <= (old @queue.taken).open_count()
   claim inbox.real_count() == min(max_real, (old self).backlog())

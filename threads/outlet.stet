@@ -74,6 +74,7 @@ pub fn Outlet.room(edit self) -> Slots {
 
 pub fn Outlet.send(edit self, edit batch: Batch<Mark>, is_last: Bool) -> Wake {
   require not @is_closed and batch.real_count() <= @capacity.real - @marks.real.size
+  require batch.confirms <= @marks.guesses.size
 
   claim identical(@heard, (old @heard).after(old batch)) and batch.is_empty()
   claim @is_closed == is_last and @is_ready()
