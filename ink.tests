@@ -1,7 +1,11 @@
 import cores
 import random
+import sim
+import ./speculation/batch { Batch }
 import ./tests/plain { Gesture, lift, touch }
-import ./threads/waiter { flood_size }
+import ./threads/inlet { Answer }
+import ./threads/link { Supply }
+import ./threads/waiter { Waiter, flood_size }
 
 const tiny = Settings { reserved_slots: 1, guess_slots: 1 }
 
@@ -150,6 +154,71 @@ test "a push from isolated work wakes the stages" {
     beside_stages(() => {
       _ = tasks.sleep(1s)
       tasks.isolated(() => push(touch(1, 1)))
+      expect frame_after([]).permanent.size == 1
+    })
+  }
+}
+
+// Makes the call under limits that have to stop it before it returns.
+fn stop_reason<E: Copy>(limits: tasks.Limits, call: concurrent fn() fails E) -> tasks.StopReason {
+  sim.allow_panics(1)
+  tasks.isolated(limits: limits, () => {
+    call()
+    panic("the call returned before it was stopped")
+  }) catch tasks.StopReport(report) {
+    return report.reason
+  }
+}
+
+// The frame is copied to the caller as the locked call returns, which takes it over its limit.
+test "a receive that runs out of memory still wakes the stage that was waiting for room" {
+  slots: SlotCount = 2000
+  line = List.filled_by(slots + 1, n => touch(n * 10, 0))
+  with Ink = new(Settings { reserved_slots: slots, max_guesses: 0 }) {
+    beside_stages(() => {
+      for sample in line { push(sample, forever) }
+      _ = tasks.sleep(1s)
+      reason = stop_reason(tasks.Limits { memory: 32 << 10 }, () => {
+        var frame = Frame {}
+        _ = receive(edit frame)
+      })
+
+      expect reason == :memory
+      expect frame_after([]).permanent == plain.marks(Brush {}, line)[slots..]
+    })
+  }
+}
+
+// An inlet whose push is slow while it holds the lock, where its caller can't be stopped.
+locked type SlowPen { inner: Inlet, sum: u64 = 0 }
+
+SlowPen is Pen {
+  fn push(edit self, sample: Sample) -> Answer {
+    for n in 0..200_000_000 { @sum = @sum *% 31 +% u64(n) }
+    @inner.push(sample)
+  }
+
+  fn receive(edit self, max_real: Size, edit inbox: Batch<Sample>) -> (Supply, Wake) {
+    @inner.receive(max_real, edit inbox)
+  }
+
+  fn close(edit self) { @inner.close() }
+  fn sender_copy(self) -> Waiter { @inner.sender_copy() }
+  fn store_sender(edit self, sender: Waiter) { @inner.store_sender(sender) }
+  fn attach(edit self) -> Notify fails AlreadyStarted { @inner.attach() }
+  fn stats(self) -> Stats { @inner.stats() }
+}
+
+test "a push that runs out of time still wakes the first stage" {
+  pipeline = new()
+  slow = SlowPen { inner: pipeline.pen }
+  with Ink = copy pipeline, Pen = take slow {
+    beside_stages(() => {
+      _ = tasks.sleep(1s)
+      reason = stop_reason(tasks.Limits { cpu: :total(50ms) }, () => push(touch(1, 1)))
+
+      expect reason == :cpu
+
       expect frame_after([]).permanent.size == 1
     })
   }
