@@ -124,6 +124,10 @@ fn stamping_turn(edit worker: Worker<Stamper>) -> Next {
 // forever.
 pub inline fn push(sample: Sample, timeout: Duration = 0s) fails Refusal | CancelReason
     uses Pen, tasks {
+  // However long it waits, the sample is accepted at most once, and it has been if this succeeds.
+  claim before Pen.push(offered) { offered == sample and not Pen.push returned :accepted(_) }
+  claim if succeeds { Pen.push returned :accepted(_) }
+
   if offer(sample) is some(refusal) { push_after(refusal, sample, timeout) }
 }
 

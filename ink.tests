@@ -105,6 +105,66 @@ test "five threads draw a flood, whatever their order" {
   }
 }
 
+// Calls `attempt` until it succeeds. Each try has a timeout or a deadline of a few milliseconds,
+// and comes after a pause as long, so these often end just as another thread acts.
+fn keep_trying<E>(attempt: fn(Duration) fails E) {
+  loop {
+    _ = tasks.sleep(1ms * Sim.below(3))
+    timeout = sim.one_of([0s, 1ms, 2ms, forever])
+    tasks.limit_waits(1ms * Sim.below(3), () => attempt(timeout)) catch _ { continue }
+    return
+  }
+}
+
+test "a push or a receive that gives up at any moment can be repeated, and loses nothing" {
+  drawn = plain.perform([:coast(6), :steer(-3, 8), :coast(5)])
+  with Ink = new(tiny) {
+    simulate(only: [], () => cores.each(5, core => match core {
+      0 => {
+        var frame = Frame {}, marks = List<Mark>(), is_open = true
+        while is_open {
+          keep_trying(timeout => is_open = receive(edit frame, timeout))
+          marks.extend(frame.permanent)
+        }
+
+        expect marks == plain.marks(Brush {}, drawn)
+      }
+      1 => {
+        for sample in drawn { keep_trying(timeout => push(sample, timeout)) }
+        close()
+      }
+      else => work(Stage.all[core - 2])
+    }))
+  }
+}
+
+test "a close that races with the pushes keeps just the samples that were accepted" {
+  line = List.filled_by(6, n => touch(n * 10, 0))
+  with Ink = new(tiny) {
+    simulate(only: [], () => cores.each(5, core => match core {
+      0 => {
+        (count, marks) = tasks.all(() => push_until_closed(line), receive_all)
+        expect marks == plain.marks(Brush {}, line[..count])
+      }
+      1 => {
+        _ = tasks.sleep(1ms * Sim.below(line.size))
+        close()
+      }
+      else => work(Stage.all[core - 2])
+    }))
+  }
+}
+
+// Returns how many were accepted.
+fn push_until_closed(line: [Sample]) -> Int {
+  for count, sample in line {
+    _ = tasks.sleep(1ms * Sim.below(2))
+    push(sample, forever) catch :closed { return count }
+  }
+
+  line.size
+}
+
 test "the end of a flood is drawn without waiting for more" {
   line = List.filled_by(100 + each(0, 1, 40), n => touch(n * 10, 0))
   with Ink = new() {
