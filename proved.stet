@@ -46,7 +46,17 @@ pub type System {
   claim @smoothing.feeds(sink_of(@points)) and @width.drains_link(@points)
   claim @width.feeds(sink_of(@nibs)) and @stamping.drains_link(@nibs)
   claim @stamping.feeds(canvas_sink(@canvas))
-  claim @pen.queue.capacity.real == @settings.reserved_slots
+
+  // The guesser and every queue have the limits that the app chose.
+  claim @pen.max_guesses() == @settings.max_guesses
+  claim every capacity in [
+    @pen.queue.capacity,
+    @points.queue.capacity,
+    @nibs.queue.capacity,
+    @canvas.capacity,
+  ] {
+    capacity.real == @settings.reserved_slots and capacity.guesses == @settings.guess_slots
+  }
 
   claim every method { @settings == old @settings }
   claim every method except [push] { @pen.accepted == old @pen.accepted }
@@ -145,6 +155,7 @@ pub fn System.step_stamping(edit self) {
 pub fn System.receive(edit self, edit frame: Frame) -> Bool {
   claim never panics
   claim identical(@canvas.delivered, old @canvas.delivered + frame.permanent)
+  claim identical(frame.temporary[..], @canvas.temporary())
 
   // The permanent marks so far are those of the accepted samples, in order and with no guessing.
   // Once there are no more frames, none is missing.
