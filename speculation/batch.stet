@@ -24,7 +24,7 @@ pub fn Batch.clear(edit self) {
 // is settled here, so the receiver never spends time on it.
 pub fn Batch.append(edit self, edit later: Batch<T>, open: Size) -> Size {
   require later.confirms <= open + @guesses.size, "a confirm came with no open guess"
-  proved require @confirms + later.confirms <= Size.largest()
+  require @confirms + later.confirms <= Size.largest()
 
   passed_on = min(later.confirms, open)
   @confirms += passed_on
