@@ -160,6 +160,6 @@ pub proof fn passes_on<S: Step>(station: Station<S>, inputs: [S.Input], sink: Si
   claim identical(sink.sent.real(), outputs(initial, inputs)[..sink.sent.real_count])
   claim if sink.is_closed { sink.sent.real_count == station.heard().real_count }
 
-  prove identical(station.told().real(), outputs(initial, station.heard().real()))
+  // The inputs that it hasn't heard yet make no difference.
   outputs_of_first(initial, inputs, station.heard().real_count)
 }

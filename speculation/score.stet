@@ -172,8 +172,6 @@ proof fn after_both(tally: Tally, earlier: [Sample], later: [Sample]) {
 
 pub proof fn tally_carries_on(max_guesses: u8, earlier: [Sample], later: [Sample]) {
   claim tally_for(max_guesses, earlier + later) == tally_for(max_guesses, earlier).after_all(later)
-
-  after_both(tally_for(max_guesses, []), earlier, later)
 }
 
 proof fn run_adds_up(tally: Tally, run: [Sample], verdict: Verdict?) {

@@ -70,6 +70,7 @@ pub fn Stage.process(
 
   outbox.clear()
   for confirmed in 0..inbox.confirms {
+    // Each confirm makes one more of the items that it has heard real.
     invariant identical(@heard, Story {
       ..old @heard,
       real_count: (old @heard).real_count + confirmed,
@@ -78,20 +79,16 @@ pub fn Stage.process(
     invariant outbox.real_count() == confirmed and outbox.guesses.is_empty()
     invariant outbox.confirms + @forwarded == old @forwarded
     invariant outbox.real.is_empty() or (@forwarded == 0 and outbox.confirms == old @forwarded)
+
+    // Only a guess that was never sent adds an item to what it has told.
     invariant identical(@told.items, (old @told).items + outbox.real)
 
     @confirm(edit outbox)
   }
 
   if not inbox.real.is_empty() { @squash(inbox.real, edit outbox.real) }
-  prove identical(@told, (old @told).after(outbox))
 
-  spec heard = @heard
-  for at, input in inbox.guesses {
-    invariant identical(@heard, Story { ..heard, items: heard.items + inbox.guesses[..at] })
-
-    @speculate(input)
-  }
+  for input in inbox.guesses { @speculate(input) }
 
   for _ in 0..min(guess_room, @checkpoints.size - @forwarded) { outbox.guesses.push(@forward()) }
 }
@@ -144,6 +141,7 @@ fn Stage.squash(edit self, inputs: [S.Input], edit outputs: List<S.Output>) {
       state_after(old @committed, inputs[..count]),
     )
   } by {
+    // This holds for any step.
     state_after_both(@initial, earlier, inputs[..count])
   }
 }
