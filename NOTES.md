@@ -4,6 +4,7 @@
 - Must a guess match a sample's pressure, or only its position? The spec speaks of guessed "positions" that match "real integer samples". We compare the whole sample, since pressure sets the width, and the permanent marks would otherwise change. So a tablet with noisy pressure gets few confirmations. It still gets temporary marks.
 - Should guessing stop altogether after enough misses? The spec says that it "shortens". We never go below one guess, since that guess is how we learn that the pen is predictable again.
 - May the default `reserved_slots` be larger than 256? At 4,096, five threads on four cores draw a flood two or three times as fast. We kept 256, since it decides when a push is refused, and how far the ink can fall behind.
+- Does rule 5 have to hold for a `receive` whose own caller is stopped by a limit? We take it that the marks were delivered, since keeping them would need the app to acknowledge each frame.
 
 ## Rules that must always hold
 1. My finished drawing is exactly what I'd have got with guessing turned off.
@@ -23,3 +24,4 @@
 - Pressing harder without moving grows a dot.
 - Closing removes the temporary marks, but doesn't lift the pen.
 - Each stage of a pipeline can be started once. After a close or a cancel, make a new pipeline, as you must to change the brush.
+- A caller that's stopped by a limit on its time or memory leaves the pipeline working. But a stopped `push` may have been accepted, and the marks that a stopped `receive` had taken go with its frame.

@@ -82,15 +82,25 @@ A mark takes 48 bytes. The queues grow only as they're used, to about 100 KB in 
 bench/main.stet compares guessing with no guessing, for steady and shaky hands.
 
 ## What's proved
-- **The guesser** confirms an open guess exactly when it, and each open guess before it, equals its real sample. At the first that doesn't, it drops them all. However the samples are divided into bursts, it counts the same hits and misses, and a second miss in a row halves the lookahead, down to 1.
-- **Each of the three stages** sends on just what its step would make of the same input without guessing, so a squashed guess leaves no trace. It sends one confirm or real item for each that it gets, and no more guesses than it's told there's room for.
-- **A queue** gives its reserved slots only to confirms and real items, and doesn't lose, repeat or reorder any. An open pipeline accepts a sample whenever its first queue has a reserved slot free.
-- **The brush's steps** don't allocate or panic, apart from the range of one square root, which is checked at run time.
+proved.stet joins the real inlet, workers, queues and outlet. For any settings, and any order in which the threads make their locked calls:
+- **The permanent marks are those with guessing turned off.** So far, they're always the first marks of a plain loop over the accepted samples. When there are no more frames, none is missing.
+- **An accepted sample is kept, and a refused one changes nothing.** A sample is refused only after a close, or if real samples fill the first queue's reserved slots.
+- **No confirm comes without an open guess, and no batch finds its queue too full.** These are still checked at run time, but no push, turn, delivery or close can panic. The exceptions are 2^56 hits or misses, and the range of one square root in the brush.
+
+Of the parts:
+- **The guesser** confirms an open guess exactly when it, and each open guess before it, equals its real sample. At the first that doesn't, it drops them all. A sample that confirms a guess is a hit, and one that squashes it is a miss. A second miss in a row halves the lookahead, down to 1. With guessing on, the stats are those of the accepted samples, however they came in bursts.
+- **Guesses are made and passed on.** Each carries on at the rate of the two samples before it. Until the close, a first stage that has caught up with the pen gets as many as the lookahead and its queue allow, unless the pen is lifted, has only just landed or would leave the tablet. After that, a guess is held back only for lack of room, or behind a real item.
+- **Each of the three stages** sends on just what its step would make of the same input without guessing, so a squashed guess leaves no trace. A turn moves as many real items as the next queue has room for, and stops only after the last batch.
+- **Each queue** gives its reserved slots only to confirms and real items, offers every one that's free, and doesn't lose, repeat or reorder any item.
+- **A frame** has each new permanent mark once. Its temporary marks are just the guesses that are still open, with none left from an earlier frame, and none after the last batch.
+- **`push`** gets its sample accepted at most once however long it waits, and has done so if it succeeds.
+- **The brush's steps** don't allocate or panic, apart from that square root, which is checked at run time.
 
 ## What's only tested
-- That these parts, joined together, give the app exactly the permanent marks of a plain loop, and no stale temporary ones. Generated schedules stall each thread in turn, and also check that guessing never costs a real sample a turn.
-- Locks, wake-ups, spinning, timeouts and closing, by simulation and on real threads.
-- Where the guesses go, and what `stats` returns, against a guesser that takes one sample at a time.
-- The shape of the line, against a model that lays one dab at a time, and packed marks against plain ones, bit for bit.
-
-A confirm with no open guess, or a batch put in a queue that has no room for it, would be a bug in this package. Both are checked at run time, and panic.
+The joined proof stops at the locked calls, and says what's right, not that it ever happens. These are tested:
+- That `work` and the ports in ink.stet connect the parts as proved.stet does, and that a stage's loop takes turns until the last.
+- Locks, wake-ups, spinning, timeouts and closing, by simulation and on real threads. That includes that a failed `push` or `receive` has taken nothing, and that `receive` fills its frame only once.
+- That a caller which is stopped by a limit on its time or memory, just after a locked call, still wakes the stage that it gave work to.
+- That the whole screen shows the real samples and then the pen going straight on, and that guessing never costs a real sample a turn. Generated schedules stall each thread in turn.
+- That the stats stay at 0 with guessing off.
+- The shape of the line, against a model that lays one dab at a time, and packed marks against plain ones, bit for bit. The proofs' plain loop uses the same three steps, so it would share their mistakes.
