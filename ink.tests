@@ -315,6 +315,50 @@ test "a caller that never waits still hears of a cancel" {
   }
 }
 
+// Far more than a caller can make in the millisecond for which a task may keep its thread.
+const many_polls = 100_000
+
+type Poll = push | receive
+
+fn keep_polling(poll: Poll) {
+  var frame = Frame {}
+  for _ in 0..many_polls {
+    match poll {
+      :push => push(lift) catch :full {}
+      :receive => _ = receive(edit frame)
+    }
+  }
+}
+
+fn let_others_run() {
+  for _ in 0..5 { _ = tasks.sleep(0s) }
+}
+
+test "a loop that only polls ends when another task cancels it" {
+  poll = each(Poll.all)
+  with Ink = new(tiny) {
+    expect tasks.cancel_when(() => keep_polling(poll), let_others_run) fails :by_sibling
+  }
+}
+
+test "a loop that only polls gets its marks from stages that share its thread" {
+  line = List.filled_by(3, n => touch(n * 10, 0))
+  with Ink = new(tiny) {
+    beside_stages(() => {
+      var frame = Frame {}, marks = List<Mark>(), pushed = 0
+      for _ in 0..many_polls {
+        expect receive(edit frame)
+        marks.extend(frame.permanent)
+        if marks.size == line.size { break }
+        push(line.get(pushed) else continue) catch :full { continue }
+        pushed += 1
+      }
+
+      expect marks == plain.marks(Brush {}, line)
+    })
+  }
+}
+
 fn only_reading(get: readonly fn() -> Stats) -> Stats { get() }
 
 test "the stats are up to date after each push, and can be read where nothing may be changed" {
