@@ -54,7 +54,7 @@ fn draw() {
 | `close()` | Ends the input. Accepted samples still get their marks. |
 | `stats()` | Returns the hits, the misses and the current lookahead. |
 
-Without a timeout, `push` and `receive` don't wait, so one event loop can call both. If your tablet goes quiet when the pen is still, push its last sample again, or the ink will stay ahead of the pen.
+Without a timeout, `push` and `receive` don't wait for room or for marks, so one event loop can call both. One that finds none lets the thread's other tasks run, at most once a millisecond, and fails if its caller has been canceled. If your tablet goes quiet when the pen is still, push its last sample again, or the ink will stay ahead of the pen.
 
 The demo draws a compass rose, with the ink that was taken back in red:
 

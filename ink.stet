@@ -150,7 +150,7 @@ fn push_after(first_refusal: Refusal, sample: Sample, timeout: Duration) {
     })
   }
 
-  if refusal == :full { workers.fail_if_canceled() }
+  if refusal == :full { workers.yield_or_fail() }
   if refusal is some(reason) { fail reason }
 }
 
@@ -169,7 +169,7 @@ pub fn receive(edit frame: Frame, timeout: Duration = 0s) -> Bool fails CancelRe
   if is_open is some(answer) { return answer }
 
   // A cancel stops the stages too, so a loop that only polls would otherwise never end.
-  workers.fail_if_canceled()
+  workers.yield_or_fail()
   after_delivery(Canvas.deliver(edit frame))
 }
 

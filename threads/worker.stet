@@ -55,8 +55,7 @@ pub fn run<S: Step>(step: S, key: Notify, turn: nonblocking fn(edit Worker<S>) -
     fails CancelReason {
   var worker = Worker.new(step), waiter = Waiter.new(key), next = Next.carry_on
   while next is not :stop {
-    // The yield is for an app that runs other tasks on this thread.
-    if not tasks.yield_now() { fail_if_canceled() }
+    yield_or_fail()
     key.watch(watch => {
       next = turn(edit worker)
       waiter.note_batch(worker.inbox.real_count())
@@ -72,6 +71,8 @@ pub fn run<S: Step>(step: S, key: Notify, turn: nonblocking fn(edit Worker<S>) -
   }
 }
 
-pub fn fail_if_canceled() fails CancelReason {
-  if tasks.cancel_reason() is some(reason) { fail reason }
+// Lets this thread's other tasks run if they're due a turn, and fails if the caller is canceled. A
+// cancel from another task or thread only arrives at a wait, which the yield counts as.
+pub fn yield_or_fail() fails CancelReason {
+  if not tasks.yield_now() and tasks.cancel_reason() is some(reason) { fail reason }
 }
