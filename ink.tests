@@ -303,6 +303,30 @@ test "a receive that has nothing ends at its timeout, and fails at its caller's 
   }
 }
 
+// Runs `app` beside a task that keeps the thread for a `slice` whenever it gets a turn, as an app's
+// long computations do.
+fn beside_busy_task<E>(slice: Duration, app: fn() fails E) {
+  tasks.cancel_when(app, () => {
+    while tasks.sleep(0s) is :woke { sim.block_core(slice) }
+  })
+}
+
+fn time_taken<E>(call: fn() fails E) -> Duration {
+  start = Clock.monotonic()
+  call()
+  Clock.monotonic() - start
+}
+
+test "a receive after a burst ends soon after its timeout, even beside a busy task" {
+  var frame = Frame {}
+  with Ink = new() {
+    beside_stages(() => {
+      _ = frame_after(List.filled(flood_size, lift))
+      beside_busy_task(1ms, () => { expect time_taken(() => _ = receive(edit frame, 2ms)) <= 8ms })
+    })
+  }
+}
+
 test "a caller that never waits still hears of a cancel" {
   var frame = Frame {}
   with Ink = new(tiny) {
