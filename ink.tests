@@ -327,6 +327,53 @@ test "a receive after a burst ends soon after its timeout, even beside a busy ta
   }
 }
 
+type Milliseconds = u8 where 1 <= it <= 20
+type Burst = u8 where 1 <= it <= 3 * flood_size
+
+// What a busy task may add to a wait: a few of its turns, and the clock's rounding.
+fn allowance(slice: Duration) -> Duration { slice * 5 + 2ms }
+
+test "a call that gets nothing ends at its timeout, give or take a few turns of a busy task" (
+  burst: Burst,
+  timeout_ms: Milliseconds,
+  slice_ms: Milliseconds,
+) {
+  (timeout, slice) = (1ms * timeout_ms, 1ms * slice_ms)
+  latest = timeout + allowance(slice)
+  var frame = Frame {}
+  with Ink = new(Settings { reserved_slots: burst }) {
+    beside_stages(() => {
+      _ = frame_after(List.filled(burst, lift))
+      beside_busy_task(slice, () => {
+        expect timeout <= time_taken(() => _ = receive(edit frame, timeout)) <= latest
+      })
+
+      // This fills all four queues.
+      for _ in 0..4 * Int(burst) { push(lift, forever) }
+      beside_busy_task(slice, () => {
+        expect timeout <= time_taken(() => { expect push(lift, timeout) fails :full }) <= latest
+      })
+    })
+  }
+}
+
+test "a sample is drawn within a few turns of a busy task, whatever came before it" (
+  bursts: List<Burst>,
+  slice_ms: Milliseconds,
+) {
+  slice = 1ms * slice_ms
+  var frame = Frame {}
+  with Ink = new() {
+    beside_stages(() => beside_busy_task(slice, () => {
+      for burst in bursts {
+        for _ in 0..burst { push(lift) }
+        delay = time_taken(() => _ = receive(edit frame, forever))
+        expect frame.permanent.size == burst and delay <= allowance(slice)
+      }
+    }))
+  }
+}
+
 test "a caller that never waits still hears of a cancel" {
   var frame = Frame {}
   with Ink = new(tiny) {
