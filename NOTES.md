@@ -18,7 +18,7 @@
 - A guess carries on at the rate of the last two samples, in position and in pressure. Nothing is guessed before a stroke's second sample, and a lift is never guessed.
 - The lookahead starts at `max_guesses`. A miss that follows a miss halves it, and a hit that follows a hit adds one. It carries over between strokes.
 - The stats count each sample that could have been guessed as a hit or a miss, even in a burst that came before any stage saw the guess. So they don't depend on the threads' timing.
-- Once a stage has taken 32 or more samples at a time, the next ones wait until they fill the first queue, or for about 0.1 ms. Under a test's simulated clock that's 1 ms. In such a flood, a call that has to wait spins for up to about 40 microseconds first.
+- Once a stage has taken 32 or more samples at a time, the next ones wait until they fill the first queue, or for about 0.1 ms. Under a test's simulated clock that's 1 ms. In such a flood, a call that has to wait spins first, on top of its timeout. That takes about 40 microseconds, or if its thread has a busy task, a millisecond and then the rest of that task's turn.
 - A pressure of 0 ends the stroke, and the smoothed line then runs on to within one dab's spacing of where the pen last touched. The lifted sample's position is ignored, and further ones make empty marks.
 - Pressure above the brush's `full_pressure` counts as full.
 - Pressing harder without moving grows a dot.

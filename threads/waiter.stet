@@ -13,6 +13,10 @@ pub const flood_size = 32
 // many more, and a simulated test takes thousands of extra waits for a hang.
 const max_looks = 150
 
+// A look takes far longer if the thread has a busy task, since that gets a turn at each. Deadlines
+// are rounded up to a millisecond, so this can't replace the count.
+const max_spin_time = 1ms
+
 // The limits on how many waits go without a spin after one has come to nothing.
 const min_backoff = 16
 const max_backoff = 1024
@@ -39,16 +43,25 @@ pub fn Waiter.spin(edit self, watch: Watch) {
     return
   }
 
-  // Waiting for no time lets in wakes from other threads, and lets this one's other tasks run.
+  if tasks.limit_waits(max_spin_time, () => look_for_wake(watch)) {
+    @backoff = max(@backoff - 1, 0)
+  } else {
+    @skips_left = @backoff
+    @backoff = min(2 * @backoff + min_backoff, max_backoff)
+  }
+}
+
+// Waiting for no time lets in wakes from other threads, and lets this one's other tasks run.
+fn look_for_wake(watch: Watch) -> Bool {
   for _ in 0..max_looks {
-    if watch.wait(0s) is :woke | :canceled {
-      @backoff = max(@backoff - 1, 0)
-      return
+    match watch.wait(0s) {
+      :woke => return true
+      :canceled => return false
+      else => {}
     }
   }
 
-  @skips_left = @backoff
-  @backoff = min(2 * @backoff + min_backoff, max_backoff)
+  false
 }
 
 // Waits until the test passes, the time runs out or the task is canceled. This is for a copy of a
