@@ -69,6 +69,18 @@ test "ink runs ahead of the pen, and is taken back when the pen turns" {
   }
 }
 
+test "a receive that finds nothing new keeps the ink ahead of the pen, and repeats no other" {
+  with Ink = new() {
+    beside_stages(() => {
+      var frame = frame_after([touch(0, 0), touch(10, 0)])
+      ahead = frame.temporary
+      expect frame.permanent.size == 2 and ahead.size == 4
+      expect receive(edit frame, each(0s, 1s))
+      expect frame == Frame { temporary: ahead }
+    })
+  }
+}
+
 test "five threads draw what one would have, whatever their order" {
   drawn = plain.perform([:coast(5), :steer(-3, 8), :coast(2), :hop, :press(9), :coast(3)])
   expected = plain.marks(Brush {}, drawn)
@@ -186,13 +198,16 @@ test "the end of a flood is drawn without waiting for more" {
 
 // No close or later sample comes to make up for a wake that was missed.
 test "every mark and every guess arrives while the pen rests" (
+  brush: Brush,
+  guesses: plain.Steps,
   reserved: FewSlots,
   spare: FewSlots,
   count: plain.Steps,
 ) {
-  line = List.filled_by(count + 6, n => touch(n * 10, 0))
-  expected = plain.marks(Brush {}, line)
-  with Ink = new(Settings { reserved_slots: reserved, guess_slots: spare }) {
+  line = List.filled_by(count + 2 + guesses, n => touch(n * 10, 0))
+  expected = plain.marks(brush, line)
+  settings = Settings { brush, max_guesses: guesses, reserved_slots: reserved, guess_slots: spare }
+  with Ink = new(settings) {
     simulate(only: [], () => cores.each(5, core => match core {
       0 => {
         var frame = Frame {}, marks = List<Mark>()
