@@ -15,7 +15,7 @@ import ./brush/width { Nib, Widener }
 import ./ink { Pipeline, Settings }
 import ./model/station as stations { Sink, Station, passes_on, sink_of }
 import ./sample { Sample }
-import ./speculation/score { Score }
+import ./speculation/score
 import ./threads/inlet { Inlet }
 import ./threads/link { Link }
 import ./threads/outlet { Frame, Outlet }
@@ -90,7 +90,7 @@ pub fn System.new(settings: Settings) -> System {
 
 // Returns whether the sample was accepted.
 pub fn System.push(edit self, sample: Sample) -> Bool {
-  claim never panics except [Score.record]
+  claim never panics except [score.add_to_count]
 
   // A sample is refused only after a close, or if real samples fill every reserved slot.
   claim result == (not @pen.is_closed and (old @pen).backlog() < @settings.reserved_slots)
@@ -110,7 +110,7 @@ pub fn System.close(edit self) {
 }
 
 pub fn System.step_smoothing(edit self) {
-  claim never panics except [Score.record]
+  claim never panics except [score.add_to_count]
 
   if @smoothing.has_stopped() { return }
   match @smoothing.call {

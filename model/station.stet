@@ -7,7 +7,7 @@ import ../brush/stamping
 import ../brush/step { Step, outputs, outputs_of_first }
 import ../speculation/batch { Batch, Story }
 import ../speculation/queue { Slots }
-import ../speculation/score { Score }
+import ../speculation/score
 import ../threads/inlet { Inlet }
 import ../threads/link { Link, Supply }
 import ../threads/wake { Wake }
@@ -83,7 +83,7 @@ pub fn turn_from_link<S: Step>(edit station: Station<S>, free: Slots, edit sourc
 pub fn turn_from_pen(edit station: Station<Smoother>, free: Slots, edit pen: Inlet) {
   proved require identical(station.heard(), pen.queue.taken) and station.held.is_empty()
 
-  claim never panics except [Score.record]
+  claim never panics except [score.add_to_count]
   claim identical(station.heard(), pen.queue.taken)
   claim station.has_turned(old station, free, (old pen).backlog(), pen.is_closed)
   claim pen.backlog() == (old pen).backlog() - station.held.real_count()

@@ -95,15 +95,18 @@ fn Score.record(edit self, verdict: Verdict, count: Size) {
   @last_verdict = verdict
   match verdict {
     :hit => {
-      @stats.hits += count
+      @stats.hits = add_to_count(@stats.hits, count)
       @stats.lookahead = u8(min(Int(@stats.lookahead) + repeats, Int(@max_guesses)))
     }
     :miss => {
-      @stats.misses += count
+      @stats.misses = add_to_count(@stats.misses, count)
       @stats.lookahead = u8(max(Int(@stats.lookahead) >> min(repeats, 8), 1))
     }
   }
 }
+
+// This panics past 2^56. It's a function so that the claims about panics can let off just that.
+fn add_to_count(total: Size, more: Size) -> Size { total + more }
 
 // Whether this is what the earlier score becomes when the samples are scored one at a time.
 pub spec fn Score.follows(self, earlier: Score, samples: [Sample]) -> Bool {
