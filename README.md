@@ -85,7 +85,7 @@ bench/main.stet compares guessing with no guessing, for steady and shaky hands.
 proved.stet joins the real inlet, workers, queues and outlet. For any settings, and any order in which the threads make their locked calls:
 - **The permanent marks are those with guessing turned off.** So far, they're always the first marks of a plain loop over the accepted samples. When there are no more frames, none is missing.
 - **An accepted sample is kept, and a refused one changes nothing.** A sample is refused only after a close, or if real samples fill the first queue's reserved slots.
-- **No confirm comes without an open guess, and no batch finds its queue too full.** These are still checked at run time, but no push, turn, delivery or close can panic. The exceptions are 2^56 hits or misses, and the range of one square root in the brush.
+- **No confirm comes without an open guess, and no batch finds its queue too full.** These are still checked at run time, but no push, turn, delivery or close can panic. The one exception is a count of 2^56 hits or misses.
 
 Of the parts:
 - **The guesser** confirms an open guess exactly when it, and each open guess before it, equals its real sample. At the first that doesn't, it drops them all. A sample that confirms a guess is a hit, and one that squashes it is a miss. A second miss in a row halves the lookahead, down to 1. With guessing on, the stats are those of the accepted samples, however they came in bursts.
@@ -94,7 +94,7 @@ Of the parts:
 - **Each queue** gives its reserved slots only to confirms and real items, offers every one that's free, and doesn't lose, repeat or reorder any item.
 - **A frame** has each new permanent mark once. Its temporary marks are just the guesses that are still open, with none left from an earlier frame, and none after the last batch.
 - **`push`** gets its sample accepted at most once however long it waits, and has done so if it succeeds.
-- **The brush's steps** don't allocate or panic, apart from that square root, which is checked at run time.
+- **The brush's steps** don't allocate or panic.
 
 ## What's only tested
 The joined proof stops at the locked calls, and says what's right, not that it ever happens. These are tested:

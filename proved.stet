@@ -2,7 +2,7 @@
 // threads could make their locked calls. Each method here is one such call, on the real parts.
 //
 // No call panics, so no confirm comes without an open guess, and no batch finds its queue too full.
-// The exceptions are a count of 2^56 hits or misses, and the range of the brush's square root.
+// The one exception is a count of 2^56 hits or misses.
 //
 // This file is only here for its proofs. What it leaves out is the code that makes those calls,
 // which is the ports in ink.stet, the loop in `workers.run`, and all the sleeping and waking.
@@ -138,7 +138,7 @@ pub fn System.step_width(edit self) {
 }
 
 pub fn System.step_stamping(edit self) {
-  claim never panics except [stamping.distance]
+  claim never panics
 
   if @stamping.has_stopped() { return }
   match @stamping.call {

@@ -115,7 +115,7 @@ pub Stamper is Step {
   Output = Mark
 
   fn advance(self, input: Nib) -> (Stamper, Mark) {
-    claim never panics except [distance]
+    claim never panics
     claim never allocates
 
     match input.phase {
@@ -150,8 +150,13 @@ fn Stamper.draw_to(self, end: Disc) -> (Stamper, Mark) {
 
 // A change of width counts as travel, so that a dot grows when the pen presses without moving.
 fn distance(start: Disc, end: Disc) -> Length {
+  claim never panics
+
   x = F64(end.x - start.x)
   y = F64(end.y - start.y)
   growth = F64(end.diameter - start.diameter)
-  (x * x + y * y + growth * growth).sqrt().to_int(0, 1 << 41) else panic("a disc is off the tablet")
+  prove x.abs() <= 1.1e12 and y.abs() <= 1.1e12 and growth.abs() <= 1.7e7
+  length = (x * x + y * y + growth * growth).sqrt()
+  prove 0.0 <= length <= 2e12
+  length.to_int(0, 1 << 41) else panic("a disc is off the tablet")
 }

@@ -3,7 +3,6 @@
 // earlier step, and holds on to what it sends until a later one.
 
 import ../brush/smoothing { Smoother }
-import ../brush/stamping
 import ../brush/step { Step, outputs, outputs_of_first }
 import ../speculation/batch { Batch, Story }
 import ../speculation/queue { Slots }
@@ -67,7 +66,7 @@ pub spec fn Station.has_turned(
 pub fn turn_from_link<S: Step>(edit station: Station<S>, free: Slots, edit source: Link<S.Input>) {
   proved require identical(station.heard(), source.queue.taken) and station.held.is_empty()
 
-  claim never panics except [stamping.distance]
+  claim never panics
   claim identical(station.heard(), source.queue.taken)
   claim station.has_turned(old station, free, (old source).backlog(), source.is_closed)
   claim source.backlog() == (old source).backlog() - station.held.real_count()
