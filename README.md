@@ -88,7 +88,7 @@ proved.stet joins the real inlet, workers, queues and outlet. For any settings, 
 - **No confirm comes without an open guess, and no batch finds its queue too full.** These are still checked at run time, but no push, turn, delivery or close can panic. The one exception is a count of 2^56 hits or misses.
 
 Of the parts:
-- **The guesser** confirms an open guess exactly when it, and each open guess before it, equals its real sample. At the first that doesn't, it drops them all. A sample that confirms a guess is a hit, and one that squashes it is a miss. A second miss in a row halves the lookahead, down to 1. With guessing on, the stats are those of the accepted samples, however they came in bursts.
+- **The guesser** confirms an open guess exactly when it, and each open guess before it, equals its real sample. At the first that doesn't, it drops them all. A sample that confirms a guess is a hit, and one that squashes it is a miss. A second miss in a row halves the lookahead, down to 1. With guessing on, the stats are those of the accepted samples, however they came in bursts, and with it off they stay at 0.
 - **Guesses are made and passed on.** Each carries on at the rate of the two samples before it. Until the close, a first stage that has caught up with the pen gets as many as the lookahead and its queue allow, unless the pen is lifted, has only just landed or would leave the tablet. After that, a guess is held back only for lack of room, or behind a real item.
 - **Each of the three stages** sends on just what its step would make of the same input without guessing, so a squashed guess leaves no trace. A turn moves as many real items as the next queue has room for, and stops only after the last batch.
 - **Each queue** gives its reserved slots only to confirms and real items, offers every one that's free, and doesn't lose, repeat or reorder any item.
@@ -102,5 +102,4 @@ The joined proof stops at the locked calls, and says what's right, not that it e
 - Locks, wake-ups, spinning, timeouts and closing, by simulation and on real threads. That includes that a failed `push` or `receive` has taken nothing, and that `receive` fills its frame only once.
 - That a caller which is stopped by a limit on its time or memory, just after a locked call, still wakes the stage that it gave work to.
 - That the whole screen shows the real samples and then the pen going straight on, and that guessing never costs a real sample a turn. Generated schedules stall each thread in turn.
-- That the stats stay at 0 with guessing off.
 - The shape of the line, against a model that lays one dab at a time, and packed marks against plain ones, bit for bit. The proofs' plain loop uses the same three steps, so it would share their mistakes.

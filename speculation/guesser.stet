@@ -27,7 +27,11 @@ pub fn Guesser.new(max_guesses: u8) -> Guesser {
 
 // What the stats will be once these samples have been judged.
 pub fn Guesser.stats_after(self, samples: [Sample]) -> Stats {
-  claim if @score.max_guesses > 0 { tally_of(@score).after_all(samples).shows(result) }
+  claim if @score.max_guesses > 0 {
+    tally_of(@score).after_all(samples).shows(result)
+  } else {
+    result == Stats { lookahead: 0 }
+  }
 
   var later = @score
   later.add(samples)

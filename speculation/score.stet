@@ -18,6 +18,7 @@ pub type Score {
   pub readonly stats: Stats,
 }
   claim min(@max_guesses, 1) <= @stats.lookahead <= @max_guesses
+  claim if @max_guesses == 0 { @stats == Stats { lookahead: 0 } }
 
 pub fn Score.new(max_guesses: u8) -> Score {
   Score { max_guesses, stats: Stats { lookahead: max_guesses } }

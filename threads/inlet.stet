@@ -204,7 +204,11 @@ pub fn Inlet.attach(edit self) -> Notify fails AlreadyStarted {
 }
 
 pub fn Inlet.stats(self) -> Stats {
-  claim if @max_guesses() > 0 { tally_for(@max_guesses(), @accepted).shows(result) }
+  claim if @max_guesses() > 0 {
+    tally_for(@max_guesses(), @accepted).shows(result)
+  } else {
+    result == Stats { lookahead: 0 }
+  }
 
   proof tally_carries_on(@max_guesses(), @queue.sent.real(), @unjudged)
   @guesser.stats_after(@unjudged)
