@@ -94,7 +94,7 @@ Of the parts:
 - **Each queue** gives its reserved slots only to confirms and real items, offers every one that's free, and doesn't lose, repeat or reorder any item.
 - **A frame** has each new permanent mark once. Its temporary marks are just the guesses that are still open, with none left from an earlier frame, and none after the last batch.
 - **`push`** gets its sample accepted at most once however long it waits, and has done so if it succeeds.
-- **The brush's steps** don't allocate or panic.
+- **The brush's steps** don't allocate or panic, and a mark unpacks to the numbers that were packed into it.
 
 ## What's only tested
 The joined proof stops at the locked calls, and says what's right, not that it ever happens. These are tested:
@@ -102,4 +102,4 @@ The joined proof stops at the locked calls, and says what's right, not that it e
 - Locks, wake-ups, spinning, timeouts and closing, by simulation and on real threads. That includes that a failed `push` or `receive` has taken nothing, and that `receive` fills its frame only once.
 - That a caller which is stopped by a limit on its time or memory, just after a locked call, still wakes the stage that it gave work to.
 - That the whole screen shows the real samples and then the pen going straight on, and that guessing never costs a real sample a turn. Generated schedules stall each thread in turn.
-- The shape of the line, against a model that lays one dab at a time, and packed marks against plain ones, bit for bit. The proofs' plain loop uses the same three steps, so it would share their mistakes.
+- The shape of the line, against a model that lays one dab at a time, and a packed mark's dabs against a plain one's, bit for bit. The proofs' plain loop uses the same three steps, so it would share their mistakes.

@@ -37,6 +37,16 @@ inline fn new_mark(
   first_offset: Gap,
   dab_count: Size,
 ) -> Mark {
+  // Packing loses nothing.
+  claim result.dab_count == dab_count
+  claim identical(result.unpack(), Row {
+    start: in_units(start.x, start.y, start.diameter),
+    change: in_units(end.x - start.x, end.y - start.y, end.diameter - start.diameter),
+    length: F64(max(length, 1)),
+    first_offset: F64(first_offset),
+    gap: F64(gap_between(start.diameter, end.diameter, spacing)),
+  })
+
   Mark {
     start_x_and_diameter: Packed(start.x, start.diameter),
     start_y_and_spacing: Packed(start.y, spacing),

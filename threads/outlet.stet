@@ -33,7 +33,7 @@ pub port type Outlet {
   claim identical(@delivered + @marks.real, @heard.real())
   claim identical(@marks.guesses[..], @temporary())
 
-  // An app that waits for a change isn't left waiting while there's a permanent mark for it.
+  // While there's a permanent mark for the app, the outlet is ready to deliver.
   claim @is_changed or @marks.real.is_empty()
   claim @marks.real.size <= @capacity.real
 
@@ -78,6 +78,9 @@ pub fn Outlet.send(edit self, edit batch: Batch<Mark>, is_last: Bool) -> Wake {
 
   claim identical(@heard, (old @heard).after(old batch)) and batch.is_empty()
   claim @is_closed == is_last and @is_ready()
+
+  // An app that has found nothing may be asleep, so the caller is told to wake it.
+  claim if not (old self).is_ready() { result == some(@receiver.key) }
 
   @heard = proof_only(@heard.after(batch))
   _ = @marks.append(edit batch, open: 0)
