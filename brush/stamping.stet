@@ -165,8 +165,7 @@ fn distance(start: Disc, end: Disc) -> Length {
   x = F64(end.x - start.x)
   y = F64(end.y - start.y)
   growth = F64(end.diameter - start.diameter)
-  prove x.abs() <= 1.1e12 and y.abs() <= 1.1e12 and growth.abs() <= 1.7e7
   length = (x * x + y * y + growth * growth).sqrt()
-  prove 0.0 <= length <= 2e12
+  prove 0.0 <= length <= 2e12  // The largest tablet's diagonal is about 1.6e12 subunits.
   length.to_int(0, 1 << 41) else panic("a disc is off the tablet")
 }

@@ -77,6 +77,8 @@ pub fn Stage.process(
     })
 
     invariant outbox.real_count() == confirmed and outbox.guesses.is_empty()
+
+    // Confirms are passed on until the guesses that were sent run out, and real items follow.
     invariant outbox.confirms + @forwarded == old @forwarded
     invariant outbox.real.is_empty() or (@forwarded == 0 and outbox.confirms == old @forwarded)
 

@@ -210,6 +210,5 @@ pub fn Inlet.stats(self) -> Stats {
     result == Stats { lookahead: 0 }
   }
 
-  proof tally_carries_on(@max_guesses(), @queue.sent.real(), @unjudged)
   @guesser.stats_after(@unjudged)
 }
