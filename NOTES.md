@@ -3,8 +3,10 @@
 ## Open questions
 - Must a guess match a sample's pressure, or only its position? The spec speaks of guessed "positions" that match "real integer samples". We compare the whole sample, since pressure sets the width, and the permanent marks would otherwise change. So a tablet with noisy pressure gets few confirmations. It still gets temporary marks.
 - Should guessing stop altogether after enough misses? The spec says that it "shortens". We never go below one guess, since that guess is how we learn that the pen is predictable again.
+- Do misses count as "repeated" if there's a hit between each two? We only count misses in a row. So a pen that misses on every other sample keeps its full lookahead, though most of its temporary marks are wrong. The alternative is to go by the share of recent misses.
 - May the default `reserved_slots` be larger than 256? At 4,096, five threads on four cores draw a flood two or three times as fast. We kept 256, since it decides when a push is refused, and how far the ink can fall behind.
 - Does rule 5 have to hold for a `receive` whose own caller is stopped by a limit? We take it that the marks were delivered, since keeping them would need the app to acknowledge each frame.
+- Should the other calls fail when just one stage is canceled or stopped? Now only that stage's `work` fails. If the app catches that and carries on, samples are accepted but never drawn, and a `receive` with no time limit waits forever, even after a close. The alternative is a new kind of failure from `push` and `receive`, which their callers would have to handle.
 
 ## Rules that must always hold
 1. My finished drawing is exactly what I'd have got with guessing turned off.
@@ -24,4 +26,4 @@
 - Pressing harder without moving grows a dot.
 - Closing removes the temporary marks, but doesn't lift the pen.
 - Each stage of a pipeline can be started once. After a close or a cancel, make a new pipeline, as you must to change the brush.
-- A caller that's stopped by a limit on its time or memory leaves the pipeline working. But a stopped `push` may have been accepted, and the marks that a stopped `receive` had taken go with its frame.
+- A `push` or `receive` that's stopped by a limit on its time or memory leaves the pipeline working. But a stopped `push` may have been accepted, and the marks that a stopped `receive` had taken go with its frame.

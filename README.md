@@ -100,6 +100,7 @@ Of the parts:
 The joined proof stops at the locked calls, and says what's right, not that it ever happens. These are tested:
 - That `work` and the ports in ink.stet connect the parts as proved.stet does, and that a stage's loop takes turns until the last.
 - Locks, wake-ups, spinning, timeouts and closing, by simulation and on real threads. That includes that a failed `push` or `receive` has taken nothing, and that `receive` fills its frame only once.
+- That a caller which only polls hears of a cancel, and that a busy task on the same thread delays a timeout or a sample by only a few of its turns.
 - That a caller which is stopped by a limit on its time or memory, just after a locked call, still wakes the stage that it gave work to.
 - That the whole screen shows the real samples and then the pen going straight on, and that guessing never costs a real sample a turn. Generated schedules stall each thread in turn.
 - The shape of the line, against a model that lays one dab at a time, and a packed mark's dabs against a plain one's, bit for bit. The proofs' plain loop uses the same three steps, so it would share their mistakes.
