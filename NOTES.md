@@ -1,11 +1,6 @@
 # Notes
 
 ## Open questions
-- Must a guess match a sample's pressure, or only its position? The spec speaks of guessed "positions" that match "real integer samples". We compare the whole sample, since pressure sets the width, and the permanent marks would otherwise change. So a tablet with noisy pressure gets few confirmations. It still gets temporary marks.
-- Should guessing stop altogether after enough misses? The spec says that it "shortens". We never go below one guess, since that guess is how we learn that the pen is predictable again.
-- Do misses count as "repeated" if there's a hit between each two? We only count misses in a row. So a pen that misses on every other sample keeps its full lookahead, though most of its temporary marks are wrong. The alternative is to go by the share of recent misses.
-- May the default `reserved_slots` be larger than 256? At 4,096, five threads on four cores draw a flood two or three times as fast. We kept 256, since it decides when a push is refused, and how far the ink can fall behind.
-- Does rule 5 have to hold for a `receive` whose own caller is stopped by a limit? We take it that the marks were delivered, since keeping them would need the app to acknowledge each frame.
 - Should the other calls fail when just one stage is canceled or stopped? Now only that stage's `work` fails. If the app catches that and carries on, samples are accepted but never drawn, and a `receive` with no time limit waits forever, even after a close. The alternative is a new kind of failure from `push` and `receive`, which their callers would have to handle.
 
 ## Rules that must always hold
@@ -18,7 +13,11 @@
 
 ## Other rules that a user would notice
 - A guess carries on at the rate of the last two samples, in position and in pressure. Nothing is guessed before a stroke's second sample, and a lift is never guessed.
+- A guess has to match a sample's pressure as well as its position, since pressure sets the width. So a tablet with noisy pressure gets few confirmations. It still gets temporary marks.
 - The lookahead starts at `max_guesses`. A miss that follows a miss halves it, and a hit that follows a hit adds one. It carries over between strokes.
+- The lookahead never falls below 1 while guessing is on, since that guess is how we learn that the pen is predictable again.
+- Only misses in a row count as repeated. So a pen that misses on every other sample keeps its full lookahead.
+- The default `reserved_slots` is 256. It decides when a push is refused, and how far the ink can fall behind.
 - The stats count each sample that could have been guessed as a hit or a miss, even in a burst that came before any stage saw the guess. So they don't depend on the threads' timing.
 - Once a stage has taken 32 or more samples at a time, the next ones wait until they fill the first queue, or for about 0.1 ms. Under a test's simulated clock that's 1 ms. In such a flood, a call that has to wait spins first, on top of its timeout. That takes about 40 microseconds, or if its thread has a busy task, a millisecond and then the rest of that task's turn.
 - A pressure of 0 ends the stroke, and the smoothed line then runs on to within one dab's spacing of where the pen last touched. The lifted sample's position is ignored, and further ones make empty marks.
@@ -26,4 +25,4 @@
 - Pressing harder without moving grows a dot.
 - Closing removes the temporary marks, but doesn't lift the pen.
 - Each stage of a pipeline can be started once. After a close or a cancel, make a new pipeline, as you must to change the brush.
-- A `push` or `receive` that's stopped by a limit on its time or memory leaves the pipeline working. But a stopped `push` may have been accepted, and the marks that a stopped `receive` had taken go with its frame.
+- A `push` or `receive` that's stopped by a limit on its time or memory leaves the pipeline working. But a stopped `push` may have been accepted, and the marks that a stopped `receive` had taken count as delivered, though they go with its frame.

@@ -56,6 +56,8 @@ fn draw() {
 
 Without a timeout, `push` and `receive` don't wait for room or for marks, so one event loop can call both. One that finds none lets the thread's other tasks run, at most once a millisecond, and fails if its caller has been canceled. If your tablet goes quiet when the pen is still, push its last sample again, or the ink will stay ahead of the pen.
 
+If a limit on time or memory stops the caller of `receive`, the marks that it had taken count as delivered, and no later frame has them. So call `receive` outside such limits, and pass the frame to the work that needs one.
+
 The demo draws a compass rose, with the ink that was taken back in red:
 
     stet build demo/main.stet -o tmp/demo && tmp/demo > tmp/rose.svg
