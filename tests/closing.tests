@@ -1,0 +1,64 @@
+// Every caller that's waiting hears of a close, however many share a thread.
+
+import cores
+import ink { Frame, Ink, Settings, Stage }
+import sim
+import tasks
+import ./plain { lift }
+
+fn receive_all() {
+  var frame = Frame {}
+  while ink.receive(edit frame, forever) {}
+}
+
+fn close_after_a_second() {
+  _ = tasks.sleep(1s)
+  ink.close()
+}
+
+test "three pushes that wait on one thread all fail as soon as it's closed" {
+  sim.set_max_delay(0ms)
+  with Ink = ink.new(Settings { reserved_slots: 1 }) {
+    ink.push(lift)
+    start = Clock.monotonic()
+    _ = tasks.all(close_after_a_second, () => tasks.each_index(3, _ => {
+      expect ink.push(lift, forever) fails :closed
+    }))
+
+    expect Clock.monotonic() - start == 1s
+  }
+}
+
+test "two receivers that wait on one thread both end as soon as it's closed" {
+  sim.set_max_delay(0ms)
+  with Ink = ink.new() {
+    start = Clock.monotonic()
+    _ = tasks.all(
+      close_after_a_second,
+      () => tasks.each_index(2, _ => receive_all()),
+      () => tasks.each_index(3, n => ink.work(Stage.all[n])),
+    )
+
+    expect Clock.monotonic() - start == 1s
+  }
+}
+
+type Crowd = u8 where 1 <= it <= 5
+
+// Two threads each have a crowd of callers, and one of those threads closes. The stages start late,
+// so that the pushes have only the close to wake them.
+test "any number of waiting callers hear of a close" (pushers: Crowd, receivers: Crowd) {
+  with Ink = ink.new(Settings { reserved_slots: 1 }) {
+    ink.push(lift)
+    simulate(only: [], () => cores.each(2, core => {
+      _ = tasks.all(
+        () => if core == 0 { close_after_a_second() },
+        () => tasks.each_index(receivers, _ => receive_all()),
+        () => {
+          tasks.each_index(pushers, _ => { expect ink.push(lift, forever) fails :closed })
+          if core == 0 { tasks.each_index(3, n => ink.work(Stage.all[n])) }
+        },
+      )
+    }))
+  }
+}
