@@ -17,6 +17,7 @@ import ./speculation/score
 import ./threads/inlet { Inlet }
 import ./threads/link { Link }
 import ./threads/outlet { Outlet }
+import ./threads/stopped
 import ./threads/wake as wakes { Wake, wake }
 import ./threads/worker as workers { Next, Worker }
 
@@ -27,6 +28,7 @@ pub type Dab = stamping.Dab
 pub type Stats = score.Stats
 pub type Refusal = inlet.Refusal
 pub type AlreadyStarted = link.AlreadyStarted
+pub type StageStopped = stopped.StageStopped
 
 pub type Brush = brushes.Brush
 pub type Strength = smoothing.Strength
@@ -47,7 +49,7 @@ pub data Settings {
   guess_slots: SlotCount = 64,
 }
 
-pub type Stage = smoothing | width | stamping
+pub type Stage = stopped.Stage
 
 pub port Ink {}
 
@@ -122,8 +124,8 @@ fn stamping_turn(edit worker: Worker<Stamper>) -> Next {
 //
 // Slots are freed only while someone calls `receive`, so a thread that does both mustn't wait here
 // forever.
-pub inline fn push(sample: Sample, timeout: Duration = 0s) fails Refusal | CancelReason
-    uses Pen, tasks {
+pub inline fn push(sample: Sample, timeout: Duration = 0s)
+    fails Refusal | StageStopped | CancelReason uses Pen, tasks {
   // However long it waits, the sample is accepted at most once, and it has been if this succeeds.
   claim before Pen.push(offered) { offered == sample and not Pen.push returned :accepted(_) }
   claim if succeeds { Pen.push returned :accepted(_) }
@@ -156,7 +158,7 @@ fn push_after(first_refusal: Refusal, sample: Sample, timeout: Duration) {
 
 // Overwrites `frame` with what to draw now, after waiting up to `timeout` for something to change.
 // Returns false, with an empty frame, once the pipeline is closed and every mark has been received.
-pub fn receive(edit frame: Frame, timeout: Duration = 0s) -> Bool fails CancelReason
+pub fn receive(edit frame: Frame, timeout: Duration = 0s) -> Bool fails StageStopped | CancelReason
     uses Canvas, tasks {
   var is_open = Canvas.deliver_if_ready(edit frame).map(after_delivery)
   if is_open is none and timeout > 0s {
