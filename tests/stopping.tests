@@ -1,8 +1,9 @@
 // What an app sees when a stage has stopped.
 
+import cores
 import ink { AlreadyStarted, Brush, Frame, Ink, Mark, Sample, Settings, Stage, StageStopped, Stats }
 import sim
-import tasks { CancelReason, Notify }
+import tasks { CancelReason, Limits, Notify, StopReport }
 import ./plain { touch }
 
 fn line(count: Size) -> List<Sample> { List.filled_by(count, n => touch(n * 10, 0)) }
@@ -145,5 +146,121 @@ test "a stage that starts late, or is started twice, hasn't stopped" {
     expect ink.receive(edit frame)
     expect frame == Frame { permanent: line_marks(4) }
     expect not ink.receive(edit frame)
+  }
+}
+
+// The rest of this file stops any of the stages, in any way and at any moment.
+type Milliseconds = u8 where it <= 6
+type Few = u8 where 1 <= it <= 3
+type Cause = cancel | deadline | limit
+data Fate { start: Milliseconds, stop: (Cause, Milliseconds)? }
+
+// What the threads saw.
+locked port Seen = Sightings { note_stop, note_accepted, note_marks, note_report, all }
+
+type Sightings {
+  stopped: List<Stage> = [],
+  accepted: Size = 0,
+  marks: List<Mark> = [],
+  reports: List<Stage?> = [],  // How each receiver ended, with none for false.
+}
+
+fn Sightings.note_stop(edit self, stage: Stage) { @stopped.push(stage) }
+
+fn Sightings.note_accepted(edit self) { @accepted += 1 }
+
+fn Sightings.note_marks(edit self, marks: [Mark]) { @marks.extend(marks) }
+
+fn Sightings.note_report(edit self, report: Stage?) { @reports.push(report) }
+
+fn Sightings.all(self) -> Sightings { self }
+
+fn meet_fate(stage: Stage, fate: Fate) {
+  _ = tasks.sleep(1ms * fate.start)
+  (cause, after) = fate.stop else return ink.work(stage)
+  match cause {
+    :cancel => tasks.cancel_when(() => ink.work(stage), () => _ = tasks.sleep(1ms * after))
+    :deadline => tasks.limit_waits(1ms * after, () => ink.work(stage))
+    :limit => work_until_out_of_memory(stage, 1ms * after)
+  } catch _ {
+    Seen.note_stop(stage)
+  }
+}
+
+fn work_until_out_of_memory(stage: Stage, time: Duration) {
+  memory = 1 << 20
+  sim.allow_panics(3)
+  tasks.isolated(
+    limits: Limits { memory },
+    () => tasks.cancel_when(
+      () => ink.work(stage),
+      () => {
+        if tasks.sleep(time) is :woke { expect List.filled(8 * memory, u8(0)).is_empty() }
+      },
+    ),
+  )
+}
+
+// The samples are all alike, so it doesn't matter which pusher comes first.
+const dot = touch(5, 5)
+
+fn push_until_refused(count: Size) {
+  for _ in 0..count {
+    _ = tasks.sleep(1ms * Sim.below(2))
+    ink.push(dot, forever) catch StageStopped(_) { return }
+    Seen.note_accepted()
+  }
+}
+
+fn receive_to_the_end() {
+  var frame = Frame {}
+  loop {
+    is_open = ink.receive(edit frame, forever) catch StageStopped(failure) {
+      return Seen.note_report(failure.stage)
+    }
+
+    if not is_open { return Seen.note_report(none) }
+    Seen.note_marks(frame.permanent)
+    _ = tasks.sleep(1ms * Sim.below(3))
+  }
+}
+
+test "however stages stop, every call ends, and no sample is lost without a word" (
+  fates: [Fate; 3],
+  reserved: Few,
+  callers: Few,
+  count: plain.Steps,
+  wants_close: Bool,
+) {
+  closes = wants_close or fates.all(fate => fate.stop is none)
+  with Ink = ink.new(Settings { reserved_slots: reserved }), Seen = Sightings {} {
+    simulate(only: [], () => cores.each(5, core => match core {
+      0 => tasks.each_index(callers, _ => receive_to_the_end())
+      1 => {
+        tasks.each_index(callers, _ => push_until_refused(count))
+        if closes { ink.close() }
+      }
+      else => meet_fate(Stage.all[core - 2], fates[core - 2])
+    }))
+
+    Sightings { stopped, accepted, marks, reports } = Seen.all()
+    expected = plain.marks(Brush {}, List.filled(accepted, dot))
+    if stopped.is_empty() {
+      expect marks == expected and reports.all(report => report is none)
+    } else {
+      expect marks == expected.first_items(marks.size)
+      expect reports.all(report => report is some(stage) and stopped.has(stage))
+    }
+
+    ink.push(dot) catch failure {
+      match failure {
+        StageStopped(stop) => { expect not closes and stopped.has(stop.stage) }
+        else => { expect closes and failure is ink.Refusal.closed }
+      }
+
+      return
+    }
+
+    panic("a sample was accepted after the end")
   }
 }
