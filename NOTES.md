@@ -1,15 +1,17 @@
 # Notes
 
 ## Open questions
-- Should the other calls fail when just one stage is canceled or stopped? Now only that stage's `work` fails. If the app catches that and carries on, samples are accepted but never drawn, and a `receive` with no time limit waits forever, even after a close. The alternative is a new kind of failure from `push` and `receive`, which their callers would have to handle.
+None.
 
 ## Rules that must always hold
 1. My finished drawing is exactly what I'd have got with guessing turned off.
 2. A guess is confirmed only if it, and every guess before it, is just where my pen really went.
 3. Guesses never take the queue space that's reserved for my real pen.
 4. Ink from a wrong guess disappears as soon as the real sample's mark appears.
-5. No sample that was accepted is lost, drawn twice or drawn out of order, however slow a thread is.
+5. No sample that was accepted is lost, drawn twice or drawn out of order, however slow a thread is. If `receive` returns false, every accepted sample's mark has been delivered. If it reports a stopped stage, the permanent marks so far are the first marks of my drawing with guessing off, with none skipped or repeated.
 6. When the guesses keep missing, fewer are made.
+7. A stopped stage never leaves `push` or `receive` waiting for good, while the other stages run.
+8. Every caller that's waiting hears of a close, however many share a thread.
 
 ## Other rules that a user would notice
 - A guess carries on at the rate of the last two samples, in position and in pressure. Nothing is guessed before a stroke's second sample, and a lift is never guessed.
@@ -24,5 +26,8 @@
 - Pressure above the brush's `full_pressure` counts as full.
 - Pressing harder without moving grows a dot.
 - Closing removes the temporary marks, but doesn't lift the pen.
-- Each stage of a pipeline can be started once. After a close or a cancel, make a new pipeline, as you must to change the brush.
+- Each stage of a pipeline can be started once. After a close or a stop, make a new pipeline, as you must to change the brush.
+- If several stages stop, a failure may name any of them, and not always the same one. A caller that's canceled too may get either failure.
+- A stage that stops after a close is reported by `receive` even if every mark had got past it.
+- A `receive` that reports a stopped stage empties its frame, as one that returns false does.
 - A `push` or `receive` that's stopped by a limit on its time or memory leaves the pipeline working. But a stopped `push` may have been accepted, and the marks that a stopped `receive` had taken count as delivered, though they go with its frame.

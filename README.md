@@ -48,9 +48,9 @@ fn draw() {
 | Call | What it does |
 |-|-|
 | `new(settings)` | Makes a pipeline. `Settings` has the brush, the queues' sizes and `max_guesses`, where 0 turns guessing off. |
-| `work(stage)` | Runs one stage until the pipeline is closed. Your app starts the threads, and may use tasks instead. |
-| `push(sample, timeout)` | Adds a real sample. It fails, and changes nothing, if the pipeline is full or closed. |
-| `receive(edit frame, timeout)` | Gets the new permanent marks, one for each sample, and all the temporary ones. It returns false after the last. |
+| `work(stage)` | Runs one stage until the pipeline is closed, or another stage has stopped. Your app starts the threads, and may use tasks instead. |
+| `push(sample, timeout)` | Adds a real sample. It fails, and changes nothing, if the pipeline is full or closed, or a stage has stopped. |
+| `receive(edit frame, timeout)` | Gets the new permanent marks, one for each sample, and all the temporary ones. It returns false after the last, or fails then if a stage has stopped. |
 | `close()` | Ends the input. Accepted samples still get their marks. |
 | `stats()` | Returns the hits, the misses and the current lookahead. |
 
@@ -61,6 +61,15 @@ If a limit on time or memory stops the caller of `receive`, the marks that it ha
 The demo draws a compass rose, with the ink that was taken back in red:
 
     stet build demo/main.stet -o tmp/demo && tmp/demo > tmp/rose.svg
+
+## When a stage stops
+A stage has *stopped* if its `work` started, and then a cancel, a deadline or a limit on time or memory ended it before it had passed on its last batch. One that hasn't started is only slow, and a `work` that fails with `AlreadyStarted` stops nothing. A stop is for good, so make a new pipeline.
+- `push` takes nothing, and fails with `StageStopped`, whose `stage` says which. So does a push that's waiting for room. After a close, it still says closed.
+- Samples that had got past that stage still get their permanent marks, and the last frame has no temporary ones. After it, every `receive` fails with `StageStopped`, and none returns false.
+- The other stages' `work` calls return without failing, and need no close. As after a close, the later ones first pass on what they have, so keep calling `receive` until it fails.
+- `close` and `stats` work as usual.
+
+To tell which samples weren't drawn, keep each one whose `push` succeeded, in order, and count the permanent marks. Each sample has exactly one mark, even a lift. So if you've received n marks when `receive` fails, the first n samples were drawn, and the rest weren't. A new pipeline starts a new stroke at the first sample that you push to it.
 
 ## Speed
 bench/day.stet times a day's drawing, which is 30 million samples, for an app that reads every dab:

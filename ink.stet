@@ -97,14 +97,50 @@ pub fn new(settings: Settings = Settings {}) -> Pipeline uses tasks {
 
 // Runs one stage, and returns once the pipeline is closed and the stage has passed on all of its
 // work. Call it once for each stage, each in a thread or a task of its own.
+//
+// If a cancel, a deadline or a limit ends it before that, the stage has stopped for good. `push`
+// and `receive` then fail, and the other stages return once they've passed on what can still be
+// drawn.
 pub fn work(stage: Stage) fails AlreadyStarted | CancelReason
     uses Canvas, Chosen, Nibs, Pen, Points, tasks {
   brush = Chosen.chosen_brush()
-  match stage {
-    :smoothing => workers.run(brushes.smoother(brush), Pen.attach(), smoothing_turn)
-    :width => workers.run(brushes.widener(brush), Points.attach(), width_turn)
-    :stamping => workers.run(brushes.stamper(brush), Nibs.attach(), stamping_turn)
+  key = match stage {
+    :smoothing => Pen.attach()
+    :width => Points.attach()
+    :stamping => Nibs.attach()
   }
+
+  // This has to come straight after the locked call, or a limit could stop the caller in between.
+  _running = Running { stage }
+  match stage {
+    :smoothing => workers.run(brushes.smoother(brush), key, smoothing_turn)
+    :width => workers.run(brushes.widener(brush), key, width_turn)
+    :stamping => workers.run(brushes.stamper(brush), key, stamping_turn)
+  }
+}
+
+// A limit ends `work` without running any `catch`, but it does run a cleanup.
+unique type Running { stage: Stage } cleanup stop_if_unfinished(stage)
+
+// Cuts off the stages before this one, tells both ends, and sends an empty last batch in the
+// stage's place, so that the later ones finish as they would after a close. That comes last, since
+// the app mustn't take it for a close, and since a limit can make this start again at any point.
+fn stop_if_unfinished(stage: Stage) {
+  is_finished = match stage {
+    :smoothing => Points.has_last_batch()
+    :width => Nibs.has_last_batch()
+    :stamping => Canvas.has_last_batch()
+  }
+
+  if is_finished { return }
+  Pen.stop(stage)
+  if stage is :stamping { Points.abandon() }
+  Canvas.stop(stage)
+  wake(match stage {
+    :smoothing => Points.close()
+    :width => Nibs.close()
+    :stamping => Canvas.close()
+  })
 }
 
 fn smoothing_turn(edit worker: Worker<Smoother>) -> Next {
@@ -140,6 +176,7 @@ inline fn offer(sample: Sample) -> Refusal? {
       none
     }
     :refused(refusal) => refusal
+    :stopped(stage) => fail StageStopped { stage }
   }
 }
 
@@ -158,6 +195,7 @@ fn push_after(first_refusal: Refusal, sample: Sample, timeout: Duration) {
 
 // Overwrites `frame` with what to draw now, after waiting up to `timeout` for something to change.
 // Returns false, with an empty frame, once the pipeline is closed and every mark has been received.
+// If a stage has stopped, it fails instead, once the marks that got past it have been received.
 pub fn receive(edit frame: Frame, timeout: Duration = 0s) -> Bool fails StageStopped | CancelReason
     uses Canvas, tasks {
   var is_open = Canvas.deliver_if_ready(edit frame).map(after_delivery)

@@ -58,6 +58,10 @@ pub type System {
     capacity.real == @settings.reserved_slots and capacity.guesses == @settings.guess_slots
   }
 
+  // No stage stops in this model.
+  claim @pen.stopped is none and @canvas.stopped is none
+  claim not @points.is_abandoned and not @nibs.is_abandoned
+
   claim every method { @settings == old @settings }
   claim every method except [push] { @pen.accepted == old @pen.accepted }
   claim every method except [receive] { identical(@canvas.delivered, old @canvas.delivered) }
@@ -162,7 +166,7 @@ pub fn System.receive(edit self, edit frame: Frame) -> Bool {
   spec plain = plain_marks(old @settings.brush, old @pen.accepted)
   claim @canvas.delivered.size <= plain.size
   claim identical(@canvas.delivered[..], plain[..@canvas.delivered.size])
-  claim if not result {
+  claim if fails or not result {
     @is_finished()
       and @canvas.delivered.size == plain.size
       and @pen.is_closed

@@ -65,6 +65,7 @@ pub spec fn Station.has_turned(
 
 pub fn turn_from_link<S: Step>(edit station: Station<S>, free: Slots, edit source: Link<S.Input>) {
   proved require identical(station.heard(), source.queue.taken) and station.held.is_empty()
+  proved require not source.is_abandoned
 
   claim never panics
   claim identical(station.heard(), source.queue.taken)
@@ -73,6 +74,7 @@ pub fn turn_from_link<S: Step>(edit station: Station<S>, free: Slots, edit sourc
   claim if source.backlog() == 0 { identical(station.heard(), source.queue.sent) }
   claim identical(source.queue.sent, old source.queue.sent)
     and source.is_closed == old source.is_closed
+    and source.is_abandoned == old source.is_abandoned
   claim source.queue.capacity == old source.queue.capacity
   claim source.queue.free().guesses >= (old source.queue).free().guesses
 
@@ -81,12 +83,14 @@ pub fn turn_from_link<S: Step>(edit station: Station<S>, free: Slots, edit sourc
 
 pub fn turn_from_pen(edit station: Station<Smoother>, free: Slots, edit pen: Inlet) {
   proved require identical(station.heard(), pen.queue.taken) and station.held.is_empty()
+  proved require pen.stopped is none
 
   claim never panics except [score.add_to_count]
   claim identical(station.heard(), pen.queue.taken)
   claim station.has_turned(old station, free, (old pen).backlog(), pen.is_closed)
   claim pen.backlog() == (old pen).backlog() - station.held.real_count()
   claim pen.accepted == old pen.accepted and pen.is_closed == old pen.is_closed
+  claim pen.stopped == old pen.stopped
   claim pen.queue.capacity == old pen.queue.capacity
     and pen.max_guesses() == (old pen).max_guesses()
 

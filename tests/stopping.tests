@@ -156,16 +156,16 @@ type Cause = cancel | deadline | limit
 data Fate { start: Milliseconds, stop: (Cause, Milliseconds)? }
 
 // What the threads saw.
-locked port Seen = Sightings { note_stop, note_accepted, note_marks, note_report, all }
+locked port Seen = Sightings { note_return, note_accepted, note_marks, note_report, all }
 
 type Sightings {
-  stopped: List<Stage> = [],
+  returned: List<Stage> = [],
   accepted: Size = 0,
   marks: List<Mark> = [],
   reports: List<Stage?> = [],  // How each receiver ended, with none for false.
 }
 
-fn Sightings.note_stop(edit self, stage: Stage) { @stopped.push(stage) }
+fn Sightings.note_return(edit self, stage: Stage) { @returned.push(stage) }
 
 fn Sightings.note_accepted(edit self) { @accepted += 1 }
 
@@ -175,28 +175,31 @@ fn Sightings.note_report(edit self, report: Stage?) { @reports.push(report) }
 
 fn Sightings.all(self) -> Sightings { self }
 
-fn meet_fate(stage: Stage, fate: Fate) {
-  _ = tasks.sleep(1ms * fate.start)
-  (cause, after) = fate.stop else return ink.work(stage)
-  match cause {
-    :cancel => tasks.cancel_when(() => ink.work(stage), () => _ = tasks.sleep(1ms * after))
-    :deadline => tasks.limit_waits(1ms * after, () => ink.work(stage))
-    :limit => work_until_out_of_memory(stage, 1ms * after)
-  } catch _ {
-    Seen.note_stop(stage)
-  }
+// A limit may still stop the caller after this, but by then the stage has finished.
+fn work(stage: Stage) {
+  ink.work(stage)
+  Seen.note_return(stage)
 }
 
+fn meet_fate(stage: Stage, fate: Fate) {
+  _ = tasks.sleep(1ms * fate.start)
+  (cause, after) = fate.stop else return work(stage)
+  match cause {
+    :cancel => tasks.cancel_when(() => work(stage), () => _ = tasks.sleep(1ms * after))
+    :deadline => tasks.limit_waits(1ms * after, () => work(stage))
+    :limit => work_until_out_of_memory(stage, 1ms * after)
+  } catch _ {}
+}
+
+// The second task of a `cancel_when` starts first, so the stage has started before the limit comes.
 fn work_until_out_of_memory(stage: Stage, time: Duration) {
   memory = 1 << 20
   sim.allow_panics(3)
   tasks.isolated(
     limits: Limits { memory },
     () => tasks.cancel_when(
-      () => ink.work(stage),
-      () => {
-        if tasks.sleep(time) is :woke { expect List.filled(8 * memory, u8(0)).is_empty() }
-      },
+      () => if tasks.sleep(time) is :woke { expect List.filled(8 * memory, u8(0)).is_empty() },
+      () => work(stage) catch _ { panic("only the limit may end this stage early") },
     ),
   )
 }
@@ -243,7 +246,8 @@ test "however stages stop, every call ends, and no sample is lost without a word
       else => meet_fate(Stage.all[core - 2], fates[core - 2])
     }))
 
-    Sightings { stopped, accepted, marks, reports } = Seen.all()
+    Sightings { returned, accepted, marks, reports } = Seen.all()
+    stopped = Stage.all.filter(stage => not returned.has(stage))
     expected = plain.marks(Brush {}, List.filled(accepted, dot))
     if stopped.is_empty() {
       expect marks == expected and reports.all(report => report is none)

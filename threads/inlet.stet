@@ -5,6 +5,7 @@
 // Sharing that lock with a busy pen would slow both threads down several times. So in a flood, the
 // first stage stays away until the pen has filled the queue, or has gone quiet.
 
+import hint
 import tasks { Notify }
 import ../sample { Sample }
 import ../speculation/batch { Batch, Story }
@@ -12,6 +13,7 @@ import ../speculation/guesser { Guesser }
 import ../speculation/queue { Queue, Slots }
 import ../speculation/score { Stats, tally_carries_on, tally_for, tally_of }
 import ./link { AlreadyStarted, Supply }
+import ./stopped as stops { Stage }
 import ./waiter { Waiter, flood_size }
 import ./wake { Wake }
 
@@ -26,6 +28,7 @@ const max_unjudged = 256
 pub port type Inlet {
   room: Size,  // The reserved slots that are free, once the unjudged samples have theirs.
   pub readonly is_closed: Bool = false,
+  pub readonly stopped: Stage? = none,
   wake_at: Size,  // A push that leaves no more room than this wakes the receiver.
   unjudged: List<Sample> = [],
   pub readonly guesser: Guesser,
@@ -37,8 +40,10 @@ pub port type Inlet {
   flood_batches: Size = 0,  // This wraps around at `early_batch_period`.
   pub readonly accepted: ProofOnly<List<Sample>> = proof_only([]),
 }
-  // Every reserved slot that's free is on offer to the pen, however many guesses there are.
-  claim @room + @unjudged.size == @queue.free().real and @outbox.is_empty()
+  // Every reserved slot that's free is on offer to the pen, however many guesses there are. A stop
+  // takes them all away, which spares each push a test for one.
+  claim @unjudged.size <= @queue.free().real and @outbox.is_empty()
+  claim @room == if @stopped is none { @queue.free().real - @unjudged.size } else { 0 }
 
   // The confirms and real items that have been queued stand for just the samples that were
   // accepted, in their order. So a guess is confirmed only if it's what the pen really did.
@@ -53,6 +58,7 @@ pub port type Inlet {
   claim every method except [push] { @accepted == old @accepted }
   claim every method except [receive] { identical(@queue.taken, old @queue.taken) }
   claim every method except [close] { @is_closed == old @is_closed }
+  claim every method except [stop] { @stopped == old @stopped }
   claim every method {
     @queue.capacity == old @queue.capacity and @max_guesses() == (old self).max_guesses()
   }
@@ -77,6 +83,7 @@ Refusal is Shown {
 pub fn new(max_guesses: u8, capacity: Slots, sender: Notify, receiver: Notify) -> Inlet {
   claim result.accepted.size == 0 and result.queue.taken.items.size == 0 and not result.is_closed
   claim result.queue.capacity == capacity and result.max_guesses() == max_guesses
+  claim result.stopped is none
 
   Inlet {
     room: capacity.real,
@@ -88,13 +95,15 @@ pub fn new(max_guesses: u8, capacity: Slots, sender: Notify, receiver: Notify) -
   }
 }
 
-pub type Answer = accepted(Wake) | refused(Refusal)
+pub type Answer = accepted(Wake) | refused(Refusal) | stopped(Stage)
 
 pub fn Inlet.push(edit self, sample: Sample) -> Answer {
   // Only real samples can crowd a sample out. One that's accepted is kept, and one that's refused
   // changes nothing.
   claim if old @is_closed {
     result == :refused(:closed)
+  } else if old @stopped is some(stage) {
+    result == :stopped(stage)
   } else if (old self).backlog() == @queue.capacity.real {
     result == :refused(:full)
   } else {
@@ -108,7 +117,7 @@ pub fn Inlet.push(edit self, sample: Sample) -> Answer {
   }
 
   if @is_closed { return :refused(:closed) }
-  if @room == 0 { return :refused(:full) }
+  if @room == 0 { return @why_no_room() }
   @unjudged.push(sample)
   @accepted = proof_only(@accepted + [sample])
   @room -= 1
@@ -120,6 +129,12 @@ pub fn Inlet.push(edit self, sample: Sample) -> Answer {
 
   if @unjudged.size == max_unjudged { @judge() }
   :accepted(none)
+}
+
+// Keeping this out of `push` leaves that small enough to be inlined under its lock.
+fn Inlet.why_no_room(self) -> Answer {
+  hint.no_inline()
+  if @stopped is some(stage) { :stopped(stage) } else { :refused(:full) }
 }
 
 fn Inlet.judge(edit self) {
@@ -141,10 +156,10 @@ pub fn Inlet.receive(edit self, max_real: Size, edit inbox: Batch<Sample>) -> (S
   claim identical(@queue.taken, (old @queue.taken).after(inbox))
   claim inbox.confirms <= (old @queue.taken).open_count()
   claim inbox.real_count() == min(max_real, (old self).backlog())
-  claim (result.0 is :ended) == (@is_closed and @backlog() == 0)
+  claim (result.0 is :ended) == (@stopped is not none or (@is_closed and @backlog() == 0))
 
   // A stage that has caught up with the pen gets every guess that may be made, or as many as fit.
-  claim if @backlog() == 0 and not @is_closed {
+  claim if @backlog() == 0 and not @is_closed and @stopped is none {
     @queue.taken.open() == @guesser.open.items()
       and (not @guesser.has_more()
         or (inbox.guesses.size == @queue.capacity.guesses and result.0 is :more | :filling))
@@ -156,6 +171,7 @@ pub fn Inlet.receive(edit self, max_real: Size, edit inbox: Batch<Sample>) -> (S
   if not @is_closed { @send_guesses() }
   may_have_more_guesses = @queue.free().guesses == 0
   @queue.take_batch(max_real, edit inbox)
+  if @stopped is not none { return (:ended, none) }
   pen: Wake = if @room == 0 and max_real > 0 { @sender.key } else { none }
   @sender.note_batch(inbox.real_count())
   @room = @queue.free().real
@@ -189,6 +205,16 @@ pub fn Inlet.close(edit self) uses tasks {
   claim @is_closed
 
   @is_closed = true
+  @receiver.wake_all()
+  @sender.key.wake_all()
+}
+
+// Takes no more samples, and makes the first stage's next batch its last.
+pub fn Inlet.stop(edit self, stage: Stage) uses tasks {
+  claim @stopped == stage
+
+  @stopped = stage
+  @room = 0
   @receiver.wake_all()
   @sender.key.wake_all()
 }

@@ -13,11 +13,13 @@ pub port type Link<T: Plain> {
   is_sender_waiting: Bool = false,
   has_worker: Bool = false,
   pub readonly is_closed: Bool = false,
+  pub readonly is_abandoned: Bool = false,
 }
-  claim every method except [send] {
+  claim every method except [send, close] {
     identical(@queue.sent, old @queue.sent) and @is_closed == old @is_closed
   }
-  claim every method except [send, receive] { identical(@queue, old @queue) }
+  claim every method except [send, close, receive] { identical(@queue, old @queue) }
+  claim every method except [abandon] { @is_abandoned == old @is_abandoned }
   claim every method { @queue.capacity == old @queue.capacity }
 
 // How many confirms and real items are waiting.
@@ -28,7 +30,7 @@ pub type Supply =
   | more     // Something is still there, so the receiver won't be woken for it.
   | drained  // The receiver will be woken by whatever comes next.
   | filling  // The receiver will be woken when there's a lot, so it has to look again soon.
-  | ended    // That was the last batch.
+  | ended    // That was the last batch, or the last that's wanted.
 
 // Two workers for one stage would each get some of its input.
 pub data AlreadyStarted {}
@@ -39,7 +41,7 @@ AlreadyStarted is Shown {
 
 pub fn new<T: Plain>(capacity: Slots, sender: Notify, receiver: Notify) -> Link<T> {
   claim result.queue.sent.items.size == 0 and result.queue.taken.items.size == 0
-  claim result.queue.capacity == capacity and not result.is_closed
+  claim result.queue.capacity == capacity and not result.is_closed and not result.is_abandoned
 
   Link { queue: Queue.new(capacity), sender, receiver }
 }
@@ -74,18 +76,45 @@ pub fn Link.send(edit self, edit batch: Batch<T>, is_last: Bool) -> Wake {
   if was_empty { @receiver } else { none }
 }
 
+// Sends an empty last batch, for a sender that has stopped.
+pub fn Link.close(edit self) -> Wake {
+  require not @is_closed
+
+  claim @is_closed
+  claim identical(@queue.sent, old @queue.sent) and identical(@queue.taken, old @queue.taken)
+
+  var nothing = Batch<T> {}
+  @send(edit nothing, is_last: true)
+}
+
+pub fn Link.has_last_batch(self) -> Bool { @is_closed }
+
+// Makes the receiver's next batch its last, since a stage after it has stopped.
+pub fn Link.abandon(edit self) uses tasks {
+  claim @is_abandoned
+
+  @is_abandoned = true
+  @receiver.wake_all()
+}
+
 pub inline fn Link.receive(edit self, max_real: Size, edit inbox: Batch<T>) -> (Supply, Wake) {
   claim identical(@queue.taken, (old @queue.taken).after(inbox))
   claim inbox.confirms <= (old @queue.taken).open_count()
   claim inbox.real_count() == min(max_real, (old self).backlog())
   claim @queue.free().guesses >= (old @queue).free().guesses
-  claim (result.0 is :ended) == (@is_closed and @backlog() == 0)
+  claim (result.0 is :ended) == (@is_abandoned or (@is_closed and @backlog() == 0))
 
   // A receiver that has caught up has every guess too, and one that hasn't is told so.
-  claim if @backlog() == 0 { identical(@queue.taken, @queue.sent) } else { result.0 is :more }
+  claim if @backlog() == 0 {
+    identical(@queue.taken, @queue.sent)
+  } else {
+    @is_abandoned or result.0 is :more
+  }
 
   @queue.take_batch(max_real, edit inbox)
-  supply: Supply = if not @queue.is_empty() {
+  supply: Supply = if @is_abandoned {
+    :ended
+  } else if not @queue.is_empty() {
     :more
   } else if @is_closed {
     :ended

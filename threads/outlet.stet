@@ -5,6 +5,7 @@ import tasks { Notify }
 import ../brush/stamping { Mark }
 import ../speculation/batch { Batch, Story }
 import ../speculation/queue { Slots }
+import ./stopped as stops { Stage, StageStopped }
 import ./waiter { Waiter }
 import ./wake { Wake }
 
@@ -25,6 +26,7 @@ pub port type Outlet {
   is_sender_waiting: Bool = false,
   is_changed: Bool = false,
   pub readonly is_closed: Bool = false,
+  pub readonly stopped: Stage? = none,
   pub readonly heard: ProofOnly<Story<Mark>>,
   pub readonly delivered: ProofOnly<List<Mark>> = proof_only([]),  // Every frame's permanent marks.
 }
@@ -37,10 +39,11 @@ pub port type Outlet {
   claim @is_changed or @marks.real.is_empty()
   claim @marks.real.size <= @capacity.real
 
-  claim every method except [send] {
+  claim every method except [send, close] {
     identical(@heard, old @heard) and @is_closed == old @is_closed
   }
   claim every method except [deliver, deliver_if_ready] { identical(@delivered, old @delivered) }
+  claim every method except [stop] { @stopped == old @stopped }
   claim every method { @capacity == old @capacity }
 
 // The open guesses. After the last batch, nothing could ever settle them, so they're dropped.
@@ -60,6 +63,7 @@ pub spec fn Outlet.has_filled(self, frame: Frame, earlier: Outlet) -> Bool {
 
 pub fn new(capacity: Slots, sender: Notify, receiver: Notify) -> Outlet {
   claim result.heard.items.size == 0 and result.capacity == capacity and not result.is_closed
+  claim result.stopped is none
 
   Outlet { capacity, sender, receiver: Waiter.new(receiver), heard: proof_only(Story {}) }
 }
@@ -92,6 +96,25 @@ pub fn Outlet.send(edit self, edit batch: Batch<Mark>, is_last: Bool) -> Wake {
   if replace(edit @is_changed, true) { none } else { @receiver.key }
 }
 
+// Sends an empty last batch, for a sender that has stopped.
+pub fn Outlet.close(edit self) -> Wake {
+  require not @is_closed
+
+  claim @is_closed and identical(@heard, old @heard)
+
+  var nothing = Batch<Mark> {}
+  @send(edit nothing, is_last: true)
+}
+
+pub fn Outlet.has_last_batch(self) -> Bool { @is_closed }
+
+// Marks may still come from the stages after this one, so the app hears only after the last frame.
+pub fn Outlet.stop(edit self, stage: Stage) {
+  claim @stopped == stage
+
+  @stopped = stage
+}
+
 pub fn Outlet.receiver_copy(self) -> Waiter { @receiver }
 
 pub fn Outlet.store_receiver(edit self, receiver: Waiter) { @receiver = receiver }
@@ -99,10 +122,16 @@ pub fn Outlet.store_receiver(edit self, receiver: Waiter) { @receiver = receiver
 fn Outlet.is_ready(self) -> Bool { @is_changed or @is_closed }
 
 // Returns none, and leaves the frame alone, if nothing has changed.
-pub fn Outlet.deliver_if_ready(edit self, edit frame: Frame) -> (Bool, Wake)? {
-  claim (result is not none) == (old self).is_ready()
-  claim if result is some((is_open, _)) {
-    @has_filled(frame, old self) and (is_open or (@is_closed and frame.permanent.is_empty()))
+pub fn Outlet.deliver_if_ready(edit self, edit frame: Frame) -> (Bool, Wake)? fails StageStopped {
+  claim (fails or result is not none) == (old self).is_ready()
+  claim if fails {
+    @has_filled(frame, old self)
+      and @is_closed
+      and frame.permanent.is_empty()
+      and @stopped is not none
+  } else if result is some((is_open, _)) {
+    @has_filled(frame, old self)
+      and (is_open or (@is_closed and frame.permanent.is_empty() and @stopped is none))
   } else {
     identical(self, old self) and identical(frame, old frame) and @backlog() == 0
   }
@@ -110,12 +139,18 @@ pub fn Outlet.deliver_if_ready(edit self, edit frame: Frame) -> (Bool, Wake)? {
   if @is_ready() { @deliver(edit frame) } else { none }
 }
 
-// Returns false if the last frame had already been delivered.
-pub fn Outlet.deliver(edit self, edit frame: Frame) -> (Bool, Wake) {
+// Returns false if the last frame had already been delivered, or fails then if a stage has stopped.
+pub fn Outlet.deliver(edit self, edit frame: Frame) -> (Bool, Wake) fails StageStopped {
   // Nothing is left in the frame from the last one.
   claim @has_filled(frame, old self)
-  claim result.0 or (@is_closed and frame.permanent.is_empty())
-  claim if @is_closed and not old @is_changed { not result.0 }
+  spec is_over = old @is_closed and not old @is_changed
+  claim if is_over { frame.permanent.is_empty() }
+  claim if is_over and @stopped is some(stage) {
+    fails StageStopped { stage }
+  } else {
+    succeeds and result.0 == not is_over
+  }
+
   claim not @is_changed
 
   @delivered = proof_only(@delivered + @marks.real)
@@ -125,5 +160,6 @@ pub fn Outlet.deliver(edit self, edit frame: Frame) -> (Bool, Wake) {
   frame.temporary.clear()
   frame.temporary.extend(@marks.guesses)
   is_open = replace(edit @is_changed, false) or not @is_closed
+  if not is_open and @stopped is some(stage) { fail StageStopped { stage } }
   (is_open, if replace(edit @is_sender_waiting, false) { @sender } else { none })
 }

@@ -66,12 +66,12 @@ fn look_for_wake(watch: Watch) -> Bool {
 
 // Waits until the test passes, the time runs out or the task is canceled. This is for a copy of a
 // waiter that's kept under a lock, where it can't wait. It calls `store` with what it has learned.
-pub fn Waiter.wait_until(
+pub fn Waiter.wait_until<E>(
   self,
   store: fn(Waiter),
   timeout: Duration,
-  test: nonblocking fn() -> Bool,
-) {
+  test: nonblocking fn() -> Bool fails E,
+) fails E {
   if @is_flood {
     var spinner = self
     @key.watch(watch => spinner.spin(watch))
