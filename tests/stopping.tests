@@ -122,6 +122,21 @@ test "a stage that stops after the close is reported by receive, while push says
   }
 }
 
+test "a stage is reported even if its memory limit is too small for a cleanup to run in" {
+  (stage, memory) = (each(Stage.all), each(1, 1024))
+  sim.allow_panics(10)
+  with Ink = ink.new() {
+    expect tasks.isolated(limits: Limits { memory }, () => ink.work(stage)) fails StopReport {
+      reason: :memory,
+      ..,
+    }
+
+    expect ink.push(touch(0, 0)) fails StageStopped { stage }
+    tasks.each_index(3, n => if Stage.all[n] != stage { ink.work(Stage.all[n]) })
+    expect receive_until_stopped(stage) == []
+  }
+}
+
 test "a stage that starts late, or is started twice, hasn't stopped" {
   with Ink = ink.new() {
     _ = tasks.all(
