@@ -124,7 +124,10 @@ unique type Running { stage: Stage } cleanup stop_if_unfinished(stage)
 
 // Cuts off the stages before this one, tells both ends, and sends an empty last batch in the
 // stage's place, so that the later ones finish as they would after a close. That comes last, since
-// the app mustn't take it for a close, and since a limit can make this start again at any point.
+// the app mustn't take it for a close.
+//
+// A caller that's still over its memory limit is stopped at its second change to a shared value,
+// and this then starts again. So it has to skip each change that has been made.
 fn stop_if_unfinished(stage: Stage) {
   is_finished = match stage {
     :smoothing => Points.has_last_batch()
@@ -133,9 +136,9 @@ fn stop_if_unfinished(stage: Stage) {
   }
 
   if is_finished { return }
-  Pen.stop(stage)
-  if stage is :stamping { Points.abandon() }
-  Canvas.stop(stage)
+  if not Pen.knows_of_stop() { Pen.stop(stage) }
+  if stage is :stamping and not Points.knows_of_stop() { Points.abandon() }
+  if not Canvas.knows_of_stop() { Canvas.stop(stage) }
   wake(match stage {
     :smoothing => Points.close()
     :width => Nibs.close()

@@ -279,6 +279,7 @@ SlowPen is Pen {
 
   fn close(edit self) { @inner.close() }
   fn stop(edit self, stage: Stage) { @inner.stop(stage) }
+  fn knows_of_stop(self) -> Bool { @inner.knows_of_stop() }
   fn sender_copy(self) -> Waiter { @inner.sender_copy() }
   fn store_sender(edit self, sender: Waiter) { @inner.store_sender(sender) }
   fn attach(edit self) -> Notify fails AlreadyStarted { @inner.attach() }

@@ -219,6 +219,8 @@ pub fn Inlet.stop(edit self, stage: Stage) uses tasks {
   @sender.key.wake_all()
 }
 
+pub fn Inlet.knows_of_stop(self) -> Bool { @stopped is not none }
+
 pub fn Inlet.sender_copy(self) -> Waiter { @sender }
 
 pub fn Inlet.store_sender(edit self, sender: Waiter) { @sender = sender }

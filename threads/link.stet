@@ -97,6 +97,8 @@ pub fn Link.abandon(edit self) uses tasks {
   @receiver.wake_all()
 }
 
+pub fn Link.knows_of_stop(self) -> Bool { @is_abandoned }
+
 pub inline fn Link.receive(edit self, max_real: Size, edit inbox: Batch<T>) -> (Supply, Wake) {
   claim identical(@queue.taken, (old @queue.taken).after(inbox))
   claim inbox.confirms <= (old @queue.taken).open_count()

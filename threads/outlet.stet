@@ -115,6 +115,8 @@ pub fn Outlet.stop(edit self, stage: Stage) {
   @stopped = stage
 }
 
+pub fn Outlet.knows_of_stop(self) -> Bool { @stopped is not none }
+
 pub fn Outlet.receiver_copy(self) -> Waiter { @receiver }
 
 pub fn Outlet.store_receiver(edit self, receiver: Waiter) { @receiver = receiver }
