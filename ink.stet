@@ -129,6 +129,10 @@ unique type Running { stage: Stage } cleanup stop_if_unfinished(stage)
 // A caller that's still over its memory limit is stopped at its second change to a shared value,
 // and this then starts again. So it has to skip each change that has been made.
 fn stop_if_unfinished(stage: Stage) {
+  claim before Points.close() { stage is :smoothing and both_ends_know() }
+  claim before Nibs.close() { stage is :width and both_ends_know() }
+  claim before Canvas.close() { stage is :stamping and both_ends_know() }
+
   is_finished = match stage {
     :smoothing => Points.has_last_batch()
     :width => Nibs.has_last_batch()
@@ -144,6 +148,11 @@ fn stop_if_unfinished(stage: Stage) {
     :width => Nibs.close()
     :stamping => Canvas.close()
   })
+}
+
+spec fn both_ends_know() -> Bool {
+  (Pen.stop called or Pen.knows_of_stop returned true)
+    and (Canvas.stop called or Canvas.knows_of_stop returned true)
 }
 
 fn smoothing_turn(edit worker: Worker<Smoother>) -> Next {

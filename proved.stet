@@ -5,14 +5,15 @@
 // The one exception is a count of 2^56 hits or misses.
 //
 // This file is only here for its proofs. What it leaves out is the code that makes those calls,
-// which is the ports in ink.stet, the loop in `workers.run`, and all the sleeping and waking.
+// which is the ports in ink.stet, the loop in `workers.run`, the cleanup in `work`, and all the
+// sleeping and waking.
 
 import ./brush/brush as brushes { Brush }
 import ./brush/smoothing { Point, Smoother }
 import ./brush/stamping { Mark, Stamper }
 import ./brush/step { outputs }
 import ./brush/width { Nib, Widener }
-import ./ink { Pipeline, Settings }
+import ./ink { Pipeline, Settings, Stage, StageStopped }
 import ./model/station as stations { Sink, Station, passes_on, sink_of }
 import ./sample { Sample }
 import ./speculation/score
@@ -42,7 +43,10 @@ pub type System {
   claim identical(@smoothing.worker.stage.initial, brushes.smoother(@settings.brush))
   claim identical(@width.worker.stage.initial, brushes.widener(@settings.brush))
   claim identical(@stamping.worker.stage.initial, brushes.stamper(@settings.brush))
-  claim @smoothing.drains(@pen.queue.taken, @pen.is_closed and @pen.backlog() == 0)
+  claim @smoothing.drains(
+    @pen.queue.taken,
+    @pen.stopped is not none or (@pen.is_closed and @pen.backlog() == 0),
+  )
   claim @smoothing.feeds(sink_of(@points)) and @width.drains_link(@points)
   claim @width.feeds(sink_of(@nibs)) and @stamping.drains_link(@nibs)
   claim @stamping.feeds(canvas_sink(@canvas))
@@ -58,11 +62,22 @@ pub type System {
     capacity.real == @settings.reserved_slots and capacity.guesses == @settings.guess_slots
   }
 
-  // No stage stops in this model.
-  claim @pen.stopped is none and @canvas.stopped is none
-  claim not @points.is_abandoned and not @nibs.is_abandoned
+  // Only a stage that has stopped is blamed, and only the stages before one are cut off.
+  claim if @pen.stopped is some(stage) { @is_stopped(stage) }
+  claim if @canvas.stopped is some(stage) { @is_stopped(stage) }
+  claim (@stamping.is_stopped or not @points.is_abandoned) and not @nibs.is_abandoned
+
+  // Both ends know of a stop before a last batch is sent in the stage's place.
+  claim every stage: Stage {
+    if @is_stopped(stage) and @has_last_batch(stage) {
+      @pen.stopped is not none and @canvas.stopped is not none
+    }
+  }
 
   claim every method { @settings == old @settings }
+  claim every method except [stop] {
+    every stage: Stage { @is_stopped(stage) == (old self).is_stopped(stage) }
+  }
   claim every method except [push] { @pen.accepted == old @pen.accepted }
   claim every method except [receive] { identical(@canvas.delivered, old @canvas.delivered) }
 
@@ -78,6 +93,7 @@ spec fn canvas_sink(canvas: Outlet) -> Sink<Mark> {
 pub fn System.new(settings: Settings) -> System {
   claim result.settings == settings and not result.pen.is_closed
   claim result.pen.accepted.size == 0 and result.canvas.delivered.size == 0
+  claim not result.has_any_stop()
 
   Pipeline { pen, points, nibs, canvas, .. } = ink.new(settings)
   System {
@@ -96,8 +112,11 @@ pub fn System.new(settings: Settings) -> System {
 pub fn System.push(edit self, sample: Sample) -> Bool {
   claim never panics except [score.add_to_count]
 
-  // A sample is refused only after a close, or if real samples fill every reserved slot.
-  claim result == (not @pen.is_closed and (old @pen).backlog() < @settings.reserved_slots)
+  // A sample is refused only after a close or a stop, or if real samples fill every reserved slot.
+  claim result
+    == (not @pen.is_closed
+      and @pen.stopped is none
+      and (old @pen).backlog() < @settings.reserved_slots)
   claim if result {
     @pen.accepted == old @pen.accepted + [sample]
   } else {
@@ -116,7 +135,7 @@ pub fn System.close(edit self) {
 pub fn System.step_smoothing(edit self) {
   claim never panics except [score.add_to_count]
 
-  if @smoothing.has_stopped() { return }
+  if not @smoothing.is_running() { return }
   match @smoothing.call {
     :room => @smoothing.call = :receive(@points.room())
     :receive(free) => stations.turn_from_pen(edit @smoothing, free, edit @pen)
@@ -130,7 +149,7 @@ pub fn System.step_smoothing(edit self) {
 pub fn System.step_width(edit self) {
   claim never panics
 
-  if @width.has_stopped() { return }
+  if not @width.is_running() { return }
   match @width.call {
     :room => @width.call = :receive(@nibs.room())
     :receive(free) => stations.turn_from_link(edit @width, free, edit @points)
@@ -144,7 +163,7 @@ pub fn System.step_width(edit self) {
 pub fn System.step_stamping(edit self) {
   claim never panics
 
-  if @stamping.has_stopped() { return }
+  if not @stamping.is_running() { return }
   match @stamping.call {
     :room => @stamping.call = :receive(@canvas.room())
     :receive(free) => stations.turn_from_link(edit @stamping, free, edit @nibs)
@@ -155,8 +174,68 @@ pub fn System.step_stamping(edit self) {
   }
 }
 
-// Returns false after the last frame.
-pub fn System.receive(edit self, edit frame: Frame) -> Bool {
+// Ends a stage's thread, between any two of its locked calls. A batch that it's holding is lost.
+pub fn System.stop(edit self, stage: Stage) {
+  claim never panics
+
+  if @has_last_batch(stage) { return }
+  match stage {
+    :smoothing => @smoothing.is_stopped = true
+    :width => @width.is_stopped = true
+    :stamping => @stamping.is_stopped = true
+  }
+}
+
+// The changes that `stop_if_unfinished` makes.
+pub type Cleanup = tell_pen | cut_off | tell_canvas | send_last
+
+// These may come in any order, and be repeated. The one condition is a claim of that function's.
+pub fn System.clean_up(edit self, stage: Stage, change: Cleanup) {
+  claim never panics
+
+  if not @is_stopped(stage) or @has_last_batch(stage) { return }
+  match change {
+    :tell_pen => @pen.stop(stage)
+    :cut_off => if stage is :stamping { @points.abandon() }
+    :tell_canvas => @canvas.stop(stage)
+    :send_last => if @pen.knows_of_stop() and @canvas.knows_of_stop() {
+      _ = match stage {
+        :smoothing => @points.close()
+        :width => @nibs.close()
+        :stamping => @canvas.close()
+      }
+    }
+  }
+}
+
+fn System.has_last_batch(self, stage: Stage) -> Bool {
+  match stage {
+    :smoothing => @points.has_last_batch()
+    :width => @nibs.has_last_batch()
+    :stamping => @canvas.has_last_batch()
+  }
+}
+
+fn System.is_stopped(self, stage: Stage) -> Bool {
+  match stage {
+    :smoothing => @smoothing.is_stopped
+    :width => @width.is_stopped
+    :stamping => @stamping.is_stopped
+  }
+}
+
+spec fn System.has_any_stop(self) -> Bool {
+  @smoothing.is_stopped or @width.is_stopped or @stamping.is_stopped
+}
+
+// How many samples have got past every stage that has stopped, if any has.
+spec fn System.count_past_stops(self) -> Int {
+  if @stamping.is_stopped { return @canvas.heard.real_count }
+  if @width.is_stopped { @nibs.queue.sent.real_count } else { @points.queue.sent.real_count }
+}
+
+// Returns false after the last frame, or fails then if a stage has stopped.
+pub fn System.receive(edit self, edit frame: Frame) -> Bool fails StageStopped {
   claim never panics
   claim identical(@canvas.delivered, old @canvas.delivered + frame.permanent)
   claim identical(frame.temporary[..], @canvas.temporary())
@@ -166,7 +245,7 @@ pub fn System.receive(edit self, edit frame: Frame) -> Bool {
   spec plain = plain_marks(old @settings.brush, old @pen.accepted)
   claim @canvas.delivered.size <= plain.size
   claim identical(@canvas.delivered[..], plain[..@canvas.delivered.size])
-  claim if fails or not result {
+  claim if succeeds and not result {
     @is_finished()
       and @canvas.delivered.size == plain.size
       and @pen.is_closed
@@ -174,9 +253,21 @@ pub fn System.receive(edit self, edit frame: Frame) -> Bool {
       and frame.temporary.is_empty()
   }
 
-  is_open = @canvas.deliver(edit frame).0
+  // It fails only for a stage that has stopped, once every sample that got past has its mark, no
+  // temporary mark is left and no more samples can be accepted.
+  claim every stage: Stage {
+    if fails StageStopped { stage } { @is_stopped(stage) }
+  }
+
+  claim if fails {
+    @canvas.delivered.size == @count_past_stops()
+      and @pen.stopped is not none
+      and frame.permanent.is_empty()
+      and frame.temporary.is_empty()
+  }
+
   proof real_marks_are_plain(self)
-  is_open
+  @canvas.deliver(edit frame).0
 }
 
 // The first rule, as the spec puts it. It holds for any two settings that have the same brush, so
@@ -191,13 +282,23 @@ pub proof fn guessing_changes_no_mark(one: System, other: System) {
   real_marks_are_plain(other)
 }
 
-spec fn System.is_finished(self) -> Bool { @canvas.is_closed and @canvas.backlog() == 0 }
+spec fn System.is_finished(self) -> Bool {
+  @canvas.is_closed and @canvas.backlog() == 0 and not @has_any_stop()
+}
 
 proof fn real_marks_are_plain(system: System) {
   spec plain = plain_marks(system.settings.brush, system.pen.accepted)
   spec heard = system.canvas.heard
   claim heard.real_count <= plain.size and identical(heard.real(), plain[..heard.real_count])
-  claim if system.canvas.is_closed { system.pen.is_closed and heard.real_count == plain.size }
+  claim if system.canvas.is_closed {
+    if system.has_any_stop() {
+      system.canvas.stopped is not none
+        and system.pen.stopped is not none
+        and heard.real_count == system.count_past_stops()
+    } else {
+      system.pen.is_closed and heard.real_count == plain.size
+    }
+  }
 
   brush = system.settings.brush
   points = outputs(brushes.smoother(brush), system.pen.accepted)

@@ -1,4 +1,4 @@
-// A model that got stuck would keep every claim, so this checks that it always draws to the end.
+// A model that got stuck would keep every claim, so these check that it always comes to an end.
 
 import ./tests/plain { Gesture }
 
@@ -37,4 +37,24 @@ test "the model finishes its drawing, whatever the order of its locked calls" (
   }
 
   expect marks == plain.marks(Brush {}, script)
+}
+
+test "the model reports a stop, whenever it comes" (rounds: plain.Steps, stage: Stage) {
+  var system = System.new(Settings { reserved_slots: 2 }), frame = Frame {}
+  for round in 0..100 {
+    if round == rounds { system.stop(stage) }
+    for change in Cleanup.all { system.clean_up(stage, change) }
+    _ = system.push(plain.touch(round, 0))
+    system.step_smoothing()
+    system.step_width()
+    system.step_stamping()
+    is_open = system.receive(edit frame) catch failure {
+      expect failure.stage == stage
+      return
+    }
+
+    expect is_open
+  }
+
+  panic("the stop was never reported")
 }

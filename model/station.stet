@@ -23,24 +23,29 @@ pub data Station<S: Step> {
   call: Call = :room,
   held: Batch<S.Output> = Batch {},  // The batch for `send`.
   next: Next = :carry_on,            // What the latest turn returned.
+  is_stopped: Bool = false,          // The thread ended early, and makes no more of these calls.
 }
 
-pub fn Station.has_stopped(self) -> Bool { @call is :room and @next is :stop }
+pub fn Station.has_finished(self) -> Bool { @call is :room and @next is :stop }
+
+pub fn Station.is_running(self) -> Bool { not @is_stopped and not @has_finished() }
 
 pub spec fn Station.heard(self) -> Story<S.Input> { @worker.stage.heard }
 
 pub spec fn Station.told(self) -> Story<S.Output> { @worker.stage.told }
 
 // What a turn does, given the room after it and the number of real items that were waiting before.
+// A station is cut off once a later one has stopped.
 pub spec fn Station.has_turned(
   self,
   earlier: Station<S>,
   free: Slots,
   backlog: Int,
   is_closed: Bool,
+  is_cut_off: Bool,
 ) -> Bool {
   moved = min(free.real, backlog)
-  is_last = is_closed and moved == backlog
+  is_last = is_cut_off or (is_closed and moved == backlog)
   has_unsent_guesses = @told().items.size < @heard().items.size
 
   // It sends all that its stage has made, and nothing else.
@@ -60,16 +65,21 @@ pub spec fn Station.has_turned(
       or (moved == backlog and not has_unsent_guesses)
       or min(free.real, free.guesses) == 0)
 
-  is_faithful and fills_the_room and rests_in_time
+  is_faithful and fills_the_room and rests_in_time and @is_stopped == earlier.is_stopped
 }
 
 pub fn turn_from_link<S: Step>(edit station: Station<S>, free: Slots, edit source: Link<S.Input>) {
   proved require identical(station.heard(), source.queue.taken) and station.held.is_empty()
-  proved require not source.is_abandoned
 
   claim never panics
   claim identical(station.heard(), source.queue.taken)
-  claim station.has_turned(old station, free, (old source).backlog(), source.is_closed)
+  claim station.has_turned(
+    old station,
+    free,
+    (old source).backlog(),
+    source.is_closed,
+    source.is_abandoned,
+  )
   claim source.backlog() == (old source).backlog() - station.held.real_count()
   claim if source.backlog() == 0 { identical(station.heard(), source.queue.sent) }
   claim identical(source.queue.sent, old source.queue.sent)
@@ -83,11 +93,16 @@ pub fn turn_from_link<S: Step>(edit station: Station<S>, free: Slots, edit sourc
 
 pub fn turn_from_pen(edit station: Station<Smoother>, free: Slots, edit pen: Inlet) {
   proved require identical(station.heard(), pen.queue.taken) and station.held.is_empty()
-  proved require pen.stopped is none
 
   claim never panics except [score.add_to_count]
   claim identical(station.heard(), pen.queue.taken)
-  claim station.has_turned(old station, free, (old pen).backlog(), pen.is_closed)
+  claim station.has_turned(
+    old station,
+    free,
+    (old pen).backlog(),
+    pen.is_closed,
+    pen.stopped is not none,
+  )
   claim pen.backlog() == (old pen).backlog() - station.held.real_count()
   claim pen.accepted == old pen.accepted and pen.is_closed == old pen.is_closed
   claim pen.stopped == old pen.stopped
@@ -126,7 +141,8 @@ pub spec fn sink_of<T: Plain>(link: Link<T>) -> Sink<T> {
 // Whether the queue after a station has been sent all that the station has made, apart from a batch
 // that it's holding, and still has the room that the station is counting on.
 pub spec fn Station.feeds(self, sink: Sink<S.Output>) -> Bool {
-  if sink.is_closed != @has_stopped() { return false }
+  if @is_stopped and @has_finished() { return false }
+  if not @is_stopped and sink.is_closed != @has_finished() { return false }
   match @call {
     :room => @held.is_empty() and identical(sink.sent, @told())
     :receive(asked) => @held.is_empty()
@@ -142,14 +158,14 @@ pub spec fn Station.feeds(self, sink: Sink<S.Output>) -> Bool {
   }
 }
 
-// Whether a station has heard just what was taken from the queue before it, and hasn't stopped
-// early.
+// Whether a station has heard just what was taken from the queue before it, and has only ended
+// its turns if its input is over.
 pub spec fn Station.drains(self, taken: Story<S.Input>, is_over: Bool) -> Bool {
   identical(@heard(), taken) and (@next is not :stop or is_over)
 }
 
 pub spec fn Station.drains_link(self, link: Link<S.Input>) -> Bool {
-  @drains(link.queue.taken, link.is_closed and link.backlog() == 0)
+  @drains(link.queue.taken, link.is_abandoned or (link.is_closed and link.backlog() == 0))
 }
 
 // If a station has been hearing these inputs, the real items that it has sent are their outputs.
@@ -161,7 +177,7 @@ pub proof fn passes_on<S: Step>(station: Station<S>, inputs: [S.Input], sink: Si
   spec initial = station.worker.stage.initial
   claim sink.sent.real_count <= station.heard().real_count
   claim identical(sink.sent.real(), outputs(initial, inputs)[..sink.sent.real_count])
-  claim if sink.is_closed { sink.sent.real_count == station.heard().real_count }
+  claim if station.has_finished() { sink.sent.real_count == station.heard().real_count }
 
   // The inputs that it hasn't heard yet make no difference.
   outputs_of_first(initial, inputs, station.heard().real_count)
