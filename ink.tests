@@ -301,6 +301,34 @@ test "a push that runs out of time still wakes the first stage" {
   }
 }
 
+// Takes its caller over a memory limit as soon as the last batch has gone through.
+type GreedyPoints { memory: Size }
+
+GreedyPoints is Points {
+  fn send(self, edit batch: Batch<Point>, is_last: Bool) -> Wake {
+    whom = Points.send(edit batch, is_last)
+    if is_last { expect List.filled(8 * @memory, u8(0)).is_empty() }
+    whom
+  }
+
+  forward attach, room, close, has_last_batch, abandon, knows_of_stop, receive
+}
+
+test "a limit that comes just after a stage's last batch doesn't stop the pipeline" {
+  memory = 1 << 20
+  with Ink = new() {
+    push(touch(1, 1))
+    close()
+    with Points = GreedyPoints { memory } {
+      expect stop_reason(tasks.Limits { memory }, () => work(:smoothing)) == :memory
+    }
+
+    work(:width)
+    work(:stamping)
+    expect receive_all().size == 1
+  }
+}
+
 test "a push says why it was refused" {
   with Ink = new(tiny) {
     push(lift)

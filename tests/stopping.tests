@@ -23,6 +23,10 @@ fn work_until_canceled(stage: Stage, cancel: Notify) {
   expect tasks.cancel_on_wake(cancel, () => ink.work(stage)) fails CancelReason.by_sibling
 }
 
+fn work_until_deadline(stage: Stage, time: Duration) {
+  expect tasks.limit_waits(time, () => ink.work(stage)) fails CancelReason.timed_out
+}
+
 // Runs the stages beside the app, which cancels the victim by waking the key that it's given. This
 // returns once all have, and fails if another stage does.
 fn beside_stages<E: Copy>(victim: Stage, app: fn(Notify) fails E) {
@@ -105,6 +109,38 @@ test "a push that's waiting for room fails, and the samples past the stage get t
       expect receive_until_stopped(:width) == line_marks(4)
       expect ink.stats() == Stats { hits: 6, misses: 0, lookahead: 4 }
     })
+  }
+}
+
+test "a deadline on any stage leaves just the samples that were past it to be drawn" {
+  (stage, past) = each((Stage.smoothing, 6), (Stage.width, 4), (Stage.stamping, 2))
+  with Ink = ink.new(Settings { reserved_slots: 2 }) {
+    _ = tasks.all(
+      () => {
+        push_line(8)
+        expect ink.push(touch(80, 0), forever) fails StageStopped { stage }
+        expect receive_until_stopped(stage) == line_marks(past)
+        expect ink.work(stage) fails AlreadyStarted {}
+      },
+      () => tasks.each_index(3, n => if Stage.all[n] == stage {
+        work_until_deadline(stage, 20s)
+      } else {
+        ink.work(Stage.all[n])
+      }),
+    )
+  }
+}
+
+test "a stage before one that has stopped returns, even if the third never starts" {
+  other = each(Stage.smoothing, Stage.width)
+  with Ink = ink.new(Settings { reserved_slots: 2 }) {
+    _ = tasks.all(
+      () => push_line(if other is :smoothing { 4 } else { 2 }),
+      () => ink.work(other),
+      () => work_until_deadline(:stamping, 20s),
+    )
+
+    expect receive_until_stopped(:stamping) == []
   }
 }
 
