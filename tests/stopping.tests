@@ -112,13 +112,16 @@ test "a push that's waiting for room fails, and the samples past the stage get t
   }
 }
 
-test "a deadline on any stage leaves just the samples that were past it to be drawn" {
+test "a deadline on any stage fails every waiting push, and the samples past it are drawn" {
   (stage, past) = each((Stage.smoothing, 6), (Stage.width, 4), (Stage.stamping, 2))
   with Ink = ink.new(Settings { reserved_slots: 2 }) {
     _ = tasks.all(
       () => {
         push_line(8)
-        expect ink.push(touch(80, 0), forever) fails StageStopped { stage }
+        tasks.each_index(3, _ => {
+          expect ink.push(touch(80, 0), forever) fails StageStopped { stage }
+        })
+
         expect receive_until_stopped(stage) == line_marks(past)
         expect ink.work(stage) fails AlreadyStarted {}
       },
