@@ -27,6 +27,7 @@ None.
 - Pressing harder without moving grows a dot.
 - Closing removes the temporary marks, but doesn't lift the pen.
 - Each stage of a pipeline can be started once. After a close or a stop, make a new pipeline, as you must to change the brush.
+- A stage has started once its `work` has made its first change, which is to register. A caller that's already over a limit may be stopped before that. The stage then hasn't started, and `work` can be called again.
 - If several stages stop, a failure may name any of them, and not always the same one. A caller that's canceled too may get either failure.
 - A stage that stops after a close is reported by `receive` even if every mark had got past it.
 - A `receive` that reports a stopped stage empties its frame, as one that returns false does.
