@@ -8,7 +8,7 @@ None.
 2. A guess is confirmed only if it, and every guess before it, is just where my pen really went.
 3. Guesses never take the queue space that's reserved for my real pen.
 4. Ink from a wrong guess disappears as soon as the real sample's mark appears.
-5. No sample that was accepted is lost, drawn twice or drawn out of order, however slow a thread is. If `receive` returns false, every accepted sample's mark has been delivered. If it reports a stopped stage, the permanent marks so far are the first marks of my drawing with guessing off, with none skipped or repeated.
+5. No sample that was accepted is lost, drawn twice or drawn out of order, however slow a thread is, while no stage stops. If `receive` returns false, every accepted sample's mark has been delivered. If it reports a stopped stage, the permanent marks so far are the first marks of my drawing with guessing off, with none skipped or repeated.
 6. When the guesses keep missing, fewer are made.
 7. A stopped stage never leaves `push` or `receive` waiting for good, while the other stages run.
 8. Every caller that's waiting hears of a close, however many share a thread.

@@ -143,11 +143,11 @@ fn stop_if_unfinished(stage: Stage) {
   if not Pen.knows_of_stop() { Pen.stop(stage) }
   if stage is :stamping and not Points.knows_of_stop() { Points.abandon() }
   if not Canvas.knows_of_stop() { Canvas.stop(stage) }
-  wake(match stage {
+  match stage {
     :smoothing => Points.close()
     :width => Nibs.close()
     :stamping => Canvas.close()
-  })
+  }
 }
 
 spec fn both_ends_know() -> Bool {

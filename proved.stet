@@ -199,7 +199,7 @@ pub fn System.clean_up(edit self, stage: Stage, change: Cleanup) {
     :cut_off => if stage is :stamping { @points.abandon() }
     :tell_canvas => @canvas.stop(stage)
     :send_last => if @pen.knows_of_stop() and @canvas.knows_of_stop() {
-      _ = match stage {
+      match stage {
         :smoothing => @points.close()
         :width => @nibs.close()
         :stamping => @canvas.close()

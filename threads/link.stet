@@ -77,14 +77,15 @@ pub fn Link.send(edit self, edit batch: Batch<T>, is_last: Bool) -> Wake {
 }
 
 // Sends an empty last batch, for a sender that has stopped.
-pub fn Link.close(edit self) -> Wake {
+pub fn Link.close(edit self) uses tasks {
   require not @is_closed
 
   claim @is_closed
   claim identical(@queue.sent, old @queue.sent) and identical(@queue.taken, old @queue.taken)
 
   var nothing = Batch<T> {}
-  @send(edit nothing, is_last: true)
+  _ = @send(edit nothing, is_last: true)
+  @receiver.wake_all()
 }
 
 pub fn Link.has_last_batch(self) -> Bool { @is_closed }

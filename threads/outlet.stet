@@ -97,13 +97,14 @@ pub fn Outlet.send(edit self, edit batch: Batch<Mark>, is_last: Bool) -> Wake {
 }
 
 // Sends an empty last batch, for a sender that has stopped.
-pub fn Outlet.close(edit self) -> Wake {
+pub fn Outlet.close(edit self) uses tasks {
   require not @is_closed
 
   claim @is_closed and identical(@heard, old @heard)
 
   var nothing = Batch<Mark> {}
-  @send(edit nothing, is_last: true)
+  _ = @send(edit nothing, is_last: true)
+  @receiver.key.wake_all()
 }
 
 pub fn Outlet.has_last_batch(self) -> Bool { @is_closed }
