@@ -5,7 +5,6 @@
 // Sharing that lock with a busy pen would slow both threads down several times. So in a flood, the
 // first stage stays away until the pen has filled the queue, or has gone quiet.
 
-import hint
 import tasks { Notify }
 import ../sample { Sample }
 import ../speculation/batch { Batch, Story }
@@ -29,6 +28,7 @@ pub port type Inlet {
   room: Size,  // The reserved slots that are free, once the unjudged samples have theirs.
   pub readonly is_closed: Bool = false,
   pub readonly stopped: Stage? = none,
+  no_room: Answer = :refused(:full),
   wake_at: Size,  // A push that leaves no more room than this wakes the receiver.
   unjudged: List<Sample> = [],
   pub readonly guesser: Guesser,
@@ -40,10 +40,22 @@ pub port type Inlet {
   flood_batches: Size = 0,  // This wraps around at `early_batch_period`.
   pub readonly accepted: ProofOnly<List<Sample>> = proof_only([]),
 }
-  // Every reserved slot that's free is on offer to the pen, however many guesses there are. A stop
-  // takes them all away, which spares each push a test for one.
+  // Every reserved slot that's free is on offer to the pen, however many guesses there are. A close
+  // or a stop takes them all away.
   claim @unjudged.size <= @queue.free().real and @outbox.is_empty()
-  claim @room == if @stopped is none { @queue.free().real - @unjudged.size } else { 0 }
+  claim @room
+    == if not @is_closed and @stopped is none { @queue.free().real - @unjudged.size } else { 0 }
+
+  // With this answer ready, `push` makes one test, and is small enough to be inlined under its
+  // lock.
+  claim @no_room
+    == if @is_closed {
+      :refused(:closed)
+    } else if @stopped is some(stage) {
+      :stopped(stage)
+    } else {
+      :refused(:full)
+    }
 
   // The confirms and real items that have been queued stand for just the samples that were
   // accepted, in their order. So a guess is confirmed only if it's what the pen really did.
@@ -116,8 +128,7 @@ pub fn Inlet.push(edit self, sample: Sample) -> Answer {
     identical(self, old self)
   }
 
-  if @is_closed { return :refused(:closed) }
-  if @room == 0 { return @why_no_room() }
+  if @room == 0 { return @no_room }
   @unjudged.push(sample)
   @accepted = proof_only(@accepted + [sample])
   @room -= 1
@@ -129,12 +140,6 @@ pub fn Inlet.push(edit self, sample: Sample) -> Answer {
 
   if @unjudged.size == max_unjudged { @judge() }
   :accepted(none)
-}
-
-// Keeping this out of `push` leaves that small enough to be inlined under its lock.
-fn Inlet.why_no_room(self) -> Answer {
-  hint.no_inline()
-  if @stopped is some(stage) { :stopped(stage) } else { :refused(:full) }
 }
 
 fn Inlet.judge(edit self) {
@@ -174,7 +179,7 @@ pub fn Inlet.receive(edit self, max_real: Size, edit inbox: Batch<Sample>) -> (S
   if @stopped is not none { return (:ended, none) }
   pen: Wake = if @room == 0 and max_real > 0 { @sender.key } else { none }
   @sender.note_batch(inbox.real_count())
-  @room = @queue.free().real
+  if not @is_closed { @room = @queue.free().real }
   if inbox.real_count() >= flood_size and not @is_closed {
     @flood_batches = (@flood_batches + 1) % early_batch_period
     @wake_at = if @flood_batches == 0 { @room / 2 } else { 0 }
@@ -205,6 +210,8 @@ pub fn Inlet.close(edit self) uses tasks {
   claim @is_closed
 
   @is_closed = true
+  @room = 0
+  @no_room = :refused(:closed)
   @receiver.wake_all()
   @sender.key.wake_all()
 }
@@ -215,6 +222,7 @@ pub fn Inlet.stop(edit self, stage: Stage) uses tasks {
 
   @stopped = stage
   @room = 0
+  if not @is_closed { @no_room = :stopped(stage) }
   @receiver.wake_all()
   @sender.key.wake_all()
 }
