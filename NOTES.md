@@ -4,23 +4,28 @@
 None.
 
 ## Rules that must always hold
-1. My finished drawing is exactly what I'd have got with guessing turned off.
-2. A guess is confirmed only if it, and every guess before it, is just where my pen really went.
+1. My finished drawing is exactly what I'd have got with guessing turned off, whatever the settings are.
+2. A guess is confirmed only if it, and every guess before it, is just where my pen really went. A near sample confirms nothing.
 3. Guesses never take the queue space that's reserved for my real pen.
 4. Ink from a wrong guess disappears as soon as the real sample's mark appears.
 5. No sample that was accepted is lost, drawn twice or drawn out of order, however slow a thread is, while no stage stops. If `receive` returns false, every accepted sample's mark has been delivered. If it reports a stopped stage, the permanent marks so far are the first marks of my drawing with guessing off, with none skipped or repeated.
 6. When the guesses keep missing, fewer are made.
 7. A stopped stage never leaves `push` or `receive` waiting for good, while the other stages run.
 8. Every caller that's waiting hears of a close, however many share a thread.
+9. In every frame, the guesses behind the temporary marks make a path no longer than `reach`, from the sample of the last permanent mark, however slow a thread is.
 
 ## Other rules that a user would notice
-- A guess carries on at the rate of the last two samples, in position and in pressure. Nothing is guessed before a stroke's second sample, and a lift is never guessed.
+- A guess carries on from the newest sample at the average rate of the stroke's last `span` steps, or of all its steps if it has fewer. Open guesses count as samples. The rates of x, y and pressure are each rounded to a whole number, with halves away from zero.
+- Nothing is guessed before a stroke's second sample, and a lift is never guessed. A guess's pressure is kept from 1 to 65,535, and guessing ends where a guess would leave the tablet.
+- The distance between two samples is their difference in x plus their difference in y, both taken as positive.
+- A sample is near if it differs from its guess, isn't a lift, and is no further from it than `tolerance`. It squashes every open guess, as a miss does.
+- A guess that would make the guessed path longer than `reach` is held back, with all after it, until confirmations have shortened the path. That never changes the stats.
 - A guess has to match a sample's pressure as well as its position, since pressure sets the width. So a tablet with noisy pressure gets few confirmations. It still gets temporary marks.
-- The lookahead starts at `max_guesses`. A miss that follows a miss halves it, and a hit that follows a hit adds one. It carries over between strokes.
+- The lookahead starts at `max_guesses`. A miss that follows a miss halves it, and a hit or a near sample that follows either adds one. It carries over between strokes.
 - The lookahead never falls below 1 while guessing is on, since that guess is how we learn that the pen is predictable again.
 - Only misses in a row count as repeated. So a pen that misses on every other sample keeps its full lookahead.
 - The default `reserved_slots` is 256. It decides when a push is refused, and how far the ink can fall behind.
-- The stats count each sample that could have been guessed as a hit or a miss, even in a burst that came before any stage saw the guess. So they don't depend on the threads' timing.
+- The stats count each sample that could have been guessed as a hit, near or a miss, even if `reach` held its guess back, or it was in a burst that came before any stage saw the guess. So they don't depend on the threads' timing.
 - Once a stage has taken 32 or more samples at a time, the next ones wait until they fill the first queue, or for about 0.1 ms. Under a test's simulated clock that's 1 ms. In such a flood, a call that has to wait spins first, on top of its timeout. That takes about 40 microseconds, or if its thread has a busy task, a millisecond and then the rest of that task's turn.
 - A pressure of 0 ends the stroke, and the smoothed line then runs on to within one dab's spacing of where the pen last touched. The lifted sample's position is ignored, and further ones make empty marks.
 - Pressure above the brush's `full_pressure` counts as full.
