@@ -12,6 +12,7 @@ import ./brush/smoothing { Point, Smoother }
 import ./brush/stamping { Stamper }
 import ./brush/width { Nib, Widener }
 import ./sample as samples
+import ./speculation/policy { Policy }
 import ./speculation/queue { Slots }
 import ./speculation/score
 import ./threads/inlet { Inlet }
@@ -65,6 +66,8 @@ locked port Chosen = Settings { chosen_brush }
 
 fn Settings.chosen_brush(self) -> Brush { @brush }
 
+fn Settings.policy(self) -> Policy { Policy { max_guesses: @max_guesses } }
+
 pub type Pipeline {
   internal settings: Settings,
   internal pen: Inlet,
@@ -88,7 +91,7 @@ pub fn new(settings: Settings = Settings {}) -> Pipeline uses tasks {
   keys = List.filled_by(5, _ => Notify.new())
   Pipeline {
     settings,
-    pen: inlet.new(settings.max_guesses, slots, keys[0], keys[1]),
+    pen: inlet.new(settings.policy(), slots, keys[0], keys[1]),
     points: link.new(slots, keys[1], keys[2]),
     nibs: link.new(slots, keys[2], keys[3]),
     canvas: outlet.new(slots, keys[3], keys[4]),

@@ -52,7 +52,7 @@ pub type System {
   claim @stamping.feeds(canvas_sink(@canvas))
 
   // The guesser and every queue have the limits that the app chose.
-  claim @pen.max_guesses() == @settings.max_guesses
+  claim @pen.policy().max_guesses == @settings.max_guesses
   claim every capacity in [
     @pen.queue.capacity,
     @points.queue.capacity,

@@ -106,8 +106,7 @@ pub fn turn_from_pen(edit station: Station<Smoother>, free: Slots, edit pen: Inl
   claim pen.backlog() == (old pen).backlog() - station.held.real_count()
   claim pen.accepted == old pen.accepted and pen.is_closed == old pen.is_closed
   claim pen.stopped == old pen.stopped
-  claim pen.queue.capacity == old pen.queue.capacity
-    and pen.max_guesses() == (old pen).max_guesses()
+  claim pen.queue.capacity == old pen.queue.capacity and pen.policy() == (old pen).policy()
 
   station.turn(free, (max_real, edit inbox) => pen.receive(max_real, edit inbox))
 }

@@ -2,6 +2,7 @@
 
 import ../sample { Sample }
 import ./motion { Motion, motion_after }
+import ./policy as policies { Policy }
 import ./score { Score, Stats, hits_then_miss, tally_of }
 
 pub type Guesser {
@@ -11,23 +12,23 @@ pub type Guesser {
   tip: Motion = Motion {},
   pub readonly score: Score,
 }
-  claim @open.size <= @score.max_guesses
+  claim @open.size <= @score.policy.max_guesses
 
   // The score works out a guess of its own for each sample. The open guesses are those same ones,
   // and so will the next be.
   claim @score.motion.foresees(@open.items())
   claim @tip == motion_after(@score.motion, @open.items(), @open.size)
 
-pub fn Guesser.new(max_guesses: u8) -> Guesser {
-  claim result.open.is_empty() and result.score.stats == Stats { lookahead: max_guesses }
-  claim identical(result.score, Score.new(max_guesses))
+pub fn Guesser.new(policy: Policy) -> Guesser {
+  claim result.open.is_empty() and result.score.stats == Stats { lookahead: policy.max_guesses }
+  claim identical(result.score, Score.new(policy))
 
-  Guesser { open: Deque(), score: Score.new(max_guesses) }
+  Guesser { open: Deque(), score: Score.new(policy) }
 }
 
 // What the stats will be once these samples have been judged.
 pub fn Guesser.stats_after(self, samples: [Sample]) -> Stats {
-  claim if @score.max_guesses > 0 {
+  claim if @score.policy.max_guesses > 0 {
     tally_of(@score).after_all(samples).shows(result)
   } else {
     result == Stats { lookahead: 0 }

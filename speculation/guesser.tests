@@ -16,7 +16,7 @@ fn Guesser.follow(edit self, xs: [Int]) -> List<Int> {
 }
 
 fn guesses_after(samples: [Sample]) -> List<Sample> {
-  var guesser = Guesser.new(2)
+  var guesser = Guesser.new(Policy { max_guesses: 2 })
   _ = guesser.judge(samples)
   guesser.new_guesses()
 }
@@ -32,7 +32,7 @@ test guesses_after {
 }
 
 test "a guess that's off by one in any part is squashed" {
-  var guesser = Guesser.new(4)
+  var guesser = Guesser.new(Policy { max_guesses: 4 })
   _ = guesser.follow([0, 10])
   expect guesser.judge([touch(20, 0)]) == 1
   near = each(touch(31, 0), touch(30, 1), touch(30, 0, 4001))
@@ -40,7 +40,7 @@ test "a guess that's off by one in any part is squashed" {
 }
 
 test "a right guess after a wrong one isn't confirmed" {
-  var guesser = Guesser.new(4)
+  var guesser = Guesser.new(Policy { max_guesses: 4 })
   _ = guesser.follow([0, 10])
   expect guesser.open[1] == touch(30, 0)
   expect guesser.judge([touch(21, 0)]) == 0
@@ -48,7 +48,7 @@ test "a right guess after a wrong one isn't confirmed" {
 }
 
 test "repeated misses shorten the guessing, and repeated hits bring it back" {
-  var guesser = Guesser.new(5)
+  var guesser = Guesser.new(Policy { max_guesses: 5 })
   _ = guesser.follow([0, 1])
   expect guesser.follow([4, 9, 16, 25]) == [5, 2, 1, 1]
   expect guesser.open.size == 1
@@ -58,19 +58,19 @@ test "repeated misses shorten the guessing, and repeated hits bring it back" {
 }
 
 test "a miss now and then shortens nothing" {
-  var guesser = Guesser.new(4)
+  var guesser = Guesser.new(Policy { max_guesses: 4 })
   expect guesser.follow([0, 1, 2, 4, 6, 9, 12]).all(lookahead => lookahead == 4)
   expect guesser.score.stats.misses == 2
 }
 
 test "guessing can be turned off" {
-  var guesser = Guesser.new(0)
+  var guesser = Guesser.new(Policy { max_guesses: 0 })
   _ = guesser.follow([0, 1, 2, 3])
   expect guesser.open.is_empty() and guesser.score.stats == Stats { lookahead: 0 }
 }
 
 test "in a burst, only the samples before the first miss are confirms" {
-  var guesser = Guesser.new(4)
+  var guesser = Guesser.new(Policy { max_guesses: 4 })
   _ = guesser.follow([0, 10])
   expect guesser.judge([20, 30, 41, 50].map(x => touch(x, 0))) == 2
   expect guesser.open.is_empty()
@@ -113,7 +113,7 @@ fn Eager.push(edit self, sample: Sample) {
 }
 
 fn expect_same_as_eager(max_guesses: u8, samples: [Sample], burst_sizes: [u8]) {
-  var guesser = Guesser.new(max_guesses), at = 0
+  var guesser = Guesser.new(Policy { max_guesses }), at = 0
   var eager = Eager { max_guesses, stats: Stats { lookahead: max_guesses } }
   for size in burst_sizes.map(n => Int(n % 40)) + [samples.size] {
     burst = samples[at..min(at + size, samples.size)]

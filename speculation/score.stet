@@ -2,6 +2,7 @@
 
 import ../sample { Sample }
 import ./motion as motions { Motion, motion_after }
+import ./policy as policies { Policy }
 
 pub data Stats {
   hits: Size = 0,    // Real samples that were just as guessed.
@@ -12,16 +13,16 @@ pub data Stats {
 pub type Verdict = hit | miss
 
 pub type Score {
-  pub readonly max_guesses: u8,
+  pub readonly policy: Policy,
   pub readonly motion: Motion = Motion {},  // The two newest real samples.
   pub readonly last_verdict: Verdict? = none,
   pub readonly stats: Stats,
 }
-  claim min(@max_guesses, 1) <= @stats.lookahead <= @max_guesses
-  claim if @max_guesses == 0 { @stats == Stats { lookahead: 0 } }
+  claim min(@policy.max_guesses, 1) <= @stats.lookahead <= @policy.max_guesses
+  claim if @policy.max_guesses == 0 { @stats == Stats { lookahead: 0 } }
 
-pub fn Score.new(max_guesses: u8) -> Score {
-  Score { max_guesses, stats: Stats { lookahead: max_guesses } }
+pub fn Score.new(policy: Policy) -> Score {
+  Score { policy, stats: Stats { lookahead: policy.max_guesses } }
 }
 
 // Counts each sample as a hit or a miss, as if a guess had been opened just before it came. That
@@ -30,7 +31,7 @@ pub fn Score.new(max_guesses: u8) -> Score {
 pub fn Score.add(edit self, samples: [Sample]) {
   claim @follows(old self, samples)
 
-  if @max_guesses == 0 { return }
+  if @policy.max_guesses == 0 { return }
 
   var at = 0
   while at < samples.size {
@@ -82,7 +83,7 @@ inline fn verdict_on(motion: Motion, sample: Sample) -> Verdict? {
 // One miss may be just a corner or a lift, and one hit may be luck, so only a repeat changes the
 // lookahead. It stays above 0, since without a guess there could never be another hit.
 fn Score.record(edit self, verdict: Verdict, count: Size) {
-  require count > 0 and @max_guesses > 0
+  require count > 0 and @policy.max_guesses > 0
 
   // A second miss in a row shortens the guessing, if it can be any shorter.
   claim @last_verdict == verdict
@@ -97,7 +98,7 @@ fn Score.record(edit self, verdict: Verdict, count: Size) {
   match verdict {
     :hit => {
       @stats.hits = add_to_count(@stats.hits, count)
-      @stats.lookahead = u8(min(Int(@stats.lookahead) + repeats, Int(@max_guesses)))
+      @stats.lookahead = u8(min(Int(@stats.lookahead) + repeats, Int(@policy.max_guesses)))
     }
     :miss => {
       @stats.misses = add_to_count(@stats.misses, count)
@@ -111,13 +112,13 @@ fn add_to_count(total: Size, more: Size) -> Size { total + more }
 
 // Whether this is what the earlier score becomes when the samples are scored one at a time.
 pub spec fn Score.follows(self, earlier: Score, samples: [Sample]) -> Bool {
-  if earlier.max_guesses == 0 { return identical(self, earlier) }
+  if earlier.policy.max_guesses == 0 { return identical(self, earlier) }
   tally_of(self) == tally_of(earlier).after_all(samples)
 }
 
 // A score whose samples are taken one at a time.
 pub spec data Tally {
-  most: Int,
+  policy: Policy,
   motion: Motion,
   last: Verdict?,
   hits: Int,
@@ -126,17 +127,15 @@ pub spec data Tally {
 }
 
 // The tally of a pipeline that has been given these samples.
-pub spec fn tally_for(max_guesses: u8, samples: [Sample]) -> Tally {
-  most = Int(max_guesses)
-  Tally { most, motion: Motion {}, last: none, hits: 0, misses: 0, lookahead: most }.after_all(
-    samples
-  )
+pub spec fn tally_for(policy: Policy, samples: [Sample]) -> Tally {
+  lookahead = Int(policy.max_guesses)
+  Tally { policy, motion: Motion {}, last: none, hits: 0, misses: 0, lookahead }.after_all(samples)
 }
 
 pub spec fn tally_of(score: Score) -> Tally {
   stats = score.stats
   Tally {
-    most: score.max_guesses,
+    policy: score.policy,
     motion: score.motion,
     last: score.last_verdict,
     hits: stats.hits,
@@ -153,7 +152,7 @@ spec fn Tally.after(self, sample: Sample) -> Tally {
   moved = Tally { ..self, motion: Motion { older: @motion.newer, newer: sample } }
   guess = @motion.extrapolate() else return moved
   if guess == sample {
-    lookahead = if @last == :hit { min(@lookahead + 1, @most) } else { @lookahead }
+    lookahead = if @last == :hit { min(@lookahead + 1, @policy.max_guesses) } else { @lookahead }
     Tally { ..moved, last: :hit, hits: @hits + 1, lookahead }
   } else {
     lookahead = if @last == :miss { max(@lookahead / 2, 1) } else { @lookahead }
@@ -162,7 +161,7 @@ spec fn Tally.after(self, sample: Sample) -> Tally {
 }
 
 pub spec fn Tally.after_all(self, samples: [Sample]) -> Tally {
-  claim result.motion == motion_after(@motion, samples, samples.size) and result.most == @most
+  claim result.motion == motion_after(@motion, samples, samples.size) and result.policy == @policy
 
   last = samples.last() else return self
   @after_all(samples[..samples.size - 1]).after(last)
@@ -174,12 +173,12 @@ proof fn after_both(tally: Tally, earlier: [Sample], later: [Sample]) {
   if later.size > 0 { after_both(tally, earlier, later[..later.size - 1]) }
 }
 
-pub proof fn tally_carries_on(max_guesses: u8, earlier: [Sample], later: [Sample]) {
-  claim tally_for(max_guesses, earlier + later) == tally_for(max_guesses, earlier).after_all(later)
+pub proof fn tally_carries_on(policy: Policy, earlier: [Sample], later: [Sample]) {
+  claim tally_for(policy, earlier + later) == tally_for(policy, earlier).after_all(later)
 }
 
 proof fn run_adds_up(tally: Tally, run: [Sample], verdict: Verdict?) {
-  require run.size > 0 and 1 <= tally.lookahead <= tally.most <= 255
+  require run.size > 0 and 1 <= tally.lookahead <= tally.policy.max_guesses
   require every index in 0..run.size {
     verdict_on(motion_after(tally.motion, run, index), run[index]) == verdict
   }
@@ -192,7 +191,7 @@ proof fn run_adds_up(tally: Tally, run: [Sample], verdict: Verdict?) {
       ..moved,
       last: verdict,
       hits: tally.hits + run.size,
-      lookahead: min(tally.lookahead + repeats, tally.most),
+      lookahead: min(tally.lookahead + repeats, tally.policy.max_guesses),
     }
     some(:miss) => Tally {
       ..moved,

@@ -9,6 +9,7 @@ import tasks { Notify }
 import ../sample { Sample }
 import ../speculation/batch { Batch, Story }
 import ../speculation/guesser { Guesser }
+import ../speculation/policy as policies { Policy }
 import ../speculation/queue { Queue, Slots }
 import ../speculation/score { Stats, tally_carries_on, tally_for, tally_of }
 import ./link { AlreadyStarted, Supply }
@@ -63,8 +64,8 @@ pub port type Inlet {
   claim @queue.sent.open() == @guesser.open.items()
 
   // Each of those samples has been scored once.
-  claim if @max_guesses() > 0 {
-    tally_of(@guesser.score) == tally_for(@max_guesses(), @queue.sent.real())
+  claim if @policy().max_guesses > 0 {
+    tally_of(@guesser.score) == tally_for(@policy(), @queue.sent.real())
   }
 
   claim every method except [push] { @accepted == old @accepted }
@@ -72,10 +73,10 @@ pub port type Inlet {
   claim every method except [close] { @is_closed == old @is_closed }
   claim every method except [stop] { @stopped == old @stopped }
   claim every method {
-    @queue.capacity == old @queue.capacity and @max_guesses() == (old self).max_guesses()
+    @queue.capacity == old @queue.capacity and @policy() == (old self).policy()
   }
 
-pub spec fn Inlet.max_guesses(self) -> u8 { @guesser.score.max_guesses }
+pub spec fn Inlet.policy(self) -> Policy { @guesser.score.policy }
 
 // How many accepted samples the first stage hasn't taken.
 pub spec fn Inlet.backlog(self) -> Int { @accepted.size - @queue.taken.real_count }
@@ -92,15 +93,15 @@ Refusal is Shown {
   }
 }
 
-pub fn new(max_guesses: u8, capacity: Slots, sender: Notify, receiver: Notify) -> Inlet {
+pub fn new(policy: Policy, capacity: Slots, sender: Notify, receiver: Notify) -> Inlet {
   claim result.accepted.size == 0 and result.queue.taken.items.size == 0 and not result.is_closed
-  claim result.queue.capacity == capacity and result.max_guesses() == max_guesses
+  claim result.queue.capacity == capacity and result.policy() == policy
   claim result.stopped is none
 
   Inlet {
     room: capacity.real,
     wake_at: capacity.real,
-    guesser: Guesser.new(max_guesses),
+    guesser: Guesser.new(policy),
     queue: Queue.new(capacity),
     sender: Waiter.new(sender),
     receiver,
@@ -145,7 +146,7 @@ pub fn Inlet.push(edit self, sample: Sample) -> Answer {
 fn Inlet.judge(edit self) {
   claim @unjudged.is_empty() and @room == old @room
 
-  proof tally_carries_on(@max_guesses(), @queue.sent.real(), @unjudged)
+  proof tally_carries_on(@policy(), @queue.sent.real(), @unjudged)
   @outbox.confirms = @guesser.judge(@unjudged)
 
   // This copies so that the pen can keep its list in its own core's cache. Each push would
@@ -240,8 +241,8 @@ pub fn Inlet.attach(edit self) -> Notify fails AlreadyStarted {
 }
 
 pub fn Inlet.stats(self) -> Stats {
-  claim if @max_guesses() > 0 {
-    tally_for(@max_guesses(), @accepted).shows(result)
+  claim if @policy().max_guesses > 0 {
+    tally_for(@policy(), @accepted).shows(result)
   } else {
     result == Stats { lookahead: 0 }
   }

@@ -1,7 +1,7 @@
 import ../tests/plain { touch }
 
 fn small_inlet() -> Inlet {
-  new(4, Slots { real: 3, guesses: 1 }, Notify.new(), Notify.new())
+  new(Policy { max_guesses: 4 }, Slots { real: 3, guesses: 1 }, Notify.new(), Notify.new())
 }
 
 fn Inlet.drain(edit self) -> Batch<Sample> {
@@ -38,7 +38,8 @@ test "the stats count samples that no stage has taken yet" {
 }
 
 test "a flood is taken when it fills the queue, and now and then at half that" {
-  var inlet = new(4, Slots { real: 100, guesses: 4 }, Notify.new(), Notify.new())
+  var inlet =
+    new(Policy { max_guesses: 4 }, Slots { real: 100, guesses: 4 }, Notify.new(), Notify.new())
   var inbox = Batch<Sample> {}, sizes = List<Int>()
   for x in 0..flood_size { expect inlet.push(touch(x, 0)) is :accepted(_) }
   for _ in 0..early_batch_period {
