@@ -45,6 +45,10 @@ pub data Settings {
   // How many samples ahead of the pen the ink may run. 0 turns guessing off.
   max_guesses: u8 = 4,
 
+  // A sample that's no further than this from its guess is near. It confirms nothing, but keeps the
+  // lookahead as a hit does. A distance is the difference in x plus the difference in y.
+  tolerance: u16? = none,
+
   // Each queue has `reserved_slots` for real input, and `guess_slots` more for guesses.
   reserved_slots: SlotCount = 256,
   guess_slots: SlotCount = 64,
@@ -66,7 +70,7 @@ locked port Chosen = Settings { chosen_brush }
 
 fn Settings.chosen_brush(self) -> Brush { @brush }
 
-fn Settings.policy(self) -> Policy { Policy { max_guesses: @max_guesses } }
+fn Settings.policy(self) -> Policy { Policy { max_guesses: @max_guesses, tolerance: @tolerance } }
 
 pub type Pipeline {
   internal settings: Settings,

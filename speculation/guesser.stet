@@ -3,7 +3,7 @@
 import ../sample { Sample }
 import ./motion { Motion, motion_after }
 import ./policy as policies { Policy }
-import ./score { Score, Stats, hits_then_miss, tally_of }
+import ./score { Score, Stats, hits_then_squash, is_near, tally_of }
 
 pub type Guesser {
   pub readonly open: Deque<Sample>,  // Oldest first.
@@ -39,9 +39,9 @@ pub fn Guesser.stats_after(self, samples: [Sample]) -> Stats {
   later.stats
 }
 
-// Takes in the next real samples, and returns how many of them confirm open guesses. A miss
-// squashes the later guesses too, even one that would have turned out right, since its work was
-// built on a wrong one.
+// Takes in the next real samples, and returns how many of them confirm open guesses. A wrong
+// guess, however near, takes the later ones with it, even one that would have turned out right,
+// since its work was built on a wrong one.
 pub fn Guesser.judge(edit self, samples: [Sample]) -> Size {
   spec before = (old @open).items()
   claim result <= min(samples.size, before.size) and samples[..result] == before[..result]
@@ -53,21 +53,28 @@ pub fn Guesser.judge(edit self, samples: [Sample]) -> Size {
 
   claim @score.follows(old @score, samples)
 
-  // A sample that confirms an open guess is a hit, and one that squashes it is a miss. These are
-  // the scores just after those samples, since the rest of a burst goes on to change them.
+  // A sample that confirms an open guess is a hit, and one that squashes it is near or a miss.
+  // These are the scores just after those samples, since the rest of a burst changes them again.
   spec was = tally_of(old @score)
   spec confirmed = was.after_all(samples[..result])
   spec squashed = was.after_all(samples[..min(result + 1, samples.size)])
   spec is_squash = result < min(samples.size, before.size)
+  spec is_miss = is_squash and not is_near(was.policy, before[result], samples[result])
   claim confirmed.hits == was.hits + result and confirmed.misses == was.misses
-  claim if is_squash { squashed.last == :miss and squashed.misses == was.misses + 1 }
+  claim confirmed.near == was.near
+  claim if is_squash {
+    squashed.has_squashed(confirmed, before[result], samples[result])
+  }
 
   // A second such miss in a row shortens the guessing, if it can be any shorter.
-  spec is_repeat = is_squash and confirmed.last == :miss and confirmed.lookahead > 1
+  spec is_repeat = is_miss and confirmed.last == :miss and confirmed.lookahead > 1
   claim if is_repeat { squashed.lookahead < confirmed.lookahead }
 
   // When samples come one at a time, that's what the score itself shows.
-  claim if samples.size == 1 and is_squash { @score.last_verdict == :miss }
+  claim if samples.size == 1 and is_squash {
+    @score.last_verdict == if is_miss { :miss } else { :near }
+  }
+
   claim if samples.size == 1 and is_repeat { @score.stats.lookahead < was.lookahead }
 
   @score.add(samples)
@@ -78,7 +85,7 @@ pub fn Guesser.judge(edit self, samples: [Sample]) -> Size {
     @tip = @score.motion
   }
 
-  proof hits_then_miss(was, before, samples, confirms)
+  proof hits_then_squash(was, before, samples, confirms)
   confirms
 }
 

@@ -32,11 +32,11 @@ test guesses_after {
 }
 
 test "a guess that's off by one in any part is squashed" {
-  var guesser = Guesser.new(Policy { max_guesses: 4 })
+  var guesser = Guesser.new(Policy { max_guesses: 4, tolerance: each(none, some(0), some(9)) })
   _ = guesser.follow([0, 10])
   expect guesser.judge([touch(20, 0)]) == 1
   near = each(touch(31, 0), touch(30, 1), touch(30, 0, 4001))
-  expect guesser.judge([near]) == 0
+  expect guesser.judge([near]) == 0 and guesser.open.is_empty()
 }
 
 test "a right guess after a wrong one isn't confirmed" {
@@ -78,22 +78,32 @@ test "in a burst, only the samples before the first miss are confirms" {
 
 // The plain version, which opens every guess that it may after each sample.
 type Eager {
-  max_guesses: u8,
+  policy: Policy,
   stats: Stats,
   path: List<Sample> = [lift],  // The real samples, and then the open guesses.
   real_count: Size = 1,
-  was_hit: Bool? = none,
+  was_close: Bool? = none,
 }
 
 fn Eager.open(self) -> [Sample] { @path[@real_count..] }
 
 fn Eager.push(edit self, sample: Sample) {
   if @open().first() is some(guess) {
-    is_hit = guess == sample
-    if is_hit { @stats.hits += 1 } else { @stats.misses += 1 }
-    if replace(edit @was_hit, is_hit) == is_hit {
-      if is_hit and @stats.lookahead < @max_guesses { @stats.lookahead += 1 }
-      if not is_hit and @stats.lookahead > 1 { @stats.lookahead /= 2 }
+    is_close = guess == sample
+      or (@policy.tolerance is some(tolerance)
+        and sample.pressure > 0
+        and plain.path_length([guess, sample]) <= tolerance)
+    if guess == sample {
+      @stats.hits += 1
+    } else if is_close {
+      @stats.near += 1
+    } else {
+      @stats.misses += 1
+    }
+
+    if replace(edit @was_close, is_close) == is_close {
+      if is_close and @stats.lookahead < @policy.max_guesses { @stats.lookahead += 1 }
+      if not is_close and @stats.lookahead > 1 { @stats.lookahead /= 2 }
     }
   }
 
@@ -112,9 +122,9 @@ fn Eager.push(edit self, sample: Sample) {
   }
 }
 
-fn expect_same_as_eager(max_guesses: u8, samples: [Sample], burst_sizes: [u8]) {
-  var guesser = Guesser.new(Policy { max_guesses }), at = 0
-  var eager = Eager { max_guesses, stats: Stats { lookahead: max_guesses } }
+fn expect_same_as_eager(policy: Policy, samples: [Sample], burst_sizes: [u8]) {
+  var guesser = Guesser.new(policy), at = 0
+  var eager = Eager { policy, stats: Stats { lookahead: policy.max_guesses } }
   for size in burst_sizes.map(n => Int(n % 40)) + [samples.size] {
     burst = samples[at..min(at + size, samples.size)]
     at += burst.size
@@ -127,22 +137,29 @@ fn expect_same_as_eager(max_guesses: u8, samples: [Sample], burst_sizes: [u8]) {
 
 test "bursts of a drawing are judged as they would be a sample at a time" (
   max_guesses: u8,
+  tolerance: u8?,
   gestures: List<Gesture>,
   burst_sizes: List<u8>,
 ) {
-  expect_same_as_eager(max_guesses, plain.perform(gestures), burst_sizes)
+  for policy in [
+    Policy { max_guesses },
+    Policy { max_guesses, tolerance: tolerance.map(n => u16(n)) },
+  ] {
+    expect_same_as_eager(policy, plain.perform(gestures), burst_sizes)
+  }
 }
 
 // Values at the ends of their ranges make guesses that are off the tablet, or clamped.
 type Edge = u8 where it < 4
 
 test "so are bursts at the edges of the tablet" (
-  max_guesses: u8,
+  policy: Policy,
   edges: List<(Edge, Edge, Edge)>,
   burst_sizes: List<u8>,
 ) {
   places = [-(1 << 31), -1, (1 << 31) - 2, (1 << 31) - 1]
   pressures = [0, 1, 40_000, 65535]
   samples = edges.map(((x, y, press)) => touch(places[x], places[y], pressures[press]))
-  expect_same_as_eager(max_guesses, samples, burst_sizes)
+  expect_same_as_eager(Policy { max_guesses: policy.max_guesses }, samples, burst_sizes)
+  expect_same_as_eager(policy, samples, burst_sizes)
 }

@@ -1,2 +1,2 @@
 // The settings that decide how guesses are made and scored. `ink.Settings` explains each of them.
-pub data Policy { max_guesses: u8 }
+pub data Policy { max_guesses: u8, tolerance: u16? = none }

@@ -1,4 +1,4 @@
-// Counts the hits and the misses, and decides from those how far ahead to look.
+// Counts the hits, the near samples and the misses, and decides from those how far ahead to look.
 
 import ../sample { Sample }
 import ./motion as motions { Motion, motion_after }
@@ -6,11 +6,12 @@ import ./policy as policies { Policy }
 
 pub data Stats {
   hits: Size = 0,    // Real samples that were just as guessed.
-  misses: Size = 0,  // Real samples that weren't.
+  near: Size = 0,    // Real samples that weren't, but were touching and within the tolerance.
+  misses: Size = 0,  // The other real samples that could have been guessed.
   lookahead: u8,     // How many guesses may be open now.
 }
 
-pub type Verdict = hit | miss
+pub type Verdict = hit | near | miss
 
 pub type Score {
   pub readonly policy: Policy,
@@ -25,13 +26,34 @@ pub fn Score.new(policy: Policy) -> Score {
   Score { policy, stats: Stats { lookahead: policy.max_guesses } }
 }
 
-// Counts each sample as a hit or a miss, as if a guess had been opened just before it came. That
-// guess would have carried on from the two samples before it, since those confirmed any earlier
-// guesses. Hits and misses come in long runs, so it records a run at a time.
+// Gives each sample a verdict, as if a guess had been opened just before it came. That guess would
+// have carried on from the samples before it, since those confirmed any earlier guesses.
 pub fn Score.add(edit self, samples: [Sample]) {
   claim @follows(old self, samples)
 
   if @policy.max_guesses == 0 { return }
+  if @policy.tolerance is none { return @add_runs(samples) }
+
+  for at, sample in samples {
+    invariant tally_of(self) == tally_of(old self).after_all(samples[..at])
+
+    if @motion.extrapolate() is some(guess) { @record(@verdict_for(guess, sample), 1) }
+    @motion = @motion.then(sample)
+  }
+}
+
+fn Score.verdict_for(self, guess: Sample, sample: Sample) -> Verdict {
+  if guess == sample { return :hit }
+  tolerance = @policy.tolerance else return :miss
+  if sample.is_touching() and guess.distance_to(sample) <= tolerance { :near } else { :miss }
+}
+
+// The fast way, for the default settings. Hits and misses then come in long runs, so it records a
+// run at a time.
+fn Score.add_runs(edit self, samples: [Sample]) {
+  require @policy.max_guesses > 0 and @policy.tolerance is none
+
+  claim @follows(old self, samples)
 
   var at = 0
   while at < samples.size {
@@ -81,7 +103,8 @@ inline fn verdict_on(motion: Motion, sample: Sample) -> Verdict? {
 }
 
 // One miss may be just a corner or a lift, and one hit may be luck, so only a repeat changes the
-// lookahead. It stays above 0, since without a guess there could never be another hit.
+// lookahead, for which near counts as a hit. It stays above 0, since without a guess there could
+// never be another hit.
 fn Score.record(edit self, verdict: Verdict, count: Size) {
   require count > 0 and @policy.max_guesses > 0
 
@@ -93,17 +116,19 @@ fn Score.record(edit self, verdict: Verdict, count: Size) {
     @stats.lookahead < old @stats.lookahead
   }
 
-  repeats = if @last_verdict == verdict { count } else { count - 1 }
+  is_repeat = @last_verdict is some(last) and (last == :miss) == (verdict == :miss)
+  repeats = if is_repeat { count } else { count - 1 }
   @last_verdict = verdict
   match verdict {
-    :hit => {
-      @stats.hits = add_to_count(@stats.hits, count)
-      @stats.lookahead = u8(min(Int(@stats.lookahead) + repeats, Int(@policy.max_guesses)))
-    }
-    :miss => {
-      @stats.misses = add_to_count(@stats.misses, count)
-      @stats.lookahead = u8(max(Int(@stats.lookahead) >> min(repeats, 8), 1))
-    }
+    :hit => @stats.hits = add_to_count(@stats.hits, count)
+    :near => @stats.near = add_to_count(@stats.near, count)
+    :miss => @stats.misses = add_to_count(@stats.misses, count)
+  }
+
+  @stats.lookahead = if verdict == :miss {
+    u8(max(Int(@stats.lookahead) >> min(repeats, 8), 1))
+  } else {
+    u8(min(Int(@stats.lookahead) + repeats, Int(@policy.max_guesses)))
   }
 }
 
@@ -122,6 +147,7 @@ pub spec data Tally {
   motion: Motion,
   last: Verdict?,
   hits: Int,
+  near: Int,
   misses: Int,
   lookahead: Int,
 }
@@ -129,7 +155,9 @@ pub spec data Tally {
 // The tally of a pipeline that has been given these samples.
 pub spec fn tally_for(policy: Policy, samples: [Sample]) -> Tally {
   lookahead = Int(policy.max_guesses)
-  Tally { policy, motion: Motion {}, last: none, hits: 0, misses: 0, lookahead }.after_all(samples)
+  Tally { policy, motion: Motion {}, last: none, hits: 0, near: 0, misses: 0, lookahead }.after_all(
+    samples
+  )
 }
 
 pub spec fn tally_of(score: Score) -> Tally {
@@ -139,25 +167,51 @@ pub spec fn tally_of(score: Score) -> Tally {
     motion: score.motion,
     last: score.last_verdict,
     hits: stats.hits,
+    near: stats.near,
     misses: stats.misses,
     lookahead: stats.lookahead,
   }
 }
 
 pub spec fn Tally.shows(self, stats: Stats) -> Bool {
-  stats.hits == @hits and stats.misses == @misses and stats.lookahead == @lookahead
+  stats.hits == @hits
+    and stats.near == @near
+    and stats.misses == @misses
+    and stats.lookahead == @lookahead
 }
 
 spec fn Tally.after(self, sample: Sample) -> Tally {
   moved = Tally { ..self, motion: Motion { older: @motion.newer, newer: sample } }
   guess = @motion.extrapolate() else return moved
+  longer = if @was_close() { min(@lookahead + 1, @policy.max_guesses) } else { @lookahead }
   if guess == sample {
-    lookahead = if @last == :hit { min(@lookahead + 1, @policy.max_guesses) } else { @lookahead }
-    Tally { ..moved, last: :hit, hits: @hits + 1, lookahead }
+    Tally { ..moved, last: :hit, hits: @hits + 1, lookahead: longer }
+  } else if is_near(@policy, guess, sample) {
+    Tally { ..moved, last: :near, near: @near + 1, lookahead: longer }
   } else {
     lookahead = if @last == :miss { max(@lookahead / 2, 1) } else { @lookahead }
     Tally { ..moved, last: :miss, misses: @misses + 1, lookahead }
   }
+}
+
+spec fn Tally.was_close(self) -> Bool { @last == :hit or @last == :near }
+
+pub spec fn is_near(policy: Policy, guess: Sample, sample: Sample) -> Bool {
+  tolerance = policy.tolerance else return false
+  sample != guess and sample.pressure > 0 and guess.distance_to(sample) <= tolerance
+}
+
+// Whether this is the earlier tally with one more near sample or miss, as suits a wrong guess.
+pub spec fn Tally.has_squashed(self, earlier: Tally, guess: Sample, sample: Sample) -> Bool {
+  @hits == earlier.hits
+    and if is_near(@policy, guess, sample) {
+      @last == :near
+        and @near == earlier.near + 1
+        and @misses == earlier.misses
+        and @lookahead >= min(earlier.lookahead, @policy.max_guesses)
+    } else {
+      @last == :miss and @near == earlier.near and @misses == earlier.misses + 1
+    }
 }
 
 pub spec fn Tally.after_all(self, samples: [Sample]) -> Tally {
@@ -179,12 +233,14 @@ pub proof fn tally_carries_on(policy: Policy, earlier: [Sample], later: [Sample]
 
 proof fn run_adds_up(tally: Tally, run: [Sample], verdict: Verdict?) {
   require run.size > 0 and 1 <= tally.lookahead <= tally.policy.max_guesses
+  require tally.policy.tolerance is none
   require every index in 0..run.size {
     verdict_on(motion_after(tally.motion, run, index), run[index]) == verdict
   }
 
   spec moved = Tally { ..tally, motion: motion_after(tally.motion, run, run.size) }
-  spec repeats = if tally.last == verdict { run.size } else { run.size - 1 }
+  spec is_repeat = if verdict == :miss { tally.last == :miss } else { tally.was_close() }
+  spec repeats = if is_repeat { run.size } else { run.size - 1 }
   claim tally.after_all(run) == match verdict {
     none => moved
     some(:hit) => Tally {
@@ -193,7 +249,7 @@ proof fn run_adds_up(tally: Tally, run: [Sample], verdict: Verdict?) {
       hits: tally.hits + run.size,
       lookahead: min(tally.lookahead + repeats, tally.policy.max_guesses),
     }
-    some(:miss) => Tally {
+    else => Tally {
       ..moved,
       last: verdict,
       misses: tally.misses + run.size,
@@ -204,17 +260,17 @@ proof fn run_adds_up(tally: Tally, run: [Sample], verdict: Verdict?) {
   if run.size > 1 { run_adds_up(tally, run[..run.size - 1], verdict) }
 }
 
-// Samples that match the guesses are all hits, and the first that doesn't is a miss.
-pub proof fn hits_then_miss(tally: Tally, guesses: [Sample], samples: [Sample], hits: Int) {
+// Samples that match the guesses are all hits, and the first that doesn't is near or a miss.
+pub proof fn hits_then_squash(tally: Tally, guesses: [Sample], samples: [Sample], hits: Int) {
   require tally.motion.foresees(guesses) and 0 <= hits <= min(guesses.size, samples.size)
   require samples[..hits] == guesses[..hits]
 
   spec confirmed = tally.after_all(samples[..hits])
   claim confirmed.hits == tally.hits + hits and confirmed.misses == tally.misses
+  claim confirmed.near == tally.near
   claim if hits < min(guesses.size, samples.size) and samples[hits] != guesses[hits] {
-    squashed = tally.after_all(samples[..=hits])
-    squashed.last == :miss and squashed.misses == tally.misses + 1
+    tally.after_all(samples[..=hits]).has_squashed(confirmed, guesses[hits], samples[hits])
   }
 
-  if hits > 0 { hits_then_miss(tally, guesses, samples, hits - 1) }
+  if hits > 0 { hits_then_squash(tally, guesses, samples, hits - 1) }
 }

@@ -11,6 +11,15 @@ pub fn touch(x: Int, y: Int, pressure: Int = 4000) -> Sample {
 
 pub const lift = Sample { x: 0, y: 0, pressure: 0 }
 
+pub fn path_length(path: [Sample]) -> Int {
+  var length = 0
+  for n in 1..path.size {
+    length += (Int(path[n].x) - path[n - 1].x).abs() + (Int(path[n].y) - path[n - 1].y).abs()
+  }
+
+  length
+}
+
 // The three steps in one loop, with no guesses, checkpoints, queues or threads.
 pub fn marks(brush: Brush, samples: [Sample]) -> List<Mark> {
   var steps = (brushes.smoother(brush), brushes.widener(brush), brushes.stamper(brush))
