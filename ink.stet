@@ -12,6 +12,7 @@ import ./brush/smoothing { Point, Smoother }
 import ./brush/stamping { Stamper }
 import ./brush/width { Nib, Widener }
 import ./sample as samples
+import ./speculation/motion
 import ./speculation/policy { Policy }
 import ./speculation/queue { Slots }
 import ./speculation/score
@@ -37,6 +38,7 @@ pub type Width = width.Width
 pub type FullPressure = width.FullPressure
 pub type Spacing = stamping.Spacing
 
+pub type Span = motion.Span
 pub type SlotCount = u32 where it > 0
 
 pub data Settings {
@@ -48,6 +50,9 @@ pub data Settings {
   // A sample that's no further than this from its guess is near. It confirms nothing, but keeps the
   // lookahead as a hit does. A distance is the difference in x plus the difference in y.
   tolerance: u16? = none,
+
+  // A guess carries on at the average rate of this many of the stroke's last steps, from 1 to 16.
+  span: Span = 1,
 
   // Each queue has `reserved_slots` for real input, and `guess_slots` more for guesses.
   reserved_slots: SlotCount = 256,
@@ -70,7 +75,9 @@ locked port Chosen = Settings { chosen_brush }
 
 fn Settings.chosen_brush(self) -> Brush { @brush }
 
-fn Settings.policy(self) -> Policy { Policy { max_guesses: @max_guesses, tolerance: @tolerance } }
+fn Settings.policy(self) -> Policy {
+  Policy { max_guesses: @max_guesses, tolerance: @tolerance, span: @span }
+}
 
 pub type Pipeline {
   internal settings: Settings,

@@ -1,29 +1,29 @@
 // Guesses the pen's next samples, and judges the guesses as the real ones arrive.
 
 import ../sample { Sample }
-import ./motion { Motion, motion_after }
+import ./motion { Motion, foresees, guess_after }
 import ./policy as policies { Policy }
 import ./score { Score, Stats, hits_then_squash, is_near, tally_of }
 
 pub type Guesser {
   pub readonly open: Deque<Sample>,  // Oldest first.
 
-  // The two newest samples, counting the open guesses. The next guess carries on from these.
-  tip: Motion = Motion {},
+  // The newest samples, counting the open guesses. The next guess carries on from these.
+  tip: Motion,
   pub readonly score: Score,
 }
   claim @open.size <= @score.policy.max_guesses
 
   // The score works out a guess of its own for each sample. The open guesses are those same ones,
   // and so will the next be.
-  claim @score.motion.foresees(@open.items())
-  claim @tip == motion_after(@score.motion, @open.items(), @open.size)
+  claim foresees(@score.policy.span, @score.motion.seen, @open.items())
+  claim @tip.seen == @score.motion.seen + @open.items() and @tip.span == @score.policy.span
 
 pub fn Guesser.new(policy: Policy) -> Guesser {
   claim result.open.is_empty() and result.score.stats == Stats { lookahead: policy.max_guesses }
   claim identical(result.score, Score.new(policy))
 
-  Guesser { open: Deque(), score: Score.new(policy) }
+  Guesser { open: Deque(), tip: Motion.new(policy.span), score: Score.new(policy) }
 }
 
 // What the stats will be once these samples have been judged.
@@ -91,8 +91,8 @@ pub fn Guesser.judge(edit self, samples: [Sample]) -> Size {
 
 // Whether fewer guesses are open than may be, and there's something to base another on.
 pub spec fn Guesser.has_more(self) -> Bool {
-  motion = motion_after(@score.motion, @open.items(), @open.size)
-  @open.size < @score.stats.lookahead and motion.extrapolate() is not none
+  next = guess_after(@score.policy.span, @score.motion.seen + @open.items())
+  @open.size < @score.stats.lookahead and next is not none
 }
 
 // Opens one more guess, unless enough are open or there's nothing to go on. The caller has to send
@@ -108,8 +108,8 @@ pub fn Guesser.guess(edit self) -> Sample? {
   claim identical(@score, old @score)
 
   if @open.size >= @score.stats.lookahead { return none }
-  next = try @tip.extrapolate()
+  next = try @tip.guess()
   @open.push_back(next)
-  @tip = @tip.then(next)
+  @tip.add([next])
   next
 }

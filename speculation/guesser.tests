@@ -1,4 +1,5 @@
 import ../tests/plain { Gesture, lift, touch }
+import ./motion { Span }
 
 fn Guesser.new_guesses(edit self) -> List<Sample> {
   var guesses = List<Sample>()
@@ -37,6 +38,16 @@ test "a guess that's off by one in any part is squashed" {
   expect guesser.judge([touch(20, 0)]) == 1
   near = each(touch(31, 0), touch(30, 1), touch(30, 0, 4001))
   expect guesser.judge([near]) == 0 and guesser.open.is_empty()
+}
+
+test "each span takes its rate from just that many steps, and a half goes away from zero" {
+  span = each(1..=16)
+  direction = each(1, -1)
+  var guesser = Guesser.new(Policy { max_guesses: 1, span: u8(span) })
+  _ = guesser.judge(List.filled_by(21, n => touch(direction * n * (n + 1) / 2, 0)))
+
+  // The steps are 1 to 20 long, so the last few average 20.5 less half their number.
+  expect guesser.new_guesses() == [touch(direction * (210 + 21 - (span + 1) / 2), 0)]
 }
 
 test "a right guess after a wrong one isn't confirmed" {
@@ -114,11 +125,7 @@ fn Eager.push(edit self, sample: Sample) {
 
   @real_count += 1
   while @open().size < @stats.lookahead {
-    (older, newer) = (@path[@path.size - 2], @path[@path.size - 1])
-    if older.pressure == 0 or newer.pressure == 0 { return }
-    x = i32.of(2 * Int(newer.x) - older.x) else return
-    y = i32.of(2 * Int(newer.y) - older.y) else return
-    @path.push(touch(x, y, (2 * Int(newer.pressure) - older.pressure).clamp(1, 65535)))
+    @path.push(plain.next_guess(@policy.span, @path) else return)
   }
 }
 
@@ -138,12 +145,13 @@ fn expect_same_as_eager(policy: Policy, samples: [Sample], burst_sizes: [u8]) {
 test "bursts of a drawing are judged as they would be a sample at a time" (
   max_guesses: u8,
   tolerance: u8?,
+  span: Span,
   gestures: List<Gesture>,
   burst_sizes: List<u8>,
 ) {
   for policy in [
     Policy { max_guesses },
-    Policy { max_guesses, tolerance: tolerance.map(n => u16(n)) },
+    Policy { max_guesses, tolerance: tolerance.map(n => u16(n)), span },
   ] {
     expect_same_as_eager(policy, plain.perform(gestures), burst_sizes)
   }

@@ -1,7 +1,7 @@
 // Counts the hits, the near samples and the misses, and decides from those how far ahead to look.
 
 import ../sample { Sample }
-import ./motion as motions { Motion, motion_after }
+import ./motion as motions { Motion, extrapolate, foresees, guess_after, look_back }
 import ./policy as policies { Policy }
 
 pub data Stats {
@@ -15,15 +15,16 @@ pub type Verdict = hit | near | miss
 
 pub type Score {
   pub readonly policy: Policy,
-  pub readonly motion: Motion = Motion {},  // The two newest real samples.
+  pub readonly motion: Motion,  // The newest real samples.
   pub readonly last_verdict: Verdict? = none,
   pub readonly stats: Stats,
 }
+  claim @motion.span == @policy.span
   claim min(@policy.max_guesses, 1) <= @stats.lookahead <= @policy.max_guesses
   claim if @policy.max_guesses == 0 { @stats == Stats { lookahead: 0 } }
 
 pub fn Score.new(policy: Policy) -> Score {
-  Score { policy, stats: Stats { lookahead: policy.max_guesses } }
+  Score { policy, motion: Motion.new(policy.span), stats: Stats { lookahead: policy.max_guesses } }
 }
 
 // Gives each sample a verdict, as if a guess had been opened just before it came. That guess would
@@ -32,13 +33,13 @@ pub fn Score.add(edit self, samples: [Sample]) {
   claim @follows(old self, samples)
 
   if @policy.max_guesses == 0 { return }
-  if @policy.tolerance is none { return @add_runs(samples) }
+  if @policy.tolerance is none and @policy.span == 1 { return @add_runs(samples) }
 
   for at, sample in samples {
     invariant tally_of(self) == tally_of(old self).after_all(samples[..at])
 
-    if @motion.extrapolate() is some(guess) { @record(@verdict_for(guess, sample), 1) }
-    @motion = @motion.then(sample)
+    if @motion.guess() is some(guess) { @record(@verdict_for(guess, sample), 1) }
+    @motion.add([sample])
   }
 }
 
@@ -51,51 +52,59 @@ fn Score.verdict_for(self, guess: Sample, sample: Sample) -> Verdict {
 // The fast way, for the default settings. Hits and misses then come in long runs, so it records a
 // run at a time.
 fn Score.add_runs(edit self, samples: [Sample]) {
-  require @policy.max_guesses > 0 and @policy.tolerance is none
+  require @policy.max_guesses > 0 and @policy.tolerance is none and @policy.span == 1
 
   claim @follows(old self, samples)
 
-  var at = 0
+  var at = 0, last_two = @motion.newest_two()
   while at < samples.size {
-    invariant tally_of(self) == tally_of(old self).after_all(samples[..at])
+    invariant identical(@motion, old @motion)
+    invariant Tally { ..tally_of(self), seen: @motion.seen + samples[..at] }
+      == tally_of(old self).after_all(samples[..at])
+    invariant last_two == newest_two(@motion.seen + samples[..at])
 
-    spec before = tally_of(self)
-    verdict = verdict_on(@motion, samples[at])
-    length = 1 + run_length(@motion, samples[at..], verdict)
+    spec before = tally_of(old self).after_all(samples[..at])
+    verdict = verdict_on(last_two, samples[at])
+    length = 1 + run_length(last_two.1, samples[at..], verdict)
     proof run_adds_up(before, samples[at..at + length], verdict)
     proof after_both(tally_of(old self), samples[..at], samples[at..at + length])
     if verdict is some(repeated) { @record(repeated, length) }
     at += length
-    @motion = Motion {
-      older: if length == 1 { @motion.newer } else { samples[at - 2] },
-      newer: samples[at - 1],
-    }
+    last_two = (if length == 1 { last_two.1 } else { samples[at - 2] }, samples[at - 1])
   }
+
+  @motion.add(samples)
 }
 
+spec fn newest_two(seen: [Sample]) -> (Sample, Sample) { (look_back(seen, 1), look_back(seen, 0)) }
+
 // How many samples in a row have this verdict, starting with the second.
-fn run_length(start: Motion, samples: [Sample], verdict: Verdict?) -> Size {
+fn run_length(previous: Sample, samples: [Sample], verdict: Verdict?) -> Size {
   claim result < samples.size
   claim every index in 1..=result {
-    verdict_on(motion_after(start, samples, index), samples[index]) == verdict
+    verdict_on(two_before(previous, samples, index), samples[index]) == verdict
   }
 
-  var motion = start.then(samples[0])
+  var last_two = (previous, samples[0])
   for length, sample in samples[1..] {
-    invariant motion == motion_after(start, samples, length + 1)
+    invariant last_two == two_before(previous, samples, length + 1)
 
-    if verdict_on(motion, sample) != verdict { return length }
-    motion = motion.then(sample)
+    if verdict_on(last_two, sample) != verdict { return length }
+    last_two = (last_two.1, sample)
   }
 
   samples.size - 1
 }
 
-inline fn verdict_on(motion: Motion, sample: Sample) -> Verdict? {
-  claim result
-    == motion.extrapolate().map(guess => if guess == sample { Verdict.hit } else { Verdict.miss })
+spec fn two_before(previous: Sample, samples: [Sample], index: Int) -> (Sample, Sample) {
+  (if index == 1 { previous } else { samples[index - 2] }, samples[index - 1])
+}
 
-  guess = try motion.extrapolate()
+inline fn verdict_on(last_two: (Sample, Sample), sample: Sample) -> Verdict? {
+  claim result == extrapolate(last_two.0, last_two.1, 1)
+    .map(guess => if guess == sample { Verdict.hit } else { Verdict.miss })
+
+  guess = try extrapolate(last_two.0, last_two.1, 1)
 
   // With `==`, each part would be a branch, and a shaky pen makes those hard to predict.
   difference = (guess.x ^ sample.x) | (guess.y ^ sample.y) | i32(guess.pressure ^ sample.pressure)
@@ -144,7 +153,7 @@ pub spec fn Score.follows(self, earlier: Score, samples: [Sample]) -> Bool {
 // A score whose samples are taken one at a time.
 pub spec data Tally {
   policy: Policy,
-  motion: Motion,
+  seen: List<Sample>,
   last: Verdict?,
   hits: Int,
   near: Int,
@@ -155,16 +164,14 @@ pub spec data Tally {
 // The tally of a pipeline that has been given these samples.
 pub spec fn tally_for(policy: Policy, samples: [Sample]) -> Tally {
   lookahead = Int(policy.max_guesses)
-  Tally { policy, motion: Motion {}, last: none, hits: 0, near: 0, misses: 0, lookahead }.after_all(
-    samples
-  )
+  Tally { policy, seen: [], last: none, hits: 0, near: 0, misses: 0, lookahead }.after_all(samples)
 }
 
 pub spec fn tally_of(score: Score) -> Tally {
   stats = score.stats
   Tally {
     policy: score.policy,
-    motion: score.motion,
+    seen: score.motion.seen,
     last: score.last_verdict,
     hits: stats.hits,
     near: stats.near,
@@ -181,8 +188,8 @@ pub spec fn Tally.shows(self, stats: Stats) -> Bool {
 }
 
 spec fn Tally.after(self, sample: Sample) -> Tally {
-  moved = Tally { ..self, motion: Motion { older: @motion.newer, newer: sample } }
-  guess = @motion.extrapolate() else return moved
+  moved = Tally { ..self, seen: @seen + [sample] }
+  guess = guess_after(@policy.span, @seen) else return moved
   longer = if @was_close() { min(@lookahead + 1, @policy.max_guesses) } else { @lookahead }
   if guess == sample {
     Tally { ..moved, last: :hit, hits: @hits + 1, lookahead: longer }
@@ -215,7 +222,7 @@ pub spec fn Tally.has_squashed(self, earlier: Tally, guess: Sample, sample: Samp
 }
 
 pub spec fn Tally.after_all(self, samples: [Sample]) -> Tally {
-  claim result.motion == motion_after(@motion, samples, samples.size) and result.policy == @policy
+  claim result.seen == @seen + samples and result.policy == @policy
 
   last = samples.last() else return self
   @after_all(samples[..samples.size - 1]).after(last)
@@ -233,12 +240,12 @@ pub proof fn tally_carries_on(policy: Policy, earlier: [Sample], later: [Sample]
 
 proof fn run_adds_up(tally: Tally, run: [Sample], verdict: Verdict?) {
   require run.size > 0 and 1 <= tally.lookahead <= tally.policy.max_guesses
-  require tally.policy.tolerance is none
+  require tally.policy.tolerance is none and tally.policy.span == 1
   require every index in 0..run.size {
-    verdict_on(motion_after(tally.motion, run, index), run[index]) == verdict
+    verdict_on(newest_two(tally.seen + run[..index]), run[index]) == verdict
   }
 
-  spec moved = Tally { ..tally, motion: motion_after(tally.motion, run, run.size) }
+  spec moved = Tally { ..tally, seen: tally.seen + run }
   spec is_repeat = if verdict == :miss { tally.last == :miss } else { tally.was_close() }
   spec repeats = if is_repeat { run.size } else { run.size - 1 }
   claim tally.after_all(run) == match verdict {
@@ -262,8 +269,8 @@ proof fn run_adds_up(tally: Tally, run: [Sample], verdict: Verdict?) {
 
 // Samples that match the guesses are all hits, and the first that doesn't is near or a miss.
 pub proof fn hits_then_squash(tally: Tally, guesses: [Sample], samples: [Sample], hits: Int) {
-  require tally.motion.foresees(guesses) and 0 <= hits <= min(guesses.size, samples.size)
-  require samples[..hits] == guesses[..hits]
+  require foresees(tally.policy.span, tally.seen, guesses)
+  require 0 <= hits <= min(guesses.size, samples.size) and samples[..hits] == guesses[..hits]
 
   spec confirmed = tally.after_all(samples[..hits])
   claim confirmed.hits == tally.hits + hits and confirmed.misses == tally.misses

@@ -20,6 +20,23 @@ pub fn path_length(path: [Sample]) -> Int {
   length
 }
 
+// The guess that follows a path, worked out in floats, which are exact enough to find each half.
+pub fn next_guess(span: Int, path: [Sample]) -> Sample? {
+  stroke = path[(path.find_last_where(sample => sample.pressure == 0) else -1) + 1..]
+  if stroke.size < 2 { return none }
+  steps = min(span, stroke.size - 1)
+  (older, newer) = (stroke[stroke.size - 1 - steps], stroke[stroke.size - 1])
+  Sample {
+    x: try i32.of(carry_on(older.x, newer.x, steps)),
+    y: try i32.of(carry_on(older.y, newer.y, steps)),
+    pressure: u16(carry_on(older.pressure, newer.pressure, steps).clamp(1, 65535)),
+  }
+}
+
+fn carry_on(older: Int, newer: Int, steps: Int) -> Int {
+  newer + ((F64(newer - older) / F64(steps)).round().to_int() else panic("it's finite"))
+}
+
 // The three steps in one loop, with no guesses, checkpoints, queues or threads.
 pub fn marks(brush: Brush, samples: [Sample]) -> List<Mark> {
   var steps = (brushes.smoother(brush), brushes.widener(brush), brushes.stamper(brush))

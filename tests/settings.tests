@@ -68,3 +68,38 @@ test "the far side of the tablet isn't near" {
   expect stats_after(settings, line) == Stats { misses: 1, lookahead: 4 }
   expect_guesses(settings, line, [])
 }
+
+test "a guess carries on at the average rate of the span, counting the open guesses" {
+  settings = Settings { span: 4, tolerance: 5 }
+  var line: List<Sample> = [touch(0, 0, 4000), touch(10, -1, 4010), touch(21, -1, 3995)]
+  early = [touch(32, -2, 3992), touch(43, -3, 3989), touch(54, -4, 3986), touch(65, -5, 3980)]
+  expect_guesses(settings, line, early)
+
+  line.extend([touch(29, -2, 4005), touch(42, -2, 4002)])
+  late = [touch(53, -3, 4003), touch(64, -4, 4001), touch(75, -5, 4003), touch(87, -6, 4002)]
+  expect_guesses(settings, line, late)
+
+  line.push(late[0])
+  expect_guesses(settings, line, late[1..] + [touch(98, -7, 4002)])
+  expect stats_after(settings, line) == Stats { hits: 1, near: 3, misses: 0, lookahead: 4 }
+}
+
+test "a lift is never near, and no sample from before it goes into a guess" {
+  settings = Settings { span: 4, tolerance: 65_535 }
+  first = through([(0, 0), (10, 0), (20, 0)]) + [touch(30, 0, 0)]
+  expect stats_after(settings, first).misses == 1
+  expect_guesses(settings, first, [])
+  expect_guesses(settings, first + [touch(500, 500)], [])
+
+  both = first + through([(500, 500), (500, 507)])
+  expect_guesses(settings, both, through([(500, 514), (500, 521), (500, 528), (500, 535)]))
+  expect stats_after(settings, both) == Stats { hits: 1, near: 0, misses: 1, lookahead: 4 }
+}
+
+test "a span's guesses end at the edge of the tablet, and keep some pressure" {
+  settings = Settings { span: 2 }
+  line = [touch(-2147483648, 0, 9000), touch(0, 0, 5000), touch(0, 0, 1000)]
+  expect_guesses(settings, line[..2], [])
+  expect_guesses(settings, line, [touch(1073741824, 0, 1), touch(1610612736, 0, 1)])
+  expect stats_after(settings, line) == Stats { lookahead: 4 }
+}
