@@ -54,6 +54,9 @@ pub data Settings {
   // A guess carries on at the average rate of this many of the stroke's last steps, from 1 to 16.
   span: Span = 1,
 
+  // A guess is held back if the path to it from the newest real sample would be longer than this.
+  reach: u16? = none,
+
   // Each queue has `reserved_slots` for real input, and `guess_slots` more for guesses.
   reserved_slots: SlotCount = 256,
   guess_slots: SlotCount = 64,
@@ -76,7 +79,7 @@ locked port Chosen = Settings { chosen_brush }
 fn Settings.chosen_brush(self) -> Brush { @brush }
 
 fn Settings.policy(self) -> Policy {
-  Policy { max_guesses: @max_guesses, tolerance: @tolerance, span: @span }
+  Policy { max_guesses: @max_guesses, tolerance: @tolerance, span: @span, reach: @reach }
 }
 
 pub type Pipeline {

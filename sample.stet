@@ -10,3 +10,21 @@ pub fn Sample.distance_to(self, other: Sample) -> Int {
 
   (Int(@x) - other.x).abs() + (Int(@y) - other.y).abs()
 }
+
+// The sum of the distances from each sample to the next.
+pub spec fn path_length(path: [Sample]) -> Int {
+  claim result >= 0
+
+  if path.size < 2 { return 0 }
+  path_length(path[..path.size - 1]) + path[path.size - 2].distance_to(path[path.size - 1])
+}
+
+pub proof fn part_is_no_longer(path: [Sample], from: Int, to: Int) {
+  require 0 <= from <= to <= path.size
+
+  claim path_length(path[from..to]) <= path_length(path)
+
+  if from < path.size {
+    part_is_no_longer(path[..path.size - 1], from, min(to, path.size - 1))
+  }
+}

@@ -1,7 +1,7 @@
 // Guesses the pen's next samples, and judges the guesses as the real ones arrive.
 
-import ../sample { Sample }
-import ./motion { Motion, foresees, guess_after }
+import ../sample { Sample, part_is_no_longer, path_length }
+import ./motion { Motion, foresees, guess_after, look_back }
 import ./policy as policies { Policy }
 import ./score { Score, Stats, hits_then_squash, is_near, tally_of }
 
@@ -10,6 +10,7 @@ pub type Guesser {
 
   // The newest samples, counting the open guesses. The next guess carries on from these.
   tip: Motion,
+  slack: Int?,  // How much longer the guessed path may get, or none if there's no limit.
   pub readonly score: Score,
 }
   claim @open.size <= @score.policy.max_guesses
@@ -19,11 +20,26 @@ pub type Guesser {
   claim foresees(@score.policy.span, @score.motion.seen, @open.items())
   claim @tip.seen == @score.motion.seen + @open.items() and @tip.span == @score.policy.span
 
+  // The guessed path is never longer than the reach.
+  claim if @score.policy.reach is some(reach) {
+    @slack is some(slack) and slack == reach - path_length(@path()) and slack >= 0
+  } else {
+    @slack is none
+  }
+
+// The newest real sample, and then the open guesses.
+pub spec fn Guesser.path(self) -> [Sample] { [look_back(@score.motion.seen, 0)] + @open.items() }
+
 pub fn Guesser.new(policy: Policy) -> Guesser {
   claim result.open.is_empty() and result.score.stats == Stats { lookahead: policy.max_guesses }
   claim identical(result.score, Score.new(policy))
 
-  Guesser { open: Deque(), tip: Motion.new(policy.span), score: Score.new(policy) }
+  Guesser {
+    open: Deque(),
+    tip: Motion.new(policy.span),
+    slack: policy.reach.map(reach => Int(reach)),
+    score: Score.new(policy),
+  }
 }
 
 // What the stats will be once these samples have been judged.
@@ -86,17 +102,37 @@ pub fn Guesser.judge(edit self, samples: [Sample]) -> Size {
   }
 
   proof hits_then_squash(was, before, samples, confirms)
+  proof part_is_no_longer((old self).path(), confirms, before.size + 1)
+  @slack = @score.policy.reach.map(reach => reach - length_from(@score.motion.newest(), @open))
   confirms
 }
 
-// Whether fewer guesses are open than may be, and there's something to base another on.
-pub spec fn Guesser.has_more(self) -> Bool {
-  next = guess_after(@score.policy.span, @score.motion.seen + @open.items())
-  @open.size < @score.stats.lookahead and next is not none
+fn length_from(start: Sample, guesses: Deque<Sample>) -> Size {
+  require guesses.size <= u8.max_value()
+
+  claim result == path_length([start] + guesses.items())
+
+  var length = 0, previous = start
+  for at, guess in guesses {
+    invariant length == path_length([start] + guesses.items()[..at]) and length <= at << 33
+    invariant previous == ([start] + guesses.items())[at]
+
+    length += previous.distance_to(guess)
+    previous = guess
+  }
+
+  length
 }
 
-// Opens one more guess, unless enough are open or there's nothing to go on. The caller has to send
-// each guess that it gets.
+// Whether fewer guesses are open than may be, and there's another to make that's within reach.
+pub spec fn Guesser.has_more(self) -> Bool {
+  next = guess_after(@score.policy.span, @score.motion.seen + @open.items()) else return false
+  if @score.policy.reach is some(reach) and path_length(@path() + [next]) > reach { return false }
+  @open.size < @score.stats.lookahead
+}
+
+// Opens one more guess, unless enough are open, there's nothing to go on or it's out of reach. The
+// caller has to send each guess that it gets.
 pub fn Guesser.guess(edit self) -> Sample? {
   claim (result is not none) == (old self).has_more()
   claim if result is some(guess) {
@@ -109,6 +145,12 @@ pub fn Guesser.guess(edit self) -> Sample? {
 
   if @open.size >= @score.stats.lookahead { return none }
   next = try @tip.guess()
+  if edit @slack is some(slack) {
+    step = @tip.newest().distance_to(next)
+    if step > slack { return none }
+    slack -= step
+  }
+
   @open.push_back(next)
   @tip.add([next])
   next

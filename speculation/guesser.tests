@@ -91,15 +91,22 @@ test "in a burst, only the samples before the first miss are confirms" {
 type Eager {
   policy: Policy,
   stats: Stats,
-  path: List<Sample> = [lift],  // The real samples, and then the open guesses.
+  path: List<Sample> = [lift],  // The real samples, and then the guesses, even those out of reach.
   real_count: Size = 1,
   was_close: Bool? = none,
 }
 
-fn Eager.open(self) -> [Sample] { @path[@real_count..] }
+fn Eager.guesses(self) -> [Sample] { @path[@real_count..] }
+
+fn Eager.open(self) -> [Sample] {
+  reach = @policy.reach else return @guesses()
+  var end = @path.size
+  while plain.path_length(@path[@real_count - 1..end]) > reach { end -= 1 }
+  @path[@real_count..end]
+}
 
 fn Eager.push(edit self, sample: Sample) {
-  if @open().first() is some(guess) {
+  if @guesses().first() is some(guess) {
     is_close = guess == sample
       or (@policy.tolerance is some(tolerance)
         and sample.pressure > 0
@@ -118,13 +125,13 @@ fn Eager.push(edit self, sample: Sample) {
     }
   }
 
-  if @open().first() != some(sample) {
+  if @guesses().first() != some(sample) {
     @path.truncate(@real_count)
     @path.push(sample)
   }
 
   @real_count += 1
-  while @open().size < @stats.lookahead {
+  while @guesses().size < @stats.lookahead {
     @path.push(plain.next_guess(@policy.span, @path) else return)
   }
 }
@@ -146,12 +153,18 @@ test "bursts of a drawing are judged as they would be a sample at a time" (
   max_guesses: u8,
   tolerance: u8?,
   span: Span,
+  reach: u8?,
   gestures: List<Gesture>,
   burst_sizes: List<u8>,
 ) {
   for policy in [
     Policy { max_guesses },
-    Policy { max_guesses, tolerance: tolerance.map(n => u16(n)), span },
+    Policy {
+      max_guesses,
+      tolerance: tolerance.map(n => u16(n)),
+      span,
+      reach: reach.map(n => u16(n)),
+    },
   ] {
     expect_same_as_eager(policy, plain.perform(gestures), burst_sizes)
   }

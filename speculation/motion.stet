@@ -37,12 +37,9 @@ pub inline fn Motion.add(edit self, samples: [Sample]) {
   @seen = proof_only(@seen + samples)
 }
 
-// The older comes first.
-pub fn Motion.newest_two(self) -> (Sample, Sample) {
-  claim result == (look_back(@seen, 1), look_back(@seen, 0))
+pub fn Motion.newest(self) -> Sample { @recent[0] }
 
-  (@recent[1], @recent[0])
-}
+pub fn Motion.newest_two(self) -> (Sample, Sample) { (@recent[1], @newest()) }
 
 pub inline fn Motion.guess(self) -> Sample? {
   claim result == guess_after(@span, @seen)

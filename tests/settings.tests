@@ -103,3 +103,25 @@ test "a span's guesses end at the edge of the tablet, and keep some pressure" {
   expect_guesses(settings, line, [touch(1073741824, 0, 1), touch(1610612736, 0, 1)])
   expect stats_after(settings, line) == Stats { lookahead: 4 }
 }
+
+test "reach holds guesses back until confirmations make room, and changes no stats" {
+  (reach, count) = each((45, 3), (44, 2), (14, 0))
+  settings = Settings { reach: u16(reach) }
+  line = through([(0, 0), (10, 5), (20, 10), (30, 15), (40, 20), (50, 25)])
+  expect_guesses(settings, line[..2], line[2..2 + count])
+  expect_guesses(settings, line[..3], line[3..3 + count])
+  expect stats_after(settings, line[..3]) == Stats { hits: 1, near: 0, misses: 0, lookahead: 4 }
+}
+
+test "reach limits the length of the path, even where that doubles back" {
+  line = through([(0, 0), (40, 0), (20, 0)])
+  guesses = through([(30, 0), (25, 0), (28, 0), (27, 0)])
+  expect_guesses(Settings { span: 2 }, line, guesses)
+  expect_guesses(Settings { span: 2, reach: 18 }, line, guesses[..3])
+  expect_guesses(Settings { span: 2, reach: 17 }, line, guesses[..2])
+}
+
+test "a reach of 0 still lets a pen that stays in one place be guessed" {
+  guesses = List.filled_by(4, n => touch(5, 5, 300 + 100 * n))
+  expect_guesses(Settings { reach: 0 }, [touch(5, 5, 100), touch(5, 5, 200)], guesses)
+}
