@@ -50,6 +50,7 @@ pub fn Guesser.stats_after(self, samples: [Sample]) -> Stats {
     result == Stats { lookahead: 0 }
   }
 
+  if samples.is_empty() { return @score.stats }
   var later = @score
   later.add(samples)
   later.stats
@@ -58,7 +59,7 @@ pub fn Guesser.stats_after(self, samples: [Sample]) -> Stats {
 // Takes in the next real samples, and returns how many of them confirm open guesses. A wrong
 // guess, however near, takes the later ones with it, even one that would have turned out right,
 // since its work was built on a wrong one.
-pub fn Guesser.judge(edit self, samples: [Sample]) -> Size {
+pub inline fn Guesser.judge(edit self, samples: [Sample]) -> Size {
   spec before = (old @open).items()
   claim result <= min(samples.size, before.size) and samples[..result] == before[..result]
   claim if result == samples.size {
@@ -98,12 +99,15 @@ pub fn Guesser.judge(edit self, samples: [Sample]) -> Size {
   while confirms < samples.size and @open.pop_front() == some(samples[confirms]) { confirms += 1 }
   if confirms < samples.size {
     @open.clear()
-    @tip = @score.motion
+    @tip.copy_from(@score.motion)
   }
 
   proof hits_then_squash(was, before, samples, confirms)
   proof part_is_no_longer((old self).path(), confirms, before.size + 1)
-  @slack = @score.policy.reach.map(reach => reach - length_from(@score.motion.newest(), @open))
+  if @score.policy.reach is some(reach) {
+    @slack = reach - length_from(@score.motion.newest(), @open)
+  }
+
   confirms
 }
 

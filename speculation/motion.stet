@@ -8,6 +8,7 @@ const lifted = Sample { x: 0, y: 0, pressure: 0 }
 // How many of a stroke's last steps a guess takes its rate from.
 pub type Span = u8 where 1 <= it <= max_span
 
+// Each method has a short way for the default span, which needs no loop, large copy or division.
 pub type Motion {
   pub readonly span: Span,
 
@@ -26,15 +27,31 @@ pub fn Motion.new(span: Span) -> Motion {
 pub inline fn Motion.add(edit self, samples: [Sample]) {
   claim @seen == old @seen + samples and @span == old @span
 
-  for age in reverse 0..Int(@span) + 1 {
-    @recent[age] = if age < samples.size {
-      samples[samples.size - 1 - age]
-    } else {
-      @recent[age - samples.size]
+  if @span == 1 {
+    newest = samples.last() else return
+    @recent[1] = if samples.size == 1 { @recent[0] } else { samples[samples.size - 2] }
+    @recent[0] = newest
+  } else {
+    for age in reverse 0..Int(@span) + 1 {
+      @recent[age] = if age < samples.size {
+        samples[samples.size - 1 - age]
+      } else {
+        @recent[age - samples.size]
+      }
     }
   }
 
   @seen = proof_only(@seen + samples)
+}
+
+pub inline fn Motion.copy_from(edit self, other: Motion) {
+  require @span == other.span
+
+  claim @seen == other.seen and @span == old @span
+
+  if @span == 1 { (@recent[1], @recent[0]) = other.newest_two() } else { @recent = other.recent }
+
+  @seen = other.seen
 }
 
 pub fn Motion.newest(self) -> Sample { @recent[0] }
@@ -44,7 +61,6 @@ pub fn Motion.newest_two(self) -> (Sample, Sample) { (@recent[1], @newest()) }
 pub inline fn Motion.guess(self) -> Sample? {
   claim result == guess_after(@span, @seen)
 
-  // With a constant for the steps, the default span needs no division.
   if @span == 1 or not @recent[1].is_touching() { return extrapolate(@recent[1], @recent[0], 1) }
 
   var steps: Span = 1

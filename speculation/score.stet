@@ -29,11 +29,21 @@ pub fn Score.new(policy: Policy) -> Score {
 
 // Gives each sample a verdict, as if a guess had been opened just before it came. That guess would
 // have carried on from the samples before it, since those confirmed any earlier guesses.
-pub fn Score.add(edit self, samples: [Sample]) {
+pub inline fn Score.add(edit self, samples: [Sample]) {
   claim @follows(old self, samples)
 
   if @policy.max_guesses == 0 { return }
-  if @policy.tolerance is none and @policy.span == 1 { return @add_runs(samples) }
+  if @policy.tolerance is none and @policy.span == 1 {
+    @add_runs(samples)
+  } else {
+    @add_each(samples)
+  }
+}
+
+fn Score.add_each(edit self, samples: [Sample]) {
+  require @policy.max_guesses > 0
+
+  claim @follows(old self, samples)
 
   for at, sample in samples {
     invariant tally_of(self) == tally_of(old self).after_all(samples[..at])
@@ -65,7 +75,14 @@ fn Score.add_runs(edit self, samples: [Sample]) {
 
     spec before = tally_of(old self).after_all(samples[..at])
     verdict = verdict_on(last_two, samples[at])
-    length = 1 + run_length(last_two.1, samples[at..], verdict)
+
+    // A loop that's compiled for one verdict has much less to do for each sample.
+    length = 1 + match verdict {
+      none => run_length(last_two.1, samples[at..], none)
+      some(:hit) => run_length(last_two.1, samples[at..], :hit)
+      else => run_length(last_two.1, samples[at..], :miss)
+    }
+
     proof run_adds_up(before, samples[at..at + length], verdict)
     proof after_both(tally_of(old self), samples[..at], samples[at..at + length])
     if verdict is some(repeated) { @record(repeated, length) }
@@ -79,7 +96,7 @@ fn Score.add_runs(edit self, samples: [Sample]) {
 spec fn newest_two(seen: [Sample]) -> (Sample, Sample) { (look_back(seen, 1), look_back(seen, 0)) }
 
 // How many samples in a row have this verdict, starting with the second.
-fn run_length(previous: Sample, samples: [Sample], verdict: Verdict?) -> Size {
+inline fn run_length(previous: Sample, samples: [Sample], verdict: Verdict?) -> Size {
   claim result < samples.size
   claim every index in 1..=result {
     verdict_on(two_before(previous, samples, index), samples[index]) == verdict

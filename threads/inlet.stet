@@ -146,6 +146,7 @@ pub fn Inlet.push(edit self, sample: Sample) -> Answer {
 fn Inlet.judge(edit self) {
   claim @unjudged.is_empty() and @room == old @room
 
+  if @unjudged.is_empty() { return }
   proof tally_carries_on(@policy(), @queue.sent.real(), @unjudged)
   @outbox.confirms = @guesser.judge(@unjudged)
 
