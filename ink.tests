@@ -546,13 +546,15 @@ fn Rig.draw(edit self) {
   @marks.extend(frame.permanent)
   expect frame.temporary.size <= @settings.max_guesses
 
-  // The screen shows the real samples so far, and then the pen going straight on from those. Ink
-  // that was left over from a wrong guess wouldn't fit.
+  // The screen shows the real samples so far, and then the guesses that follow from those. Ink that
+  // was left over from a wrong guess wouldn't fit.
   var path = copy @script[..@marks.size]
   for _ in frame.temporary {
-    (older, newer) = (path[path.size - 2], path[path.size - 1])
-    pressure = (2 * Int(newer.pressure) - older.pressure).clamp(1, 65535)
-    path.push(touch(2 * Int(newer.x) - older.x, 2 * Int(newer.y) - older.y, pressure))
+    path.push(plain.next_guess(@settings.span, path) else panic("there was nothing to guess"))
+  }
+
+  if @settings.reach is some(reach) {
+    expect plain.path_length(path.last_items(frame.temporary.size + 1)) <= reach
   }
 
   expect @marks + frame.temporary == plain.marks(@settings.brush, path)
@@ -597,6 +599,21 @@ test "guessing is harmless with small queues" (
   expect_harmless(settings, plain.perform(gestures), turns)
 }
 
+test "guessing is harmless, and stays within reach, with any tolerance and span" (
+  gestures: Gestures,
+  turns: List<Turn>,
+  guesses: plain.Steps,
+  reserved: FewSlots,
+  spare: FewSlots,
+  tolerance: u16?,
+  span: Span,
+  reach: u8,
+) {
+  queues = Settings { reserved_slots: reserved, guess_slots: spare }
+  settings = Settings { ..queues, max_guesses: guesses, tolerance, span, reach: u16(reach) }
+  expect_harmless(settings, plain.perform(gestures), turns)
+}
+
 test "guessing is harmless with any brush and any samples" (
   brush: Brush,
   script: Script,
@@ -620,5 +637,7 @@ test "guessing is harmless in a long drawing where each thread has long stalls" 
     for _ in 0..rng.below(100) { turns.push(others[rng.below(others.size)]) }
   }
 
-  expect_harmless(Settings { max_guesses: 8, reserved_slots: 5, guess_slots: 3 }, script, turns)
+  settings = Settings { max_guesses: 8, reserved_slots: 5, guess_slots: 3 }
+  expect_harmless(settings, script, turns)
+  expect_harmless(Settings { ..settings, tolerance: 6, span: 3, reach: 40 }, script, turns)
 }

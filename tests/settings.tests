@@ -1,10 +1,10 @@
-// Worked examples of the settings for guessing, in which the stages settle after each push.
+// Worked examples of the settings for guessing. test/trembling.stet has one on real threads.
 
 import ink { Frame, Ink, Mark, Sample, Settings, Stage, Stats }
 import tasks
 import ./plain { touch }
 
-// Returns the temporary marks and the stats once the samples have been drawn.
+// Lets the stages settle after each push, and returns the last temporary marks and the stats.
 fn draw(settings: Settings, samples: [Sample]) -> (List<Mark>, Stats) {
   with Ink = ink.new(settings) {
     (temporary, _) = tasks.all(
