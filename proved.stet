@@ -53,6 +53,8 @@ pub type System {
 
   // The guesser and every queue have the limits that the app chose.
   claim @pen.policy().max_guesses == @settings.max_guesses
+  claim @pen.policy().tolerance == @settings.tolerance
+  claim @pen.policy().span == @settings.span and @pen.policy().reach == @settings.reach
   claim every capacity in [
     @pen.queue.capacity,
     @points.queue.capacity,

@@ -125,6 +125,7 @@ inline fn verdict_on(last_two: (Sample, Sample), sample: Sample) -> Verdict? {
 
   // With `==`, each part would be a branch, and a shaky pen makes those hard to predict.
   difference = (guess.x ^ sample.x) | (guess.y ^ sample.y) | i32(guess.pressure ^ sample.pressure)
+  prove (difference == 0) == (guess == sample) by bits
   if difference == 0 { :hit } else { :miss }
 }
 
