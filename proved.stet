@@ -11,11 +11,14 @@
 import ./brush/brush as brushes { Brush }
 import ./brush/smoothing { Point, Smoother }
 import ./brush/stamping { Mark, Stamper }
-import ./brush/step { outputs }
+import ./brush/step { outputs, outputs_of_first }
 import ./brush/width { Nib, Widener }
 import ./ink { Pipeline, Settings, Stage, StageStopped }
+import ./model/origin { Origins, keeps_origin, marks_of, nibs_of, points_of }
 import ./model/station as stations { Sink, Station, passes_on, sink_of }
-import ./sample { Sample }
+import ./sample { Sample, path_length }
+import ./speculation/batch { Story }
+import ./speculation/guesser { is_within, part_is_within }
 import ./speculation/score
 import ./threads/inlet { Inlet }
 import ./threads/link { Link }
@@ -38,6 +41,7 @@ pub type System {
   nibs: Link<Nib>,
   stamping: Station<Stamper>,
   canvas: Outlet,
+  origins: ProofOnly<Origins> = proof_only(Origins {}),
 }
   // Each stage has the brush, and agrees with the queues on either side of it.
   claim identical(@smoothing.worker.stage.initial, brushes.smoother(@settings.brush))
@@ -63,6 +67,14 @@ pub type System {
   ] {
     capacity.real == @settings.reserved_slots and capacity.guesses == @settings.guess_slots
   }
+
+  // Every open guess comes from samples that were within reach.
+  claim @points.queue.sent.is_part_of(points_of(@settings.brush, @origins.points_sent))
+  claim @points.queue.taken.is_part_of(points_of(@settings.brush, @origins.points_taken))
+  claim @nibs.queue.sent.is_part_of(nibs_of(@settings.brush, @origins.nibs_sent))
+  claim @nibs.queue.taken.is_part_of(nibs_of(@settings.brush, @origins.nibs_taken))
+  claim @canvas.heard.is_part_of(marks_of(@settings.brush, @origins.marks))
+  claim @origins.are_within(@settings.reach)
 
   // Only a stage that has stopped is blamed, and only the stages before one are cut off.
   claim if @pen.stopped is some(stage) { @is_stopped(stage) }
@@ -142,6 +154,8 @@ pub fn System.step_smoothing(edit self) {
     :room => @smoothing.call = :receive(@points.room())
     :receive(free) => stations.turn_from_pen(edit @smoothing, free, edit @pen)
     :send(is_last) => {
+      proof keeps_origin(@smoothing.worker.stage, @pen.queue.taken)
+      @origins = proof_only(Origins { ..@origins, points_sent: @pen.queue.taken })
       _ = @points.send(edit @smoothing.held, is_last)
       @smoothing.call = :room
     }
@@ -154,8 +168,14 @@ pub fn System.step_width(edit self) {
   if not @width.is_running() { return }
   match @width.call {
     :room => @width.call = :receive(@nibs.room())
-    :receive(free) => stations.turn_from_link(edit @width, free, edit @points)
+    :receive(free) => {
+      stations.turn_from_link(edit @width, free, edit @points)
+      spec caught_up = Origins { ..@origins, points_taken: @origins.points_sent }
+      @origins = proof_only(if @points.backlog() == 0 { caught_up } else { @origins })
+    }
     :send(is_last) => {
+      proof keeps_origin(@width.worker.stage, points_of(@settings.brush, @origins.points_taken))
+      @origins = proof_only(Origins { ..@origins, nibs_sent: @origins.points_taken })
       _ = @nibs.send(edit @width.held, is_last)
       @width.call = :room
     }
@@ -168,8 +188,14 @@ pub fn System.step_stamping(edit self) {
   if not @stamping.is_running() { return }
   match @stamping.call {
     :room => @stamping.call = :receive(@canvas.room())
-    :receive(free) => stations.turn_from_link(edit @stamping, free, edit @nibs)
+    :receive(free) => {
+      stations.turn_from_link(edit @stamping, free, edit @nibs)
+      spec caught_up = Origins { ..@origins, nibs_taken: @origins.nibs_sent }
+      @origins = proof_only(if @nibs.backlog() == 0 { caught_up } else { @origins })
+    }
     :send(is_last) => {
+      proof keeps_origin(@stamping.worker.stage, nibs_of(@settings.brush, @origins.nibs_taken))
+      @origins = proof_only(Origins { ..@origins, marks: @origins.nibs_taken })
       _ = @canvas.send(edit @stamping.held, is_last)
       @stamping.call = :room
     }
@@ -268,6 +294,15 @@ pub fn System.receive(edit self, edit frame: Frame) -> Bool fails StageStopped {
       and frame.temporary.is_empty()
   }
 
+  // The whole screen is the marks of some samples, and the path that those make from the last
+  // permanent mark's is no longer than the reach.
+  spec drawn = (old self).drawn_samples()
+  claim if @settings.reach is some(reach) and not frame.temporary.is_empty() {
+    identical(@canvas.delivered + frame.temporary, plain_marks(@settings.brush, drawn))
+      and path_length(drawn[@canvas.delivered.size - 1..]) <= reach
+  }
+
+  proof screen_is_within_reach(self)
   proof real_marks_are_plain(self)
   @canvas.deliver(edit frame).0
 }
@@ -308,4 +343,26 @@ proof fn real_marks_are_plain(system: System) {
   passes_on(system.smoothing, system.pen.accepted, sink_of(system.points))
   passes_on(system.width, points, sink_of(system.nibs))
   passes_on(system.stamping, nibs, canvas_sink(system.canvas))
+}
+
+// The samples, real and guessed, that are behind the marks while some of those are temporary.
+spec fn System.drawn_samples(self) -> [Sample] {
+  @origins.marks.items[..min(@canvas.heard.items.size, @origins.marks.items.size)]
+}
+
+proof fn screen_is_within_reach(system: System) {
+  spec heard = system.canvas.heard
+  spec drawn = Story { items: system.drawn_samples(), real_count: heard.real_count }
+  claim is_within(system.settings.reach, drawn)
+  claim if heard.open_count() > 0 {
+    identical(heard.items[..], plain_marks(system.settings.brush, drawn.items))
+  }
+
+  if heard.open_count() > 0 {
+    (brush, whole) = (system.settings.brush, system.origins.marks)
+    part_is_within(system.settings.reach, drawn, whole)
+    outputs_of_first(brushes.smoother(brush), whole.items, heard.items.size)
+    outputs_of_first(brushes.widener(brush), points_of(brush, whole).items, heard.items.size)
+    outputs_of_first(brushes.stamper(brush), nibs_of(brush, whole).items, heard.items.size)
+  }
 }

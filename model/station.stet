@@ -81,7 +81,12 @@ pub fn turn_from_link<S: Step>(edit station: Station<S>, free: Slots, edit sourc
     source.is_abandoned,
   )
   claim source.backlog() == (old source).backlog() - station.held.real_count()
-  claim if source.backlog() == 0 { identical(station.heard(), source.queue.sent) }
+  claim if source.backlog() == 0 {
+    identical(station.heard(), source.queue.sent)
+  } else {
+    station.heard().is_part_of((old station).heard())
+  }
+
   claim identical(source.queue.sent, old source.queue.sent)
     and source.is_closed == old source.is_closed
     and source.is_abandoned == old source.is_abandoned

@@ -55,6 +55,14 @@ pub spec fn Story.real(self) -> [T] { @items[..min(max(@real_count, 0), @items.s
 
 pub spec fn Story.open(self) -> [T] { @items[@real().size..] }
 
+// Whether each open guess is open in the other story too, after the same items.
+pub spec fn Story.is_part_of(self, other: Story<T>) -> Bool {
+  @open_count() <= 0
+    or (other.real_count <= @real_count
+      and @items.size <= other.items.size
+      and identical(@items[..], other.items[..@items.size]))
+}
+
 pub spec fn Story.squashed_by(self, real: [T]) -> Story<T> {
   Story { items: @real() + real, real_count: @real_count + real.size }
 }

@@ -1,6 +1,7 @@
 // Guesses the pen's next samples, and judges the guesses as the real ones arrive.
 
 import ../sample { Sample, part_is_no_longer, path_length }
+import ./batch { Story }
 import ./motion { Motion, foresees, guess_after, look_back }
 import ./policy as policies { Policy }
 import ./score { Score, Stats, hits_then_squash, is_near, tally_of }
@@ -158,4 +159,37 @@ pub fn Guesser.guess(edit self) -> Sample? {
   @open.push_back(next)
   @tip.add([next])
   next
+}
+
+// Whether the path from the newest real sample through the open guesses is no longer than the
+// reach.
+pub spec fn is_within(reach: u16?, story: Story<Sample>) -> Bool {
+  limit = reach else return true
+  story.open_count() <= 0
+    or (story.real_count > 0 and path_length(story.items[story.real_count - 1..]) <= limit)
+}
+
+pub proof fn open_is_within(guesser: Guesser, story: Story<Sample>) {
+  require 0 <= story.real_count <= story.items.size and story.open() == guesser.open.items()
+  require guesser.score.policy.max_guesses == 0 or story.real() == guesser.score.motion.seen
+
+  claim is_within(guesser.score.policy.reach, story)
+
+  if story.open_count() > 0 {
+    prove guess_after(guesser.score.policy.span, story.real() + story.open()[..0])
+      == story.open()[0]
+    prove story.real_count > 0
+    prove story.items[story.real_count - 1..] == guesser.path()
+  }
+}
+
+pub proof fn part_is_within(reach: u16?, part: Story<Sample>, whole: Story<Sample>) {
+  require part.is_part_of(whole) and is_within(reach, whole)
+
+  claim is_within(reach, part)
+
+  if reach is not none and part.open_count() > 0 {
+    start = whole.real_count - 1
+    part_is_no_longer(whole.items[start..], part.real_count - 1 - start, part.items.size - start)
+  }
 }

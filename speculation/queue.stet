@@ -81,6 +81,9 @@ pub inline fn Queue.take_batch(edit self, max_real: Size, edit inbox: Batch<T>) 
     identical(@taken, @sent) and @is_empty() and @free() == @capacity
   }
 
+  // And no guess overtakes one.
+  claim if (old @waiting).real_count() > max_real { @taken.is_part_of(old @taken) }
+
   inbox.clear()
   if @waiting.real_count() <= max_real {
     swap(edit inbox, edit @waiting)

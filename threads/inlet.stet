@@ -8,7 +8,7 @@
 import tasks { Notify }
 import ../sample { Sample }
 import ../speculation/batch { Batch, Story }
-import ../speculation/guesser { Guesser }
+import ../speculation/guesser { Guesser, is_within, open_is_within, part_is_within }
 import ../speculation/policy as policies { Policy }
 import ../speculation/queue { Queue, Slots }
 import ../speculation/score { Stats, tally_carries_on, tally_for, tally_of }
@@ -67,6 +67,9 @@ pub port type Inlet {
   claim if @policy().max_guesses > 0 {
     tally_of(@guesser.score) == tally_for(@policy(), @queue.sent.real())
   }
+
+  // The guesses that the first stage has are within reach, however far behind it is.
+  claim is_within(@policy().reach, @queue.taken)
 
   claim every method except [push] { @accepted == old @accepted }
   claim every method except [receive] { identical(@queue.taken, old @queue.taken) }
@@ -177,7 +180,13 @@ pub fn Inlet.receive(edit self, max_real: Size, edit inbox: Batch<Sample>) -> (S
   // Any guess made before now would have been settled without being seen.
   if not @is_closed { @send_guesses() }
   may_have_more_guesses = @queue.free().guesses == 0
+  proof open_is_within(@guesser, @queue.sent)
   @queue.take_batch(max_real, edit inbox)
+  proof part_is_within(
+    @policy().reach,
+    @queue.taken,
+    if @queue.is_empty() { @queue.sent } else { old @queue.taken },
+  )
   if @stopped is not none { return (:ended, none) }
   pen: Wake = if @room == 0 and max_real > 0 { @sender.key } else { none }
   @sender.note_batch(inbox.real_count())

@@ -111,7 +111,7 @@ pub inline fn Link.receive(edit self, max_real: Size, edit inbox: Batch<T>) -> (
   claim if @backlog() == 0 {
     identical(@queue.taken, @queue.sent)
   } else {
-    @is_abandoned or result.0 is :more
+    (@is_abandoned or result.0 is :more) and @queue.taken.is_part_of(old @queue.taken)
   }
 
   @queue.take_batch(max_real, edit inbox)

@@ -1,0 +1,54 @@
+// Follows guesses down the pipeline, to show that those behind a frame are within reach. Only the
+// first queue holds samples. So each later story has an origin, which is what the first stage had
+// heard when the story's open guesses set out.
+
+import ../brush/brush as brushes { Brush }
+import ../brush/smoothing { Point }
+import ../brush/stamping { Mark }
+import ../brush/step { Step, outputs, outputs_of_first }
+import ../brush/width { Nib }
+import ../sample { Sample }
+import ../speculation/batch { Story }
+import ../speculation/guesser { is_within }
+import ../speculation/stage { Stage }
+
+pub spec data Origins {
+  points_sent: Story<Sample> = Story {},
+  points_taken: Story<Sample> = Story {},
+  nibs_sent: Story<Sample> = Story {},
+  nibs_taken: Story<Sample> = Story {},
+  marks: Story<Sample> = Story {},
+}
+
+pub spec fn Origins.are_within(self, reach: u16?) -> Bool {
+  every origin in [@points_sent, @points_taken, @nibs_sent, @nibs_taken, @marks] {
+    is_within(reach, origin)
+  }
+}
+
+// What the plain steps make of an origin.
+pub spec fn points_of(brush: Brush, origin: Story<Sample>) -> Story<Point> {
+  through(brushes.smoother(brush), origin)
+}
+
+pub spec fn nibs_of(brush: Brush, origin: Story<Sample>) -> Story<Nib> {
+  through(brushes.widener(brush), points_of(brush, origin))
+}
+
+pub spec fn marks_of(brush: Brush, origin: Story<Sample>) -> Story<Mark> {
+  through(brushes.stamper(brush), nibs_of(brush, origin))
+}
+
+spec fn through<S: Step>(initial: S, story: Story<S.Input>) -> Story<S.Output> {
+  Story { items: outputs(initial, story.items), real_count: story.real_count }
+}
+
+pub proof fn keeps_origin<S: Step>(stage: Stage<S>, origin: Story<S.Input>) {
+  require stage.heard.is_part_of(origin)
+
+  claim stage.told.is_part_of(through(stage.initial, origin))
+
+  if stage.told.open_count() > 0 {
+    outputs_of_first(stage.initial, origin.items, stage.heard.items.size)
+  }
+}
