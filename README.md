@@ -47,12 +47,12 @@ fn draw() {
 
 | Call | What it does |
 |-|-|
-| `new(settings)` | Makes a pipeline. `Settings` has the brush, the queues' sizes and `max_guesses`, where 0 turns guessing off. |
+| `new(settings)` | Makes a pipeline. `Settings` has the brush, the queues' sizes and the four settings for guessing, below. |
 | `work(stage)` | Runs one stage until the pipeline is closed, or another stage has stopped. Your app starts the threads, and may use tasks instead. |
 | `push(sample, timeout)` | Adds a real sample. It fails, and changes nothing, if the pipeline is full or closed, or a stage has stopped. |
 | `receive(edit frame, timeout)` | Gets the new permanent marks, one for each sample, and all the temporary ones. It returns false after the last, or fails then if a stage has stopped. |
 | `close()` | Ends the input. Accepted samples still get their marks. |
-| `stats()` | Returns the hits, the misses and the current lookahead. |
+| `stats()` | Returns the hits, the near samples, the misses and the current lookahead. |
 
 Without a timeout, `push` and `receive` don't wait for room or for marks, so one event loop can call both. One that finds none lets the thread's other tasks run, at most once a millisecond, and fails if its caller has been canceled. If your tablet goes quiet when the pen is still, push its last sample again, or the ink will stay ahead of the pen.
 
@@ -61,6 +61,27 @@ If a limit on time or memory stops the caller of `receive`, the marks that it ha
 The demo draws a compass rose, with the ink that was taken back in red:
 
     stet build demo/main.stet -o tmp/demo && tmp/demo > tmp/rose.svg
+
+## Choosing the settings for a tablet
+A real hand trembles, so nearly every guess misses, and with the defaults the lookahead sits at 1. These settings keep the ink ahead of it. None of them changes the finished drawing. A *distance* is the difference in x plus the difference in y, both taken as positive, in the tablet's units.
+
+| Setting | Default | What it does | How to choose it |
+|-|-|-|-|
+| `max_guesses` | 4 | The most samples that the ink may run ahead. 0 turns guessing off. | The samples that come during your display's delay, rounded up, and one more for the default brush's smoothing. |
+| `tolerance` | Unset | A sample within this distance of its guess is *near*, unless it's a lift. It squashes the guesses as a miss does, but keeps the lookahead as a hit does. | Start at 8 times the tremble, which is the most that x or y is off. Raise it until ordinary strokes give few misses in `stats()`. A slower tablet needs more, since a curve bends further between samples. |
+| `span` | 1 | A guess carries on at the average rate of this many steps, up to 16. | The samples in about 8 ms. More steadies the ink, but makes it slower to follow a turn. |
+| `reach` | Unset | The longest path that the guesses may make from the newest real sample, which limits overshoot. | The most overshoot that you can accept. The ink trails again whenever the pen covers more than this during the delay. |
+
+Here's a set for each of two tablets that have 200 units to the millimeter, tremble by one unit, and show their ink 20 ms late. For other units, scale `tolerance` and `reach`.
+
+| Samples a second | `max_guesses` | `tolerance` | `span` | `reach` | Gap from ink to pen | Overshoot at a sharp turn |
+|-|-|-|-|-|-|-|
+| 240 | 6 | 12 | 2 | 600 | 0.24 mm, from 1.8 mm with no guessing | 1.6 mm, from 4.1 mm with no `reach` |
+| 1,000 | 21 | 8 | 8 | 500 | 0.17 mm, from 1.6 mm with no guessing | 2.2 mm, from 4.0 mm with no `reach` |
+
+Those figures are for a made-up hand, so try them on your own. bench/hand.stet prints them, and shows what each setting adds:
+
+    stet build bench/hand.stet -o tmp/hand && tmp/hand
 
 ## When a stage stops
 A stage has *stopped* if its `work` started, and then a cancel, a deadline or a limit on time or memory ended it before it had passed on its last batch. One that hasn't started is only slow, and a `work` that fails with `AlreadyStarted` stops nothing. A stop is for good, so make a new pipeline.
