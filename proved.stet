@@ -2,7 +2,7 @@
 // threads could make their locked calls. Each method here is one such call, on the real parts.
 //
 // No call panics, so no confirm comes without an open guess, and no batch finds its queue too full.
-// The one exception is a count of 2^56 hits or misses.
+// The one exception is a count of 2^56 hits, near samples or misses.
 //
 // This file is only here for its proofs. What it leaves out is the code that makes those calls,
 // which is the ports in ink.stet, the loop in `workers.run`, the cleanup in `work`, and all the
