@@ -154,6 +154,7 @@ pub fn System.step_smoothing(edit self) {
     :room => @smoothing.call = :receive(@points.room())
     :receive(free) => stations.turn_from_pen(edit @smoothing, free, edit @pen)
     :send(is_last) => {
+      // The guesses that a stage sends have the same origin as those that it has heard.
       proof keeps_origin(@smoothing.worker.stage, @pen.queue.taken)
       @origins = proof_only(Origins { ..@origins, points_sent: @pen.queue.taken })
       _ = @points.send(edit @smoothing.held, is_last)
@@ -174,6 +175,7 @@ pub fn System.step_width(edit self) {
       @origins = proof_only(if @points.backlog() == 0 { caught_up } else { @origins })
     }
     :send(is_last) => {
+      // The origin is passed on, as in the first stage.
       proof keeps_origin(@width.worker.stage, points_of(@settings.brush, @origins.points_taken))
       @origins = proof_only(Origins { ..@origins, nibs_sent: @origins.points_taken })
       _ = @nibs.send(edit @width.held, is_last)

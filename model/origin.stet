@@ -47,8 +47,4 @@ pub proof fn keeps_origin<S: Step>(stage: Stage<S>, origin: Story<S.Input>) {
   require stage.heard.is_part_of(origin)
 
   claim stage.told.is_part_of(through(stage.initial, origin))
-
-  if stage.told.open_count() > 0 {
-    outputs_of_first(stage.initial, origin.items, stage.heard.items.size)
-  }
 }

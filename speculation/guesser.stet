@@ -176,10 +176,9 @@ pub proof fn open_is_within(guesser: Guesser, story: Story<Sample>) {
   claim is_within(guesser.score.policy.reach, story)
 
   if story.open_count() > 0 {
+    // The first guess was made from real samples, so the path has one to start from.
     prove guess_after(guesser.score.policy.span, story.real() + story.open()[..0])
       == story.open()[0]
-    prove story.real_count > 0
-    prove story.items[story.real_count - 1..] == guesser.path()
   }
 }
 
@@ -189,6 +188,8 @@ pub proof fn part_is_within(reach: u16?, part: Story<Sample>, whole: Story<Sampl
   claim is_within(reach, part)
 
   if reach is not none and part.open_count() > 0 {
+    // A confirm takes a step off the path's start, and a guess that's held back takes one off its
+    // end.
     start = whole.real_count - 1
     part_is_no_longer(whole.items[start..], part.real_count - 1 - start, part.items.size - start)
   }

@@ -68,7 +68,6 @@ fn Score.add_runs(edit self, samples: [Sample]) {
 
   var at = 0, last_two = @motion.newest_two()
   while at < samples.size {
-    invariant identical(@motion, old @motion)
     invariant Tally { ..tally_of(self), seen: @motion.seen + samples[..at] }
       == tally_of(old self).after_all(samples[..at])
     invariant last_two == newest_two(@motion.seen + samples[..at])
