@@ -13,6 +13,7 @@ None.
 7. A stopped stage never leaves `push` or `receive` waiting for good, while the other stages run.
 8. Every caller that's waiting hears of a close, however many share a thread.
 9. In every frame, the guesses behind the temporary marks make a path no longer than `reach`, from the sample of the last permanent mark, however slow a thread is.
+10. A `resize` never changes the mark of a sample that was accepted before it, however slow a thread is.
 
 ## Other rules that a user would notice
 - A guess carries on from the newest sample at the average rate of the stroke's last `span` steps, or of all its steps if it has fewer. Open guesses count as samples. The rates of x, y and pressure are each rounded to a whole number, with halves away from zero.
@@ -30,8 +31,11 @@ None.
 - A pressure of 0 ends the stroke, and the smoothed line then runs on to within one dab's spacing of where the pen last touched. The lifted sample's position is ignored, and further ones make empty marks.
 - Pressure above the brush's `full_pressure` counts as full.
 - Pressing harder without moving grows a dot.
+- A sample has the widths of the last `resize` before it was accepted, or the brush's if there was none. That includes a lift, and a push that was waiting for room during the call.
+- After a `resize`, a new stroke lands at its new width. One that's under way carries on, and its width goes halfway to the new one with each sample.
+- A guess has the widths of the newest real sample, so a `resize` leaves the temporary marks as they are until the next sample. If that has other widths, it squashes every open guess. It still counts as a hit if it's just where it was guessed.
 - Closing removes the temporary marks, but doesn't lift the pen.
-- Each stage of a pipeline can be started once. After a close or a stop, make a new pipeline, as you must to change the brush.
+- Each stage of a pipeline can be started once. After a close or a stop, make a new pipeline, as you must to change any part of the brush but its widths.
 - A stage has started once its `work` has made its first change, which is to register. A caller that's already over a limit may be stopped before that. The stage then hasn't started, and `work` can be called again.
 - If several stages stop, a failure may name any of them, and not always the same one. A caller that's canceled too may get either failure.
 - A stage that stops after a close is reported by `receive` even if every mark had got past it.
