@@ -8,6 +8,7 @@ pub module
 
 import tasks { CancelReason, Notify }
 import ./brush/brush as brushes
+import ./brush/sized
 import ./brush/smoothing { Point, Smoother }
 import ./brush/stamping { Stamper }
 import ./brush/width { Nib, Widener }
@@ -34,7 +35,7 @@ pub type StageStopped = stopped.StageStopped
 
 pub type Brush = brushes.Brush
 pub type Strength = smoothing.Strength
-pub type Width = width.Width
+pub type Width = sized.Width
 pub type FullPressure = width.FullPressure
 pub type Spacing = stamping.Spacing
 
@@ -105,7 +106,7 @@ pub fn new(settings: Settings = Settings {}) -> Pipeline uses tasks {
   keys = List.filled_by(5, _ => Notify.new())
   Pipeline {
     settings,
-    pen: inlet.new(settings.policy(), slots, keys[0], keys[1]),
+    pen: inlet.new(settings.policy(), brushes.widths(settings.brush), slots, keys[0], keys[1]),
     points: link.new(slots, keys[1], keys[2]),
     nibs: link.new(slots, keys[2], keys[3]),
     canvas: outlet.new(slots, keys[3], keys[4]),

@@ -1,6 +1,7 @@
 import cores
 import random
 import sim
+import ./brush/sized { SizedSample }
 import ./speculation/batch { Batch }
 import ./tests/plain { Gesture, lift, touch }
 import ./threads/inlet { Answer }
@@ -273,7 +274,7 @@ SlowPen is Pen {
     @inner.push(sample)
   }
 
-  fn receive(edit self, max_real: Size, edit inbox: Batch<Sample>) -> (Supply, Wake) {
+  fn receive(edit self, max_real: Size, edit inbox: Batch<SizedSample>) -> (Supply, Wake) {
     @inner.receive(max_real, edit inbox)
   }
 

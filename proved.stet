@@ -9,6 +9,7 @@
 // sleeping and waking.
 
 import ./brush/brush as brushes { Brush }
+import ./brush/sized { SizedSample, samples_of }
 import ./brush/smoothing { Point, Smoother }
 import ./brush/stamping { Mark, Stamper }
 import ./brush/step { outputs, outputs_of_first }
@@ -26,7 +27,7 @@ import ./threads/outlet { Frame, Outlet }
 import ./threads/worker { Worker }
 
 // The marks of the three steps, with no guesses, checkpoints, queues or threads.
-spec fn plain_marks(brush: Brush, samples: [Sample]) -> [Mark] {
+spec fn plain_marks(brush: Brush, samples: [SizedSample]) -> [Mark] {
   points = outputs(brushes.smoother(brush), samples)
   nibs = outputs(brushes.widener(brush), points)
   outputs(brushes.stamper(brush), nibs)
@@ -107,7 +108,7 @@ spec fn canvas_sink(canvas: Outlet) -> Sink<Mark> {
 pub fn System.new(settings: Settings) -> System {
   claim result.settings == settings and not result.pen.is_closed
   claim result.pen.accepted.size == 0 and result.canvas.delivered.size == 0
-  claim not result.has_any_stop()
+  claim not result.has_any_stop() and result.pen.widths == brushes.widths(settings.brush)
 
   Pipeline { pen, points, nibs, canvas, .. } = ink.new(settings)
   System {
@@ -132,7 +133,7 @@ pub fn System.push(edit self, sample: Sample) -> Bool {
       and @pen.stopped is none
       and (old @pen).backlog() < @settings.reserved_slots)
   claim if result {
-    @pen.accepted == old @pen.accepted + [sample]
+    @pen.accepted == old @pen.accepted + [SizedSample { sample, widths: @pen.widths }]
   } else {
     identical(self, old self)
   }
@@ -301,7 +302,7 @@ pub fn System.receive(edit self, edit frame: Frame) -> Bool fails StageStopped {
   spec drawn = (old self).drawn_samples()
   claim if @settings.reach is some(reach) and not frame.temporary.is_empty() {
     identical(@canvas.delivered + frame.temporary, plain_marks(@settings.brush, drawn))
-      and path_length(drawn[@canvas.delivered.size - 1..]) <= reach
+      and path_length(samples_of(drawn)[@canvas.delivered.size - 1..]) <= reach
   }
 
   proof screen_is_within_reach(self)
@@ -348,7 +349,7 @@ proof fn real_marks_are_plain(system: System) {
 }
 
 // The samples, real and guessed, that are behind the marks while some of those are temporary.
-spec fn System.drawn_samples(self) -> [Sample] {
+spec fn System.drawn_samples(self) -> [SizedSample] {
   @origins.marks.items[..min(@canvas.heard.items.size, @origins.marks.items.size)]
 }
 

@@ -1,6 +1,7 @@
 // The first step, which takes the shake out of the pen's path and divides it into strokes.
 
 import ../sample { Sample }
+import ./sized { SizedSample, Widths }
 import ./step { Step }
 
 // From here on, lengths are in fixed point, with this many to each of the tablet's units.
@@ -8,7 +9,7 @@ pub const subunits = 256
 
 pub type Coordinate = Int where -(subunits << 31) <= it < subunits << 31
 pub type Phase = hovering | landing | drawing
-pub data Point { phase: Phase, x: Coordinate, y: Coordinate, pressure: u16 }
+pub data Point { phase: Phase, x: Coordinate, y: Coordinate, pressure: u16, widths: Widths }
 
 // The percentage of the gap to the pen that's left after a sample. At 100 the line wouldn't move.
 pub type Strength = Int where 0 <= it < 100
@@ -21,16 +22,16 @@ type Stroke { x: Coordinate, y: Coordinate, pen: Sample }
 pub fn Smoother.new(strength: Strength) -> Smoother { Smoother { strength } }
 
 pub Smoother is Step {
-  Input = Sample
+  Input = SizedSample
   Output = Point
 
-  fn advance(self, input: Sample) -> (Smoother, Point) {
+  fn advance(self, input: SizedSample) -> (Smoother, Point) {
     claim never panics
     claim never allocates
 
-    point = @point_for(input)
-    stroke: Stroke? = if input.is_touching() {
-      Stroke { x: point.x, y: point.y, pen: input }
+    point = @point_for(input.sample, input.widths)
+    stroke: Stroke? = if input.sample.is_touching() {
+      Stroke { x: point.x, y: point.y, pen: input.sample }
     } else {
       none
     }
@@ -39,14 +40,14 @@ pub Smoother is Step {
   }
 }
 
-fn Smoother.point_for(self, sample: Sample) -> Point {
-  stroke =
-    @stroke else return point_at(sample, if sample.is_touching() { :landing } else { :hovering })
+fn Smoother.point_for(self, sample: Sample, widths: Widths) -> Point {
+  stroke = @stroke
+    else return point_at(sample, widths, if sample.is_touching() { :landing } else { :hovering })
 
   // The line trails the pen, so a lift takes it on to where the pen last touched.
-  if not sample.is_touching() { return point_at(stroke.pen, :drawing) }
+  if not sample.is_touching() { return point_at(stroke.pen, widths, :drawing) }
 
-  pen = point_at(sample, :drawing)
+  pen = point_at(sample, widths, :drawing)
   Point { ..pen, x: @follow(stroke.x, pen.x), y: @follow(stroke.y, pen.y) }
 }
 
@@ -55,11 +56,12 @@ fn Smoother.follow(self, line: Coordinate, pen: Coordinate) -> Coordinate {
   pen + (line - pen) * @strength / 100
 }
 
-fn point_at(sample: Sample, phase: Phase) -> Point {
+fn point_at(sample: Sample, widths: Widths, phase: Phase) -> Point {
   Point {
     phase,
     x: Int(sample.x) * subunits,
     y: Int(sample.y) * subunits,
     pressure: sample.pressure,
+    widths,
   }
 }

@@ -1,10 +1,9 @@
 // The second step, which turns pressure into the width of the line.
 
+import ./sized { Widths }
 import ./smoothing { Coordinate, Phase, Point, subunits }
 import ./step { Step }
 
-// In the tablet's units.
-pub type Width = u16 where it > 0
 pub type FullPressure = u16 where it > 0
 
 // In subunits.
@@ -13,16 +12,11 @@ pub data Disc { x: Coordinate, y: Coordinate, diameter: Diameter }
 pub data Nib { phase: Phase, disc: Disc }
 
 pub type Widener {
-  light: Diameter,
-  heavy: Diameter,
   full_pressure: FullPressure,
-  diameter: Diameter,
+  diameter: Diameter = subunits,  // The first landing replaces this.
 }
 
-pub fn Widener.new(light_width: Width, heavy_width: Width, full_pressure: FullPressure) -> Widener {
-  light = Int(light_width) * subunits
-  Widener { light, heavy: Int(heavy_width) * subunits, full_pressure, diameter: light }
-}
+pub fn Widener.new(full_pressure: FullPressure) -> Widener { Widener { full_pressure } }
 
 pub Widener is Step {
   Input = Point
@@ -32,7 +26,7 @@ pub Widener is Step {
     claim never panics
     claim never allocates
 
-    target = @diameter_at(input.pressure)
+    target = @diameter_at(input.pressure, input.widths)
 
     // Within a stroke, the width goes halfway each time, so that a jolt leaves no step in the edge.
     diameter = if input.phase is :drawing { target + (@diameter - target) / 2 } else { target }
@@ -41,6 +35,7 @@ pub Widener is Step {
   }
 }
 
-fn Widener.diameter_at(self, pressure: u16) -> Diameter {
-  @light + (@heavy - @light) * Int(min(pressure, @full_pressure)) / Int(@full_pressure)
+fn Widener.diameter_at(self, pressure: u16, widths: Widths) -> Diameter {
+  (light, heavy) = (Int(widths.light) * subunits, Int(widths.heavy) * subunits)
+  light + (heavy - light) * Int(min(pressure, @full_pressure)) / Int(@full_pressure)
 }

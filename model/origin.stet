@@ -3,21 +3,21 @@
 // heard when the story's open guesses set out.
 
 import ../brush/brush as brushes { Brush }
+import ../brush/sized { SizedSample }
 import ../brush/smoothing { Point }
 import ../brush/stamping { Mark }
 import ../brush/step { Step, outputs, outputs_of_first }
 import ../brush/width { Nib }
-import ../sample { Sample }
 import ../speculation/batch { Story }
 import ../speculation/guesser { is_within }
 import ../speculation/stage { Stage }
 
 pub spec data Origins {
-  points_sent: Story<Sample> = Story {},
-  points_taken: Story<Sample> = Story {},
-  nibs_sent: Story<Sample> = Story {},
-  nibs_taken: Story<Sample> = Story {},
-  marks: Story<Sample> = Story {},
+  points_sent: Story<SizedSample> = Story {},
+  points_taken: Story<SizedSample> = Story {},
+  nibs_sent: Story<SizedSample> = Story {},
+  nibs_taken: Story<SizedSample> = Story {},
+  marks: Story<SizedSample> = Story {},
 }
 
 pub spec fn Origins.are_within(self, reach: u16?) -> Bool {
@@ -27,15 +27,15 @@ pub spec fn Origins.are_within(self, reach: u16?) -> Bool {
 }
 
 // What the plain steps make of an origin.
-pub spec fn points_of(brush: Brush, origin: Story<Sample>) -> Story<Point> {
+pub spec fn points_of(brush: Brush, origin: Story<SizedSample>) -> Story<Point> {
   through(brushes.smoother(brush), origin)
 }
 
-pub spec fn nibs_of(brush: Brush, origin: Story<Sample>) -> Story<Nib> {
+pub spec fn nibs_of(brush: Brush, origin: Story<SizedSample>) -> Story<Nib> {
   through(brushes.widener(brush), points_of(brush, origin))
 }
 
-pub spec fn marks_of(brush: Brush, origin: Story<Sample>) -> Story<Mark> {
+pub spec fn marks_of(brush: Brush, origin: Story<SizedSample>) -> Story<Mark> {
   through(brushes.stamper(brush), nibs_of(brush, origin))
 }
 

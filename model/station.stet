@@ -112,6 +112,7 @@ pub fn turn_from_pen(edit station: Station<Smoother>, free: Slots, edit pen: Inl
   claim pen.accepted == old pen.accepted and pen.is_closed == old pen.is_closed
   claim pen.stopped == old pen.stopped
   claim pen.queue.capacity == old pen.queue.capacity and pen.policy() == (old pen).policy()
+  claim pen.widths == old pen.widths
 
   station.turn(free, (max_real, edit inbox) => pen.receive(max_real, edit inbox))
 }

@@ -1,5 +1,6 @@
 // Guesses the pen's next samples, and judges the guesses as the real ones arrive.
 
+import ../brush/sized { SizedSample, samples_of }
 import ../sample { Sample, part_is_no_longer, path_length }
 import ./batch { Story }
 import ./motion { Motion, foresees, guess_after, look_back }
@@ -163,26 +164,31 @@ pub fn Guesser.guess(edit self) -> Sample? {
 
 // Whether the path from the newest real sample through the open guesses is no longer than the
 // reach.
-pub spec fn is_within(reach: u16?, story: Story<Sample>) -> Bool {
+pub spec fn is_within(reach: u16?, story: Story<SizedSample>) -> Bool {
   limit = reach else return true
   story.open_count() <= 0
-    or (story.real_count > 0 and path_length(story.items[story.real_count - 1..]) <= limit)
+    or (story.real_count > 0
+      and path_length(samples_of(story.items)[story.real_count - 1..]) <= limit)
 }
 
-pub proof fn open_is_within(guesser: Guesser, story: Story<Sample>) {
-  require 0 <= story.real_count <= story.items.size and story.open() == guesser.open.items()
-  require guesser.score.policy.max_guesses == 0 or story.real() == guesser.score.motion.seen
+pub proof fn open_is_within(guesser: Guesser, story: Story<SizedSample>) {
+  require 0 <= story.real_count <= story.items.size
+  require samples_of(story.open()) == guesser.open.items()
+  require guesser.score.policy.max_guesses == 0
+    or samples_of(story.real()) == guesser.score.motion.seen
 
   claim is_within(guesser.score.policy.reach, story)
 
   if story.open_count() > 0 {
     // The first guess was made from real samples, so the path has one to start from.
-    prove guess_after(guesser.score.policy.span, story.real() + story.open()[..0])
-      == story.open()[0]
+    prove guess_after(
+      guesser.score.policy.span,
+      guesser.score.motion.seen + guesser.open.items()[..0],
+    ) == guesser.open.items()[0]
   }
 }
 
-pub proof fn part_is_within(reach: u16?, part: Story<Sample>, whole: Story<Sample>) {
+pub proof fn part_is_within(reach: u16?, part: Story<SizedSample>, whole: Story<SizedSample>) {
   require part.is_part_of(whole) and is_within(reach, whole)
 
   claim is_within(reach, part)
@@ -191,6 +197,10 @@ pub proof fn part_is_within(reach: u16?, part: Story<Sample>, whole: Story<Sampl
     // A confirm takes a step off the path's start, and a guess that's held back takes one off its
     // end.
     start = whole.real_count - 1
-    part_is_no_longer(whole.items[start..], part.real_count - 1 - start, part.items.size - start)
+    part_is_no_longer(
+      samples_of(whole.items)[start..],
+      part.real_count - 1 - start,
+      part.items.size - start,
+    )
   }
 }

@@ -1,6 +1,7 @@
 // The plain versions that other tests compare with.
 
 import ../brush/brush as brushes { Brush }
+import ../brush/sized { SizedSample }
 import ../brush/stamping { Dab, Mark }
 import ../sample { Sample }
 import ../speculation/batch { Batch }
@@ -41,7 +42,7 @@ fn carry_on(older: Int, newer: Int, steps: Int) -> Int {
 pub fn marks(brush: Brush, samples: [Sample]) -> List<Mark> {
   var steps = (brushes.smoother(brush), brushes.widener(brush), brushes.stamper(brush))
   samples.map(sample => {
-    (smoother, point) = steps.0.advance(sample)
+    (smoother, point) = steps.0.advance(SizedSample { sample, widths: brushes.widths(brush) })
     (widener, nib) = steps.1.advance(point)
     (stamper, mark) = steps.2.advance(nib)
     steps = (smoother, widener, stamper)

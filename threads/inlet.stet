@@ -6,6 +6,7 @@
 // first stage stays away until the pen has filled the queue, or has gone quiet.
 
 import tasks { Notify }
+import ../brush/sized { SizedSample, Widths, samples_of, with_widths }
 import ../sample { Sample }
 import ../speculation/batch { Batch, Story }
 import ../speculation/guesser { Guesser, is_within, open_is_within, part_is_within }
@@ -32,14 +33,16 @@ pub port type Inlet {
   no_room: Answer = :refused(:full),
   wake_at: Size,  // A push that leaves no more room than this wakes the receiver.
   unjudged: List<Sample> = [],
+  pub readonly widths: Widths,
   pub readonly guesser: Guesser,
-  outbox: Batch<Sample> = Batch {},  // This is empty between calls, and is kept for its memory.
-  pub readonly queue: Queue<Sample>,
+  // This is empty between calls, and is kept for its memory.
+  outbox: Batch<SizedSample> = Batch {},
+  pub readonly queue: Queue<SizedSample>,
   sender: Waiter,  // This is woken when a push that found no room might get a different answer.
   receiver: Notify,
   has_worker: Bool = false,
   flood_batches: Size = 0,  // This wraps around at `early_batch_period`.
-  pub readonly accepted: ProofOnly<List<Sample>> = proof_only([]),
+  pub readonly accepted: ProofOnly<List<SizedSample>> = proof_only([]),
 }
   // Every reserved slot that's free is on offer to the pen, however many guesses there are. A close
   // or a stop takes them all away.
@@ -60,12 +63,12 @@ pub port type Inlet {
 
   // The confirms and real items that have been queued stand for just the samples that were
   // accepted, in their order. So a guess is confirmed only if it's what the pen really did.
-  claim @accepted == @queue.sent.real() + @unjudged
-  claim @queue.sent.open() == @guesser.open.items()
+  claim @accepted == @queue.sent.real() + with_widths(@unjudged, @widths)
+  claim @queue.sent.open() == with_widths(@guesser.open.items(), @widths)
 
   // Each of those samples has been scored once.
   claim if @policy().max_guesses > 0 {
-    tally_of(@guesser.score) == tally_for(@policy(), @queue.sent.real())
+    tally_of(@guesser.score) == tally_for(@policy(), samples_of(@queue.sent.real()))
   }
 
   // The guesses that the first stage has are within reach, however far behind it is.
@@ -96,14 +99,21 @@ Refusal is Shown {
   }
 }
 
-pub fn new(policy: Policy, capacity: Slots, sender: Notify, receiver: Notify) -> Inlet {
+pub fn new(
+  policy: Policy,
+  widths: Widths,
+  capacity: Slots,
+  sender: Notify,
+  receiver: Notify,
+) -> Inlet {
   claim result.accepted.size == 0 and result.queue.taken.items.size == 0 and not result.is_closed
   claim result.queue.capacity == capacity and result.policy() == policy
-  claim result.stopped is none
+  claim result.stopped is none and result.widths == widths
 
   Inlet {
     room: capacity.real,
     wake_at: capacity.real,
+    widths,
     guesser: Guesser.new(policy),
     queue: Queue.new(capacity),
     sender: Waiter.new(sender),
@@ -127,14 +137,14 @@ pub fn Inlet.push(edit self, sample: Sample) -> Answer {
   }
 
   claim if result is :accepted(_) {
-    @accepted == old @accepted + [sample]
+    @accepted == old @accepted + [SizedSample { sample, widths: @widths }]
   } else {
     identical(self, old self)
   }
 
   if @room == 0 { return @no_room }
   @unjudged.push(sample)
-  @accepted = proof_only(@accepted + [sample])
+  @accepted = proof_only(@accepted + [SizedSample { sample, widths: @widths }])
   @room -= 1
   if @room <= @wake_at {
     @judge()
@@ -150,19 +160,22 @@ fn Inlet.judge(edit self) {
   claim @unjudged.is_empty() and @room == old @room
 
   if @unjudged.is_empty() { return }
-  proof tally_carries_on(@policy(), @queue.sent.real(), @unjudged)
+  proof tally_carries_on(@policy(), samples_of(@queue.sent.real()), @unjudged)
   @outbox.confirms = @guesser.judge(@unjudged)
 
   // This copies so that the pen can keep its list in its own core's cache. Each push would
   // otherwise wait for memory that the first stage had read, since taking a lock waits for earlier
   // writes.
-  @outbox.real.extend(@unjudged[@outbox.confirms..])
+  for sample in @unjudged[@outbox.confirms..] {
+    @outbox.real.push(SizedSample { sample, widths: @widths })
+  }
+
   @unjudged.clear()
   @queue.put(edit @outbox)
   prove @queue.sent.real() == @accepted
 }
 
-pub fn Inlet.receive(edit self, max_real: Size, edit inbox: Batch<Sample>) -> (Supply, Wake) {
+pub fn Inlet.receive(edit self, max_real: Size, edit inbox: Batch<SizedSample>) -> (Supply, Wake) {
   claim identical(@queue.taken, (old @queue.taken).after(inbox))
   claim inbox.confirms <= (old @queue.taken).open_count()
   claim inbox.real_count() == min(max_real, (old self).backlog())
@@ -170,7 +183,7 @@ pub fn Inlet.receive(edit self, max_real: Size, edit inbox: Batch<Sample>) -> (S
 
   // A stage that has caught up with the pen gets every guess that may be made, or as many as fit.
   claim if @backlog() == 0 and not @is_closed and @stopped is none {
-    @queue.taken.open() == @guesser.open.items()
+    @queue.taken.open() == with_widths(@guesser.open.items(), @widths)
       and (not @guesser.has_more()
         or (inbox.guesses.size == @queue.capacity.guesses and result.0 is :more | :filling))
   }
@@ -207,11 +220,11 @@ fn Inlet.send_guesses(edit self) {
   claim @unjudged == old @unjudged and @room == old @room
 
   for made in 0..@queue.free().guesses {
-    invariant @guesser.open.items() == (old @guesser.open).items() + @outbox.guesses
+    invariant with_widths(@guesser.open.items(), @widths) == @queue.sent.open() + @outbox.guesses
     invariant @outbox.guesses.size == made and identical(@guesser.score, old @guesser.score)
 
     guess = @guesser.guess() else break
-    @outbox.guesses.push(guess)
+    @outbox.guesses.push(SizedSample { sample: guess, widths: @widths })
   }
 
   @queue.put(edit @outbox)
@@ -252,7 +265,7 @@ pub fn Inlet.attach(edit self) -> Notify fails AlreadyStarted {
 
 pub fn Inlet.stats(self) -> Stats {
   claim if @policy().max_guesses > 0 {
-    tally_for(@policy(), @accepted).shows(result)
+    tally_for(@policy(), samples_of(@accepted)).shows(result)
   } else {
     result == Stats { lookahead: 0 }
   }

@@ -1,11 +1,17 @@
 import ../tests/plain { touch }
 
-fn small_inlet() -> Inlet {
-  new(Policy { max_guesses: 4 }, Slots { real: 3, guesses: 1 }, Notify.new(), Notify.new())
+const thin = Widths { light: 1, heavy: 2 }
+
+fn along(xs: [Int], widths: Widths = thin) -> List<SizedSample> {
+  xs.map(x => SizedSample { sample: touch(x, 0), widths })
 }
 
-fn Inlet.drain(edit self) -> Batch<Sample> {
-  var inbox = Batch<Sample> {}
+fn small_inlet() -> Inlet {
+  new(Policy { max_guesses: 4 }, thin, Slots { real: 3, guesses: 1 }, Notify.new(), Notify.new())
+}
+
+fn Inlet.drain(edit self) -> Batch<SizedSample> {
+  var inbox = Batch<SizedSample> {}
   _ = @receive(9, edit inbox)
   inbox
 }
@@ -14,10 +20,9 @@ test "a sample that's refused can be pushed again" {
   var inlet = small_inlet()
   for x in 0..3 { expect inlet.push(touch(x, 0)) is :accepted(_) }
   expect inlet.push(touch(3, 0)) == :refused(:full)
-  expect inlet.drain()
-    == Batch { real: [touch(0, 0), touch(1, 0), touch(2, 0)], guesses: [touch(3, 0)] }
+  expect inlet.drain() == Batch { real: along([0, 1, 2]), guesses: along([3]) }
   expect inlet.push(touch(3, 0)) is :accepted(_)
-  expect inlet.drain() == Batch { confirms: 1, guesses: [touch(4, 0)] }
+  expect inlet.drain() == Batch { confirms: 1, guesses: along([4]) }
 }
 
 test "nothing is accepted or guessed after closing" {
@@ -38,9 +43,14 @@ test "the stats count samples that no stage has taken yet" {
 }
 
 test "a flood is taken when it fills the queue, and now and then at half that" {
-  var inlet =
-    new(Policy { max_guesses: 4 }, Slots { real: 100, guesses: 4 }, Notify.new(), Notify.new())
-  var inbox = Batch<Sample> {}, sizes = List<Int>()
+  var inlet = new(
+    Policy { max_guesses: 4 },
+    thin,
+    Slots { real: 100, guesses: 4 },
+    Notify.new(),
+    Notify.new(),
+  )
+  var inbox = Batch<SizedSample> {}, sizes = List<Int>()
   for x in 0..flood_size { expect inlet.push(touch(x, 0)) is :accepted(_) }
   for _ in 0..early_batch_period {
     expect inlet.receive(100, edit inbox).0 == :filling
