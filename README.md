@@ -50,6 +50,7 @@ fn draw() {
 | `new(settings)` | Makes a pipeline. `Settings` has the brush, the queues' sizes and the four settings for guessing, below. |
 | `work(stage)` | Runs one stage until the pipeline is closed, or another stage has stopped. Your app starts the threads, and may use tasks instead. |
 | `push(sample, timeout)` | Adds a real sample. It fails, and changes nothing, if the pipeline is full or closed, or a stage has stopped. |
+| `resize(light_width, heavy_width)` | Changes the brush's widths for every sample that's accepted after it, even in the middle of a stroke. Any thread may call it, at any time. It never waits for room or fails, and after a close or a stop it does nothing. |
 | `receive(edit frame, timeout)` | Gets the new permanent marks, one for each sample, and all the temporary ones. It returns false after the last, or fails then if a stage has stopped. |
 | `close()` | Ends the input. Accepted samples still get their marks. |
 | `stats()` | Returns the hits, the near samples, the misses and the current lookahead. |

@@ -8,7 +8,7 @@ pub module
 
 import tasks { CancelReason, Notify }
 import ./brush/brush as brushes
-import ./brush/sized
+import ./brush/sized { Widths }
 import ./brush/smoothing { Point, Smoother }
 import ./brush/stamping { Stamper }
 import ./brush/width { Nib, Widener }
@@ -221,6 +221,13 @@ fn push_after(first_refusal: Refusal, sample: Sample, timeout: Duration) {
 
   if refusal == :full { workers.yield_or_fail() }
   if refusal is some(reason) { fail reason }
+}
+
+// Changes the brush's widths for every sample that's accepted from now on, even a lift or one whose
+// push is already waiting for room. A stroke that's under way goes halfway to its new width with
+// each sample. This takes no slot and never waits for one.
+pub fn resize(light_width: Width, heavy_width: Width) uses Pen {
+  Pen.resize(Widths { light: light_width, heavy: heavy_width })
 }
 
 // Overwrites `frame` with what to draw now, after waiting up to `timeout` for something to change.

@@ -278,6 +278,7 @@ SlowPen is Pen {
     @inner.receive(max_real, edit inbox)
   }
 
+  fn resize(edit self, widths: Widths) { @inner.resize(widths) }
   fn close(edit self) { @inner.close() }
   fn stop(edit self, stage: Stage) { @inner.stop(stage) }
   fn knows_of_stop(self) -> Bool { @inner.knows_of_stop() }

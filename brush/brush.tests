@@ -5,9 +5,11 @@ import ./stamping { Dab }
 // It lays a dab every 5 units.
 const marker = Brush { smoothing: 0, light_width: 10, heavy_width: 10, spacing: 50 }
 
-fn draw(brush: Brush, samples: [Sample]) -> List<Dab> {
+fn draw(brush: Brush, samples: [Sample]) -> List<Dab> { dabs_of(brush, plain.pushes(samples)) }
+
+fn dabs_of(brush: Brush, calls: [plain.Call]) -> List<Dab> {
   var dabs = List<Dab>()
-  for mark in plain.marks(brush, samples) { mark.each_dab(dab => dabs.push(dab)) }
+  for mark in plain.marks_of(brush, calls) { mark.each_dab(dab => dabs.push(dab)) }
   dabs
 }
 
@@ -52,7 +54,17 @@ test "a jump across the largest tablet is one mark" {
 // The model visits every dab, so it's given a small tablet.
 test "the brush agrees with its model" (brush: Brush, reports: List<(i8, i8, u16)>) {
   samples = reports.map(((x, y, pressure)) => touch(x, y, pressure))
-  expect draw(brush, samples) == plain.dabs(brush, samples)
+  expect draw(brush, samples) == plain.dabs(brush, plain.pushes(samples))
+}
+
+test "it does with resizes too" (brush: Brush, reports: List<((Width, Width)?, i8, i8, u16)>) {
+  var calls = List<plain.Call>()
+  for (widths, x, y, pressure) in reports {
+    if widths is some((light, heavy)) { calls.push(:resize(light, heavy)) }
+    calls.push(:push(touch(x, y, pressure)))
+  }
+
+  expect dabs_of(brush, calls) == plain.dabs(brush, calls)
 }
 
 test "any samples make dabs within the brush's widths" (brush: Brush, samples: List<Sample>) {

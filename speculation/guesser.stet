@@ -113,6 +113,15 @@ pub inline fn Guesser.judge(edit self, samples: [Sample]) -> Size {
   confirms
 }
 
+// Drops the open guesses, so that the next sample confirms none. It's scored as it would have been.
+pub fn Guesser.drop_guesses(edit self) {
+  claim @open.is_empty() and identical(@score, old @score)
+
+  @open.clear()
+  @tip.copy_from(@score.motion)
+  @slack = @score.policy.reach.map(reach => Int(reach))
+}
+
 fn length_from(start: Sample, guesses: Deque<Sample>) -> Size {
   require guesses.size <= u8.max_value()
 

@@ -1,7 +1,7 @@
 // The plain versions that other tests compare with.
 
 import ../brush/brush as brushes { Brush }
-import ../brush/sized { SizedSample }
+import ../brush/sized { SizedSample, Width }
 import ../brush/stamping { Dab, Mark }
 import ../sample { Sample }
 import ../speculation/batch { Batch }
@@ -38,11 +38,31 @@ fn carry_on(older: Int, newer: Int, steps: Int) -> Int {
   newer + ((F64(newer - older) / F64(steps)).round().to_int() else panic("it's finite"))
 }
 
+// What an app does to a pipeline.
+pub type Call = push(Sample) | resize(Width, Width)
+
+pub fn pushes(samples: [Sample]) -> List<Call> { samples.map(sample => Call.push(sample)) }
+
+// Each sample, and the brush that it's drawn with.
+fn with_brushes(first: Brush, calls: [Call]) -> List<(Sample, Brush)> {
+  var brush = first, drawn = List<(Sample, Brush)>()
+  for call in calls {
+    match call {
+      :push(sample) => drawn.push((sample, brush))
+      :resize(light_width, heavy_width) => brush = Brush { ..brush, light_width, heavy_width }
+    }
+  }
+
+  drawn
+}
+
+pub fn marks(brush: Brush, samples: [Sample]) -> List<Mark> { marks_of(brush, pushes(samples)) }
+
 // The three steps in one loop, with no guesses, checkpoints, queues or threads.
-pub fn marks(brush: Brush, samples: [Sample]) -> List<Mark> {
+pub fn marks_of(brush: Brush, calls: [Call]) -> List<Mark> {
   var steps = (brushes.smoother(brush), brushes.widener(brush), brushes.stamper(brush))
-  samples.map(sample => {
-    (smoother, point) = steps.0.advance(SizedSample { sample, widths: brushes.widths(brush) })
+  with_brushes(brush, calls).map(((sample, resized)) => {
+    (smoother, point) = steps.0.advance(SizedSample { sample, widths: brushes.widths(resized) })
     (widener, nib) = steps.1.advance(point)
     (stamper, mark) = steps.2.advance(nib)
     steps = (smoother, widener, stamper)
@@ -65,9 +85,9 @@ pub fn Listener.hear(edit self, heard: Batch<Int>) {
 
 // A model of the brush that shares no code with it, and lays one dab at a time. A place is an x, a
 // y and a width, each in 256ths.
-pub fn dabs(brush: Brush, samples: [Sample]) -> List<Dab> {
+pub fn dabs(first: Brush, calls: [Call]) -> List<Dab> {
   var laid = List<Dab>(), last_touch: Sample? = none, here = [0, 0, 0], traveled = 0
-  for sample in samples {
+  for (sample, brush) in with_brushes(first, calls) {
     before = replace(edit last_touch, if sample.pressure > 0 { sample } else { none })
     pen = last_touch else before else continue
     pressure = Int(min(pen.pressure, brush.full_pressure))

@@ -33,7 +33,8 @@ pub port type Inlet {
   no_room: Answer = :refused(:full),
   wake_at: Size,  // A push that leaves no more room than this wakes the receiver.
   unjudged: List<Sample> = [],
-  pub readonly widths: Widths,
+  pub readonly widths: Widths,  // Those of the unjudged samples, and of the next to be accepted.
+  guess_widths: Widths,         // Those of the newest judged sample, which the guesses carry on.
   pub readonly guesser: Guesser,
   // This is empty between calls, and is kept for its memory.
   outbox: Batch<SizedSample> = Batch {},
@@ -64,7 +65,7 @@ pub port type Inlet {
   // The confirms and real items that have been queued stand for just the samples that were
   // accepted, in their order. So a guess is confirmed only if it's what the pen really did.
   claim @accepted == @queue.sent.real() + with_widths(@unjudged, @widths)
-  claim @queue.sent.open() == with_widths(@guesser.open.items(), @widths)
+  claim @queue.sent.open() == with_widths(@guesser.open.items(), @guess_widths)
 
   // Each of those samples has been scored once.
   claim if @policy().max_guesses > 0 {
@@ -75,6 +76,7 @@ pub port type Inlet {
   claim is_within(@policy().reach, @queue.taken)
 
   claim every method except [push] { @accepted == old @accepted }
+  claim every method except [resize] { @widths == old @widths }
   claim every method except [receive] { identical(@queue.taken, old @queue.taken) }
   claim every method except [close] { @is_closed == old @is_closed }
   claim every method except [stop] { @stopped == old @stopped }
@@ -114,6 +116,7 @@ pub fn new(
     room: capacity.real,
     wake_at: capacity.real,
     widths,
+    guess_widths: widths,
     guesser: Guesser.new(policy),
     queue: Queue.new(capacity),
     sender: Waiter.new(sender),
@@ -156,10 +159,32 @@ pub fn Inlet.push(edit self, sample: Sample) -> Answer {
   :accepted(none)
 }
 
+pub fn Inlet.resize(edit self, widths: Widths) {
+  claim if @is_closed or @stopped is not none {
+    identical(self, old self)
+  } else {
+    @widths == widths
+  }
+
+  if @is_closed or @stopped is not none { return }
+
+  // This gives the samples that are waiting their widths, before those change.
+  @judge()
+  @widths = widths
+}
+
 fn Inlet.judge(edit self) {
   claim @unjudged.is_empty() and @room == old @room
 
   if @unjudged.is_empty() { return }
+
+  // A guess that was drawn with other widths mustn't become permanent, even if it's in the right
+  // place.
+  if @guess_widths != @widths {
+    @guesser.drop_guesses()
+    @guess_widths = @widths
+  }
+
   proof tally_carries_on(@policy(), samples_of(@queue.sent.real()), @unjudged)
   @outbox.confirms = @guesser.judge(@unjudged)
 
@@ -183,7 +208,7 @@ pub fn Inlet.receive(edit self, max_real: Size, edit inbox: Batch<SizedSample>) 
 
   // A stage that has caught up with the pen gets every guess that may be made, or as many as fit.
   claim if @backlog() == 0 and not @is_closed and @stopped is none {
-    @queue.taken.open() == with_widths(@guesser.open.items(), @widths)
+    @queue.taken.open() == with_widths(@guesser.open.items(), @guess_widths)
       and (not @guesser.has_more()
         or (inbox.guesses.size == @queue.capacity.guesses and result.0 is :more | :filling))
   }
@@ -220,11 +245,12 @@ fn Inlet.send_guesses(edit self) {
   claim @unjudged == old @unjudged and @room == old @room
 
   for made in 0..@queue.free().guesses {
-    invariant with_widths(@guesser.open.items(), @widths) == @queue.sent.open() + @outbox.guesses
+    invariant with_widths(@guesser.open.items(), @guess_widths)
+      == @queue.sent.open() + @outbox.guesses
     invariant @outbox.guesses.size == made and identical(@guesser.score, old @guesser.score)
 
     guess = @guesser.guess() else break
-    @outbox.guesses.push(SizedSample { sample: guess, widths: @widths })
+    @outbox.guesses.push(SizedSample { sample: guess, widths: @guess_widths })
   }
 
   @queue.put(edit @outbox)

@@ -62,3 +62,19 @@ test "a flood is taken when it fills the queue, and now and then at half that" {
 
   expect sizes == List.filled(early_batch_period - 1, 100) + [50]
 }
+
+test "a right guess is confirmed only if the widths are still those that it was drawn with" {
+  thick = Widths { light: 1, heavy: 3 }
+  var inlet = small_inlet()
+  for x in 0..2 { expect inlet.push(touch(x, 0)) is :accepted(_) }
+  expect inlet.drain().guesses == along([2])
+  inlet.resize(thick)
+  inlet.resize(thin)
+  expect inlet.push(touch(2, 0)) is :accepted(_)
+  inlet.resize(thick)
+  expect inlet.drain() == Batch { confirms: 1, guesses: along([3]) }
+  expect inlet.push(touch(3, 0)) is :accepted(_)
+  expect inlet.drain() == Batch { real: along([3], thick), guesses: along([4], thick) }
+  expect inlet.push(touch(4, 0)) is :accepted(_)
+  expect inlet.drain() == Batch { confirms: 1, guesses: along([5], thick) }
+}

@@ -1,0 +1,170 @@
+// Worked examples of `resize`.
+
+import ink { Dab, Frame, Ink, Mark, Sample, Settings, Stage, StageStopped, Stats }
+import sim
+import tasks { CancelReason }
+import ./plain { lift, touch }
+
+// A sample at full pressure.
+fn at(x: Int) -> Sample { touch(x, 0, 8191) }
+
+fn settle() { _ = tasks.sleep(1s) }
+
+fn run_stages() { tasks.each_index(3, n => ink.work(Stage.all[n])) }
+
+fn receive_all() -> List<Mark> {
+  var frame = Frame {}, marks = List<Mark>()
+  while ink.receive(edit frame, forever) { marks.extend(frame.permanent) }
+  marks
+}
+
+// Runs the stages beside the app, closes after it, and returns the permanent marks that are left.
+fn finish<E: Copy>(app: fn() fails E) -> List<Mark> {
+  (marks, _) = tasks.all(() => {
+    app()
+    ink.close()
+    receive_all()
+  }, run_stages)
+
+  marks
+}
+
+// Each test that calls this runs twice. The stages either keep up with the pen, and have guesses
+// open at each resize, or take nothing until the close.
+fn draw(calls: [plain.Call]) -> (List<Mark>, Stats) {
+  keeps_up = each(true, false)
+  with Ink = ink.new() {
+    if not keeps_up {
+      make_calls(calls, () => {})
+    }
+
+    marks = finish(() => if keeps_up { make_calls(calls, settle) })
+    (marks, ink.stats())
+  }
+}
+
+fn make_calls(calls: [plain.Call], pause: fn()) {
+  for call in calls {
+    match call {
+      :push(sample) => ink.push(sample)
+      :resize(light, heavy) => ink.resize(light, heavy)
+    }
+
+    pause()
+  }
+}
+
+fn dabs(mark: Mark) -> List<Dab> { List.filled_by(mark.dab_count, n => mark.dab(n)) }
+
+fn rounded(number: F64) -> F64 { (number * 100.0).round() / 100.0 }
+
+fn radii(marks: [Mark]) -> List<List<F64>> {
+  marks.map(mark => dabs(mark).map(dab => rounded(dab.radius)))
+}
+
+test "a stroke that starts after a resize lands at its new width" {
+  first: List<plain.Call> = [:push(at(0)), :push(lift)]
+  (marks, _) =
+    draw(first + [:resize(20, 100), :push(at(500)), :push(lift), :push(touch(900, 0, 4000))])
+  expect radii(marks) == [[32.0], [], [50.0], [], [29.53]]
+}
+
+test "a stroke that's under way goes halfway to its new width with each sample" {
+  rest = [100, 210, 300].map(x => plain.Call.push(at(x)))
+  (marks, stats) = draw([plain.Call.push(at(0)), :resize(8, 128)] + rest)
+  expect radii(marks[..1]) == [[32.0]] and marks[1..].map(mark => mark.dab_count) == [4, 4, 4]
+  expect marks[1..].map(mark => (rounded(mark.dab(3).x), rounded(mark.dab(3).radius)))
+    == [(43.11, 45.8), (117.29, 54.73), (206.3, 59.59)]
+  expect stats == Stats { hits: 0, near: 0, misses: 2, lookahead: 2 }
+  expect draw([plain.Call.push(at(0))] + rest).1 == stats
+}
+
+test "a lift has the new widths too" {
+  (marks, _) = draw([:push(at(0)), :resize(8, 128), :push(lift)])
+  expect radii(marks) == [[32.0], [38.4, 44.8]]
+  expect dabs(marks[1]).all(dab => dab.x == 0.0 and dab.y == 0.0)
+}
+
+test "the last resize counts, even before the stages start, and makes no mark" {
+  with Ink = ink.new() {
+    ink.resize(1, 1)
+    ink.resize(200, 10)
+    marks = finish(() => {
+      var frame = Frame {}
+      expect ink.receive(edit frame, 1s)
+      expect frame == Frame {}
+      ink.push(touch(0, 0, 4000))
+    })
+
+    expect radii(marks) == [[53.61]]
+  }
+}
+
+test "a resize can choose the largest widths" {
+  expect radii(draw([:resize(65_535, 65_535), :push(touch(0, 0, 4000))]).0) == [[32_767.5]]
+}
+
+test "a resize takes no room and waits for none, and applies to a push that's waiting" {
+  sim.set_max_delay(0ms)
+  with Ink = ink.new(Settings { reserved_slots: 2 }) {
+    ink.push(at(0))
+    for _ in 0..1000 { ink.resize(8, 64) }
+    ink.push(lift)
+    (_, marks) = tasks.all(
+      () => {
+        ink.push(at(500), forever)
+        ink.close()
+      },
+      () => {
+        settle()
+        start = Clock.monotonic()
+        ink.resize(8, 100)
+        expect Clock.monotonic() == start
+        tasks.all(receive_all, run_stages).0
+      },
+    )
+
+    expect radii(marks) == [[32.0], [], [50.0]]
+  }
+}
+
+test "a resize after a close does nothing" {
+  with Ink = ink.new() {
+    ink.push(at(0))
+    ink.close()
+    ink.resize(8, 128)
+    expect radii(finish(() => {})) == [[32.0]]
+  }
+}
+
+test "a resize after a stop does nothing, and push still reports the stop" {
+  with Ink = ink.new() {
+    expect tasks.limit_waits(1s, () => ink.work(:width)) fails CancelReason.timed_out
+    ink.resize(8, 128)
+    expect ink.push(at(0)) fails StageStopped { stage: :width }
+  }
+}
+
+fn next_frame() -> Frame {
+  settle()
+  var frame = Frame {}
+  expect ink.receive(edit frame)
+  frame
+}
+
+test "a right guess at the old widths is drawn again at the new ones, and is still a hit" {
+  line = List.filled_by(7, n => plain.Call.push(at(n * 100)))
+  before = plain.marks_of(ink.Brush {}, line)
+  after = plain.marks_of(ink.Brush {}, line[..2] + [:resize(8, 128)] + line[2..])
+  with Ink = ink.new() {
+    _ = finish(() => {
+      make_calls(line[..2], settle)
+      expect next_frame() == Frame { permanent: before[..2], temporary: before[2..6] }
+      ink.resize(8, 128)
+      expect next_frame() == Frame { temporary: before[2..6] }
+      ink.push(at(200))
+      expect next_frame() == Frame { permanent: [after[2]], temporary: after[3..] }
+      expect after[2] != before[2] and ink.stats() == Stats { hits: 1, lookahead: 4 }
+    })
+  }
+}
