@@ -101,6 +101,56 @@ test "tasks that push at the same time each get their marks" {
   }
 }
 
+test "a resize from another thread applies from some sample that was pushed about then" {
+  line = plain.pushes(List.filled_by(8, n => touch(n * 100, 0)))
+  drawings = List.filled_by(line.size + 1, count => {
+    plain.marks_of(Brush {}, line[..count] + [:resize(8, 128)] + line[count..])
+  })
+
+  with Ink = new(each(tiny, Settings {})), Tally = Counts {} {
+    simulate(only: [], () => cores.each(6, core => match core {
+      0 => {
+        marks = receive_all()
+        counts = Tally.all()
+
+        // One push may have been accepted, and not yet counted.
+        expect drawings[counts.before_resize..min(counts.after_resize + 2, drawings.size)].has(
+          marks
+        )
+      }
+      1 => {
+        for n in 0..line.size {
+          _ = tasks.sleep(1ms * Sim.below(2))
+          push(touch(n * 100, 0), forever)
+          Tally.note_push()
+        }
+
+        _ = tasks.sleep(1s)
+        close()
+      }
+      2 => {
+        _ = tasks.sleep(1ms * Sim.below(5))
+        before = Tally.all().pushes
+        resize(8, 128)
+        Tally.note_resize(before)
+      }
+      else => work(Stage.all[core - 3])
+    }))
+  }
+}
+
+// How many pushes have returned, and how many had just before and after the resize.
+locked port Tally = Counts { note_push, note_resize, all }
+type Counts { pushes: Size = 0, before_resize: Size = 0, after_resize: Size = 0 }
+
+fn Counts.note_push(edit self) { @pushes += 1 }
+
+fn Counts.note_resize(edit self, before: Size) {
+  (@before_resize, @after_resize) = (before, @pushes)
+}
+
+fn Counts.all(self) -> Counts { self }
+
 test "five threads draw a flood, whatever their order" {
   drawn = plain.perform(List.filled_by(150, n => if n % 9 == 8 {
     :hop
@@ -510,6 +560,7 @@ type Rig {
   script: List<Sample>,
   workers: (Worker<Smoother>, Worker<Widener>, Worker<Stamper>),
   pushed: Size = 0,
+  calls: List<plain.Call> = [],  // The resizes, and the pushes that were accepted.
   marks: List<Mark> = [],
 }
 
@@ -540,6 +591,23 @@ fn Rig.push_next(edit self) {
   sample = @script.get(@pushed) else return
   push(sample) catch :full { return }
   @pushed += 1
+  @calls.push(:push(sample))
+}
+
+fn Rig.resize(edit self, light: Width, heavy: Width) {
+  resize(light, heavy)
+  @calls.push(:resize(light, heavy))
+}
+
+// The calls up to the push of the last sample that has its mark.
+fn Rig.drawn_calls(self) -> [plain.Call] {
+  var end = 0, pushes = 0
+  while pushes < @marks.size {
+    if @calls[end] is :push(_) { pushes += 1 }
+    end += 1
+  }
+
+  @calls[..end]
 }
 
 fn Rig.draw(edit self) {
@@ -559,35 +627,50 @@ fn Rig.draw(edit self) {
     expect plain.path_length(path.last_items(frame.temporary.size + 1)) <= reach
   }
 
-  expect @marks + frame.temporary == plain.marks(@settings.brush, path)
+  calls = @drawn_calls() + plain.pushes(path[@marks.size..])
+  expect @marks + frame.temporary == plain.marks_of(@settings.brush, calls)
 }
 
 const round: List<Turn> = [:pen, :stage(:smoothing), :stage(:width), :stage(:stamping), :app]
 
-// Repeats the turns until the script has been drawn, adding a fair round each time. Returns how
-// many samples had been accepted and drawn after each turn.
-fn play_out(settings: Settings, script: [Sample], turns: [Turn]) -> List<(Int, Int)> {
+// This comes before one turn in every 256. There are few widths, so that some resizes undo others.
+data Resize { turn: u8, light: FewWidths, heavy: FewWidths }
+type FewWidths = u8 where 1 <= it <= 2
+
+// How many samples had been accepted and drawn after each turn, and the stats at the end.
+data Outcome { progress: List<(Int, Int)>, stats: Stats }
+
+// Repeats the turns until the script has been drawn, adding a fair round each time.
+fn play_out(settings: Settings, script: [Sample], turns: [Turn], resizes: [Resize]) -> Outcome {
   var rig = Rig.new(settings, script), progress = List<(Int, Int)>()
   with Ink = new(settings) {
     while rig.marks.size < script.size {
       drawn = rig.marks.size
       for turn in turns + round {
+        for due in resizes.filter(next => next.turn == progress.size % 256) {
+          rig.resize(due.light, due.heavy)
+        }
+
         rig.play(turn)
         progress.push((rig.pushed, rig.marks.size))
       }
 
       expect rig.marks.size > drawn
     }
-  }
 
-  expect rig.marks == plain.marks(settings.brush, script)
-  progress
+    expect rig.marks == plain.marks_of(settings.brush, rig.calls)
+    Outcome { progress, stats: stats() }
+  }
 }
 
 // Guessing changes no permanent mark, and doesn't hold up a real sample for even one turn.
-fn expect_harmless(settings: Settings, script: [Sample], turns: [Turn]) {
+fn expect_harmless(settings: Settings, script: [Sample], turns: [Turn], resizes: [Resize] = []) {
   unguessed = Settings { ..settings, max_guesses: 0 }
-  expect play_out(settings, script, turns) == play_out(unguessed, script, turns)
+  outcome = play_out(settings, script, turns, resizes)
+  expect outcome.progress == play_out(unguessed, script, turns, resizes).progress
+
+  // Nor does a resize hold one up, or change the stats.
+  if not resizes.is_empty() { expect outcome == play_out(settings, script, turns, []) }
 }
 
 test "guessing is harmless with small queues" (
@@ -616,6 +699,21 @@ test "guessing is harmless, and stays within reach, with any tolerance and span"
   expect_harmless(settings, plain.perform(gestures), turns)
 }
 
+test "guessing is harmless with resizes between any two turns" (
+  gestures: Gestures,
+  turns: List<Turn>,
+  resizes: List<Resize>,
+  guesses: plain.Steps,
+  reserved: FewSlots,
+  spare: FewSlots,
+  span: Span,
+  reach: u16?,
+) {
+  queues = Settings { reserved_slots: reserved, guess_slots: spare }
+  settings = Settings { ..queues, max_guesses: guesses, span, reach }
+  expect_harmless(settings, plain.perform(gestures), turns, resizes)
+}
+
 test "guessing is harmless with any brush and any samples" (
   brush: Brush,
   script: Script,
@@ -642,4 +740,8 @@ test "guessing is harmless in a long drawing where each thread has long stalls" 
   settings = Settings { max_guesses: 8, reserved_slots: 5, guess_slots: 3 }
   expect_harmless(settings, script, turns)
   expect_harmless(Settings { ..settings, tolerance: 6, span: 3, reach: 40 }, script, turns)
+
+  resizes =
+    List.filled_by(12, n => Resize { turn: u8(rng.below(256)), light: 1, heavy: u8(1 + n % 2) })
+  expect_harmless(settings, script, turns, resizes)
 }

@@ -1,4 +1,4 @@
-// Worked examples of `resize`.
+// Worked examples of `resize`. test/resizing.stet has one on real threads.
 
 import ink { Dab, Frame, Ink, Mark, Sample, Settings, Stage, StageStopped, Stats }
 import sim
