@@ -16,3 +16,19 @@ pub spec fn with_widths(samples: [Sample], widths: Widths) -> [SizedSample] {
 }
 
 pub spec fn samples_of(items: [SizedSample]) -> [Sample] { items.map(item => item.sample) }
+
+// Growing a list all at once is quicker than pushing, if it gains at least about this many items.
+const bulk_size = 16
+
+pub inline fn add_with_widths(edit items: List<SizedSample>, samples: [Sample], widths: Widths) {
+  claim items == old items + with_widths(samples, widths)
+
+  if samples.size < bulk_size {
+    for sample in samples { items.push(SizedSample { sample, widths }) }
+    return
+  }
+
+  start = items.size
+  items.grow_by(samples.size, SizedSample { sample: samples[0], widths })
+  for at, sample in samples { items[start + at].sample = sample }
+}

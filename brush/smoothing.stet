@@ -14,10 +14,13 @@ pub data Point { phase: Phase, x: Coordinate, y: Coordinate, pressure: u16, widt
 // The percentage of the gap to the pen that's left after a sample. At 100 the line wouldn't move.
 pub type Strength = Int where 0 <= it < 100
 
-pub type Smoother { strength: Strength, stroke: Stroke? = none }
-
-// Where the line has got to, and the latest sample that it's following.
-type Stroke { x: Coordinate, y: Coordinate, pen: Sample }
+// Where the line has got to, and the latest sample. A stroke is under way while that's touching.
+pub type Smoother {
+  strength: Strength,
+  x: Coordinate = 0,
+  y: Coordinate = 0,
+  pen: Sample = Sample { x: 0, y: 0, pressure: 0 },
+}
 
 pub fn Smoother.new(strength: Strength) -> Smoother { Smoother { strength } }
 
@@ -30,25 +33,20 @@ pub Smoother is Step {
     claim never allocates
 
     point = @point_for(input.sample, input.widths)
-    stroke: Stroke? = if input.sample.is_touching() {
-      Stroke { x: point.x, y: point.y, pen: input.sample }
-    } else {
-      none
-    }
-
-    (Smoother { ..self, stroke }, point)
+    (Smoother { ..self, x: point.x, y: point.y, pen: input.sample }, point)
   }
 }
 
 fn Smoother.point_for(self, sample: Sample, widths: Widths) -> Point {
-  stroke = @stroke
-    else return point_at(sample, widths, if sample.is_touching() { :landing } else { :hovering })
+  if not @pen.is_touching() {
+    return point_at(sample, widths, if sample.is_touching() { :landing } else { :hovering })
+  }
 
   // The line trails the pen, so a lift takes it on to where the pen last touched.
-  if not sample.is_touching() { return point_at(stroke.pen, widths, :drawing) }
+  if not sample.is_touching() { return point_at(@pen, widths, :drawing) }
 
   pen = point_at(sample, widths, :drawing)
-  Point { ..pen, x: @follow(stroke.x, pen.x), y: @follow(stroke.y, pen.y) }
+  Point { ..pen, x: @follow(@x, pen.x), y: @follow(@y, pen.y) }
 }
 
 // The gap is rounded toward 0, so that the line reaches a pen that's held still.

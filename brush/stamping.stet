@@ -128,20 +128,23 @@ pub Stamper is Step {
     claim never panics
     claim never allocates
 
-    match input.phase {
-      :hovering => @jump_to(input.disc, dab_count: 0)
-      :landing => @jump_to(input.disc, dab_count: 1)
+    // With the usual case first and the state built once, the hot loop moves fewer registers.
+    (since_last_dab, mark) = match input.phase {
       :drawing => @draw_to(input.disc)
+      :hovering => (0, mark_at(input.disc, dab_count: 0))
+      :landing => (0, mark_at(input.disc, dab_count: 1))
     }
+
+    (Stamper { ..self, previous: input.disc, since_last_dab }, mark)
   }
 }
 
-fn Stamper.jump_to(self, disc: Disc, dab_count: Size) -> (Stamper, Mark) {
-  mark = new_mark(disc, disc, spacing: 0, length: 0, first_offset: 0, dab_count: dab_count)
-  (Stamper { ..self, previous: disc, since_last_dab: 0 }, mark)
+fn mark_at(disc: Disc, dab_count: Size) -> Mark {
+  new_mark(disc, disc, spacing: 0, length: 0, first_offset: 0, dab_count: dab_count)
 }
 
-fn Stamper.draw_to(self, end: Disc) -> (Stamper, Mark) {
+// Returns how far the end is past the last dab, and the mark.
+fn Stamper.draw_to(self, end: Disc) -> (Size, Mark) {
   length = distance(@previous, end)
   gap = gap_between(@previous.diameter, end.diameter, @spacing)
 
@@ -155,7 +158,7 @@ fn Stamper.draw_to(self, end: Disc) -> (Stamper, Mark) {
   }
 
   mark = new_mark(@previous, end, @spacing, length, first_offset, dab_count)
-  (Stamper { ..self, previous: end, since_last_dab }, mark)
+  (since_last_dab, mark)
 }
 
 // A change of width counts as travel, so that a dot grows when the pen presses without moving.

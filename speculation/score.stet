@@ -122,10 +122,11 @@ inline fn verdict_on(last_two: (Sample, Sample), sample: Sample) -> Verdict? {
 
   guess = try extrapolate(last_two.0, last_two.1, 1)
 
-  // With `==`, each part would be a branch, and a shaky pen makes those hard to predict.
-  difference = (guess.x ^ sample.x) | (guess.y ^ sample.y) | i32(guess.pressure ^ sample.pressure)
-  prove (difference == 0) == (guess == sample) by bits
-  if difference == 0 { :hit } else { :miss }
+  // With `==`, x and y would each be a branch, and a shaky pen makes those hard to predict. It
+  // seldom matches both, so a miss seldom has to work out the guess's pressure.
+  difference = (guess.x ^ sample.x) | (guess.y ^ sample.y)
+  prove (difference == 0) == (guess.x == sample.x and guess.y == sample.y) by bits
+  if difference == 0 and guess.pressure == sample.pressure { :hit } else { :miss }
 }
 
 // One miss may be just a corner or a lift, and one hit may be luck, so only a repeat changes the

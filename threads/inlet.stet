@@ -6,7 +6,7 @@
 // first stage stays away until the pen has filled the queue, or has gone quiet.
 
 import tasks { Notify }
-import ../brush/sized { SizedSample, Widths, samples_of, with_widths }
+import ../brush/sized { SizedSample, Widths, add_with_widths, samples_of, with_widths }
 import ../sample { Sample }
 import ../speculation/batch { Batch, Story }
 import ../speculation/guesser { Guesser, is_within, open_is_within, part_is_within }
@@ -191,10 +191,7 @@ fn Inlet.judge(edit self) {
   // This copies so that the pen can keep its list in its own core's cache. Each push would
   // otherwise wait for memory that the first stage had read, since taking a lock waits for earlier
   // writes.
-  for sample in @unjudged[@outbox.confirms..] {
-    @outbox.real.push(SizedSample { sample, widths: @widths })
-  }
-
+  add_with_widths(edit @outbox.real, @unjudged[@outbox.confirms..], @widths)
   @unjudged.clear()
   @queue.put(edit @outbox)
   prove @queue.sent.real() == @accepted
