@@ -227,6 +227,9 @@ fn push_after(first_refusal: Refusal, sample: Sample, timeout: Duration) {
 // push is already waiting for room. A stroke that's under way goes halfway to its new width with
 // each sample. This takes no slot and never waits for one.
 pub fn resize(light_width: Width, heavy_width: Width) uses Pen {
+  claim Pen.resize called
+  claim before Pen.resize(widths) { widths.light == light_width and widths.heavy == heavy_width }
+
   Pen.resize(Widths { light: light_width, heavy: heavy_width })
 }
 

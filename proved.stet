@@ -9,7 +9,7 @@
 // sleeping and waking.
 
 import ./brush/brush as brushes { Brush }
-import ./brush/sized { SizedSample, samples_of }
+import ./brush/sized { SizedSample, Widths, samples_of }
 import ./brush/smoothing { Point, Smoother }
 import ./brush/stamping { Mark, Stamper }
 import ./brush/step { outputs, outputs_of_first }
@@ -94,6 +94,7 @@ pub type System {
     every stage: Stage { @is_stopped(stage) == (old self).is_stopped(stage) }
   }
   claim every method except [push] { @pen.accepted == old @pen.accepted }
+  claim every method except [resize] { @pen.widths == old @pen.widths }
   claim every method except [receive] { identical(@canvas.delivered, old @canvas.delivered) }
 
 spec fn canvas_sink(canvas: Outlet) -> Sink<Mark> {
@@ -108,7 +109,9 @@ spec fn canvas_sink(canvas: Outlet) -> Sink<Mark> {
 pub fn System.new(settings: Settings) -> System {
   claim result.settings == settings and not result.pen.is_closed
   claim result.pen.accepted.size == 0 and result.canvas.delivered.size == 0
-  claim not result.has_any_stop() and result.pen.widths == brushes.widths(settings.brush)
+  claim not result.has_any_stop()
+  claim result.pen.widths.light == settings.brush.light_width
+  claim result.pen.widths.heavy == settings.brush.heavy_width
 
   Pipeline { pen, points, nibs, canvas, .. } = ink.new(settings)
   System {
@@ -139,6 +142,21 @@ pub fn System.push(edit self, sample: Sample) -> Bool {
   }
 
   @pen.push(sample) is :accepted(_)
+}
+
+pub fn System.resize(edit self, widths: Widths) {
+  claim never panics except [score.add_to_count]
+  claim if @pen.is_closed or @pen.stopped is not none {
+    identical(self, old self)
+  } else {
+    @pen.widths == widths
+  }
+
+  // It changes nothing that a push is refused for.
+  claim @pen.backlog() == (old @pen).backlog()
+  claim @pen.is_closed == old @pen.is_closed and @pen.stopped == old @pen.stopped
+
+  @pen.resize(widths)
 }
 
 pub fn System.close(edit self) {
@@ -320,6 +338,33 @@ pub proof fn guessing_changes_no_mark(one: System, other: System) {
 
   real_marks_are_plain(one)
   real_marks_are_plain(other)
+}
+
+// A sample's mark depends only on the samples up to it, and the widths that those were accepted
+// with. So no later resize changes it, since one of these may have had that resize and one not.
+pub proof fn later_resize_changes_no_mark(one: System, other: System, count: Int) {
+  require one.settings.brush == other.settings.brush
+  require 0 <= count <= min(one.pen.accepted.size, other.pen.accepted.size)
+  require one.pen.accepted[..count] == other.pen.accepted[..count]
+
+  spec drawn = min(count, min(one.canvas.delivered.size, other.canvas.delivered.size))
+  claim identical(one.canvas.delivered[..drawn], other.canvas.delivered[..drawn])
+
+  real_marks_are_plain(one)
+  real_marks_are_plain(other)
+  marks_of_first(one.settings.brush, one.pen.accepted, count)
+  marks_of_first(other.settings.brush, other.pen.accepted, count)
+}
+
+proof fn marks_of_first(brush: Brush, samples: [SizedSample], count: Int) {
+  require 0 <= count <= samples.size
+
+  claim identical(plain_marks(brush, samples[..count]), plain_marks(brush, samples)[..count])
+
+  points = outputs(brushes.smoother(brush), samples)
+  outputs_of_first(brushes.smoother(brush), samples, count)
+  outputs_of_first(brushes.widener(brush), points, count)
+  outputs_of_first(brushes.stamper(brush), outputs(brushes.widener(brush), points), count)
 }
 
 spec fn System.is_finished(self) -> Bool {

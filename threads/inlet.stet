@@ -67,6 +67,9 @@ pub port type Inlet {
   claim @accepted == @queue.sent.real() + with_widths(@unjudged, @widths)
   claim @queue.sent.open() == with_widths(@guesser.open.items(), @guess_widths)
 
+  // Guesses carry on the widths of the newest real sample.
+  claim if @queue.sent.real().last() is some(newest) { newest.widths == @guess_widths }
+
   // Each of those samples has been scored once.
   claim if @policy().max_guesses > 0 {
     tally_of(@guesser.score) == tally_for(@policy(), samples_of(@queue.sent.real()))
@@ -175,6 +178,13 @@ pub fn Inlet.resize(edit self, widths: Widths) {
 
 fn Inlet.judge(edit self) {
   claim @unjudged.is_empty() and @room == old @room
+
+  // Unless the widths have changed, right guesses leave the later ones open.
+  spec open = (old @guesser.open).items()
+  spec count = (old @unjudged).size
+  claim if old @guess_widths == @widths and count <= open.size and old @unjudged == open[..count] {
+    @guesser.open.items() == open[count..]
+  }
 
   if @unjudged.is_empty() { return }
 
