@@ -59,6 +59,8 @@ Without a timeout, `push` and `receive` don't wait for room or for marks, so one
 
 If a limit on time or memory stops the caller of `receive`, the marks that it had taken count as delivered, and no later frame has them. So call `receive` outside such limits, and pass the frame to the work that needs one.
 
+After a `resize`, a new stroke lands at its new width, and one that's under way goes halfway to it with each sample. The temporary marks keep the old widths until the next sample.
+
 The demo draws a compass rose, with the ink that was taken back in red:
 
     stet build demo/main.stet -o tmp/demo && tmp/demo > tmp/rose.svg
@@ -116,14 +118,15 @@ bench/main.stet compares guessing with no guessing, for steady and shaky hands.
 
 ## What's proved
 proved.stet joins the real inlet, workers, queues and outlet. For any settings, any order in which the threads make their locked calls, and any stages that stop between two of those:
-- **The permanent marks are those with guessing turned off.** So far, they're always the first marks of a plain loop over the accepted samples. When `receive` returns false, none is missing and no stage has stopped.
+- **The permanent marks are those with guessing turned off.** So far, they're always the first marks of a plain loop over the accepted samples, each with the widths that it was accepted with. When `receive` returns false, none is missing and no stage has stopped.
+- **A `resize` applies to just the samples that are accepted after it.** Each sample is accepted with the widths of the last `resize` before it, or the brush's if there was none, and no later one changes its mark. A `resize` makes no permanent mark, takes no slot and leaves the stats alone, and after a close or a stop it changes nothing.
 - **No frame goes beyond `reach`.** Whenever there are temporary marks, the whole screen is the plain loop's marks for some samples, whose path from the last permanent mark's sample is no longer than `reach`.
 - **`receive` fails only for a stage that has stopped.** By then, just the samples that got past every stopped stage have their marks, no temporary mark is left, and no more samples can be accepted.
 - **An accepted sample is kept, and a refused one changes nothing.** A sample is refused only after a close or a stop, or if real samples fill the first queue's reserved slots.
-- **No confirm comes without an open guess, and no batch finds its queue too full.** These are still checked at run time, but no push, turn, delivery, close or stop can panic. The one exception is a count of 2^56 hits, near samples or misses.
+- **No confirm comes without an open guess, and no batch finds its queue too full.** These are still checked at run time, but no push, resize, turn, delivery, close or stop can panic. The one exception is a count of 2^56 hits, near samples or misses.
 
 Of the parts:
-- **The guesser** confirms an open guess exactly when it, and each open guess before it, equals its real sample. At the first that doesn't, it drops them all. A sample that confirms a guess is a hit, and one that squashes it is near if it's touching and within `tolerance`, and otherwise a miss. A second miss in a row halves the lookahead, down to 1, and a hit or a near sample that follows either adds one, up to `max_guesses`. With guessing on, the stats are those of the accepted samples, however they came in bursts and whatever `reach` held back, and with it off they stay at 0.
+- **The guesser** confirms an open guess exactly when it, and each open guess before it, equals its real sample. At the first that doesn't, it drops them all. They're also dropped just before a sample whose widths differ from theirs. A sample that confirms a guess is a hit, and one that squashes it is near if it's touching and within `tolerance`, and otherwise a miss. A second miss in a row halves the lookahead, down to 1, and a hit or a near sample that follows either adds one, up to `max_guesses`. With guessing on, the stats are those of the accepted samples, however they came in bursts and whatever `reach` held back, and with it off they stay at 0.
 - **Guesses are made and passed on.** Each carries on at the rounded average rate of its stroke's last `span` steps, or of all of them if there are fewer. Until a close or a stop, a first stage that has caught up with the pen gets as many as the lookahead, `reach` and its queue allow, unless the pen is lifted, has only just landed or would leave the tablet. After that, a guess is held back only for lack of room, or behind a real item.
 - **Each of the three stages** sends on just what its step would make of the same input without guessing, so a squashed guess leaves no trace. A turn moves as many real items as the next queue has room for, and is the stage's last only if its input has ended or a stage has stopped.
 - **Each queue** gives its reserved slots only to confirms and real items, offers every one that's free, and doesn't lose, repeat or reorder any item.
@@ -134,11 +137,12 @@ Of the parts:
 
 ## What's only tested
 The joined proof stops at the locked calls, and says what's right, not that it ever happens. These are tested:
+- That the steps turn a sample's widths into the right dabs, at a landing, within a stroke and at a lift. And that a `resize` doesn't wait for room, and applies to a push that does.
 - That `work` and the ports in ink.stet connect the parts as proved.stet does, and that a stage's loop takes turns until the last.
 - Locks, wake-ups, spinning, timeouts and closing, by simulation and on real threads. That includes that a failed `push` or `receive` has taken nothing, and that `receive` fills its frame only once.
 - That every waiting caller hears of a close or a stop, however many share a thread.
 - That a cancel, a deadline or a limit on time or memory runs a stage's cleanup to its end, that the failure then reaches `push` and `receive`, and that the other stages return. And that a late start, a second `work` or a limit after the last batch stops nothing.
 - That a caller which only polls hears of a cancel, and that a busy task on the same thread delays a timeout or a sample by only a few of its turns.
 - That a caller which is stopped by a limit on its time or memory, just after a locked call, still wakes the stage that it gave work to.
-- That the whole screen shows the real samples and then just the guesses that follow from those, and that guessing never costs a real sample a turn. Generated schedules stall each thread in turn.
+- That the whole screen shows the real samples and then just the guesses that follow from those, and that guessing never costs a real sample a turn. Generated schedules stall each thread in turn, and resize between any two turns.
 - The shape of the line, against a model that lays one dab at a time, and a packed mark's dabs against a plain one's, bit for bit. The proofs' plain loop uses the same three steps, so it would share their mistakes.
