@@ -360,11 +360,6 @@ proof fn marks_of_first(brush: Brush, samples: [SizedSample], count: Int) {
   require 0 <= count <= samples.size
 
   claim identical(plain_marks(brush, samples[..count]), plain_marks(brush, samples)[..count])
-
-  points = outputs(brushes.smoother(brush), samples)
-  outputs_of_first(brushes.smoother(brush), samples, count)
-  outputs_of_first(brushes.widener(brush), points, count)
-  outputs_of_first(brushes.stamper(brush), outputs(brushes.widener(brush), points), count)
 }
 
 spec fn System.is_finished(self) -> Bool {

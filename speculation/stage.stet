@@ -76,6 +76,7 @@ pub fn Stage.process(
       real_count: (old @heard).real_count + confirmed,
     })
 
+    // Each is passed on exactly once, and no guess is sent until they all have been.
     invariant outbox.real_count() == confirmed and outbox.guesses.is_empty()
 
     // Confirms are passed on until the guesses that were sent run out, and real items follow.
