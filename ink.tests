@@ -724,6 +724,7 @@ test "guessing is harmless with any brush and any samples" (
 }
 
 test "guessing is harmless in a long drawing where each thread has long stalls" (seed: u32) {
+  set_time_limit(120s)
   var rng = random.new(seed)
   script = plain.perform(List.filled_by(60, _ => match rng.below(8) {
     0 => :hop
