@@ -117,32 +117,37 @@ A mark takes 48 bytes. The queues grow only as they're used, to about 100 KB in 
 bench/main.stet compares guessing with no guessing, for steady and shaky hands.
 
 ## What's proved
-proved.stet joins the real inlet, workers, queues and outlet. For any settings, any order in which the threads make their locked calls, and any stages that stop between two of those:
-- **The permanent marks are those with guessing turned off.** So far, they're always the first marks of a plain loop over the accepted samples, each with the widths that it was accepted with. When `receive` returns false, none is missing and no stage has stopped.
-- **A `resize` applies to just the samples that are accepted after it.** Each sample is accepted with the widths of the last `resize` before it, or the brush's if there was none, and no later one changes its mark. A `resize` makes no permanent mark, takes no slot and leaves the stats alone, and after a close or a stop it changes nothing.
-- **No frame goes beyond `reach`.** Whenever there are temporary marks, the whole screen is the plain loop's marks for some samples, whose path from the last permanent mark's sample is no longer than `reach`.
-- **`receive` fails only for a stage that has stopped.** By then, just the samples that got past every stopped stage have their marks, no temporary mark is left, and no more samples can be accepted.
+proved.stet joins the pipeline's real parts, and proves these for any settings, any order of the threads, and any stages that stop. The *plain loop* smooths, widens and stamps one sample at a time, with no guesses or threads.
+- **The permanent marks are those with guessing turned off.** The ones delivered so far are always the plain loop's first marks for the accepted samples. When `receive` returns false, all have been delivered and no stage has stopped.
+- **A `resize` applies to just the samples that are accepted after it.** Each sample has the widths of the last `resize` before it, or the brush's if there was none, and no later one changes its mark. A `resize` makes no permanent mark, takes no slot and leaves the stats alone. After a close or a stop it changes nothing.
+- **The guesses in a frame stay within `reach`.** The temporary marks are those of a path that starts at the last permanent mark's sample, and is no longer than `reach`. That limits the guessed positions, and a dab's radius comes on top.
+- **`receive` reports a stop only for a stage that has stopped.** By then, just the samples that got past every stopped stage have their marks, no temporary mark is left, and no more samples can be accepted.
 - **An accepted sample is kept, and a refused one changes nothing.** A sample is refused only after a close or a stop, or if real samples fill the first queue's reserved slots.
-- **No confirm comes without an open guess, and no batch finds its queue too full.** These are still checked at run time, but no push, resize, turn, delivery, close or stop can panic. The one exception is a count of 2^56 hits, near samples or misses.
+- **No queue overflows, and nothing is confirmed that wasn't guessed.** Nor can the parts panic in a push, a resize, a stage's work, a delivery, a close or a stop, unless a count in the stats passes 2^56.
 
-Of the parts:
-- **The guesser** confirms an open guess exactly when it, and each open guess before it, equals its real sample. At the first that doesn't, it drops them all. They're also dropped just before a sample whose widths differ from theirs. A sample that confirms a guess is a hit, and one that squashes it is near if it's touching and within `tolerance`, and otherwise a miss. A second miss in a row halves the lookahead, down to 1, and a hit or a near sample that follows either adds one, up to `max_guesses`. With guessing on, the stats are those of the accepted samples, however they came in bursts and whatever `reach` held back, and with it off they stay at 0.
-- **Guesses are made and passed on.** Each carries on at the rounded average rate of its stroke's last `span` steps, or of all of them if there are fewer. Until a close or a stop, a first stage that has caught up with the pen gets as many as the lookahead, `reach` and its queue allow, unless the pen is lifted, has only just landed or would leave the tablet. After that, a guess is held back only for lack of room, or behind a real item.
-- **Each of the three stages** sends on just what its step would make of the same input without guessing, so a squashed guess leaves no trace. A turn moves as many real items as the next queue has room for, and is the stage's last only if its input has ended or a stage has stopped.
-- **Each queue** gives its reserved slots only to confirms and real items, offers every one that's free, and doesn't lose, repeat or reorder any item.
-- **A frame** has each new permanent mark once. Its temporary marks are just the guesses that are still open, with none left from an earlier frame, and none after the last batch.
-- **A stopped stage's cleanup** tells both ends before it sends a last batch in the stage's place.
+These proofs leave out what happens to the caller of `push` or `receive`. Either call can also fail because its caller is canceled or past its deadline. And if a limit on time or memory stops the caller, its sample may have been accepted, or marks that count as delivered may never reach the app.
+
+The rest are proved of single parts. A guess is *open* until it's confirmed or squashed.
+- **Confirming.** An open guess is confirmed exactly when it, and each open guess before it, equals its real sample and has the same widths. The first that doesn't is squashed, with all after it.
+- **The stats.** A sample that confirms a guess is a hit. One that differs from its guess is near if it's touching and within `tolerance`, and otherwise a miss. With guessing on, the stats depend on the accepted samples, and not on bursts, resizes or `reach`. With it off, they stay at 0.
+- **The lookahead.** A miss that follows a miss halves it, down to 1. A hit or a near sample that follows either adds one, up to `max_guesses`.
+- **Each guess** carries on at the rounded average rate of its stroke's last `span` steps, or of all of them if there are fewer.
+- **Guesses are made and passed on.** Until a close or a stop, a first stage that has caught up with the pen gets as many as the lookahead, `reach` and its queue allow, unless the pen is lifted, has only just landed or would leave the tablet. From there on, a guess is held back only for lack of room, or behind a real sample.
+- **Each of the three stages** sends on just what it would make of the same input without guessing, so a squashed guess leaves no trace. In each turn it moves as many real samples as the next queue has room for. It finishes only if its input has ended or a stage has stopped.
+- **Each queue** gives its reserved slots only to real samples, offers every one that's free, and doesn't lose, repeat or reorder a real sample or an open guess.
+- **A frame** has each new permanent mark once. Its temporary marks are the guesses that the last stage has sent and not yet confirmed or squashed, so a wrong guess can show until the real sample's mark arrives. The last frame has none.
+- **When a stage stops,** both ends are told before its output is ended, so `receive` can't take the stop for a close.
 - **`push`** gets its sample accepted at most once however long it waits, and has done so if it succeeds.
 - **The brush's steps** don't allocate or panic, and a mark unpacks to the numbers that were packed into it.
 
 ## What's only tested
-The joined proof stops at the locked calls, and says what's right, not that it ever happens. These are tested:
+The proofs leave out locking, sleeping and waking. They say that the marks which arrive are right, and not that they ever arrive. These are tested:
 - That the steps turn a sample's widths into the right dabs, at a landing, within a stroke and at a lift. And that a `resize` doesn't wait for room, and applies to a push that does.
 - That `work` and the ports in ink.stet connect the parts as proved.stet does, and that a stage's loop takes turns until the last.
 - Locks, wake-ups, spinning, timeouts and closing, by simulation and on real threads. That includes that a failed `push` or `receive` has taken nothing, and that `receive` fills its frame only once.
 - That every waiting caller hears of a close or a stop, however many share a thread.
 - That a cancel, a deadline or a limit on time or memory runs a stage's cleanup to its end, that the failure then reaches `push` and `receive`, and that the other stages return. And that a late start, a second `work` or a limit after the last batch stops nothing.
-- That a caller which only polls hears of a cancel, and that a busy task on the same thread delays a timeout or a sample by only a few of its turns.
+- That a caller which only polls hears of a cancel once it finds no room or no new marks, and that a busy task on the same thread delays a timeout or a sample by only a few of its turns.
 - That a caller which is stopped by a limit on its time or memory, just after a locked call, still wakes the stage that it gave work to.
 - That the whole screen shows the real samples and then just the guesses that follow from those, and that guessing never costs a real sample a turn. Generated schedules stall each thread in turn, and resize between any two turns.
 - The shape of the line, against a model that lays one dab at a time, and a packed mark's dabs against a plain one's, bit for bit. The proofs' plain loop uses the same three steps, so it would share their mistakes.
