@@ -1,6 +1,8 @@
 // A pipeline that's kept, and lent to one `with` block after another, carries on where it was.
+// test/misuse.sh has the ways of holding one that are refused.
 
-import ink { Brush, Frame, Ink, Mark, Pipeline, Sample, Stage }
+import ink { Brush, Frame, Ink, Mark, Pipeline, Sample, Settings, Stage, Width }
+import tasks
 import ./plain { touch }
 
 const line: List<Sample> = [touch(0, 0, 8191), touch(100, 0, 8191), touch(200, 0, 8191)]
@@ -53,5 +55,50 @@ test "a resize and a close outlast their blocks" {
   with Ink = edit pipeline {
     expect ink.push(line[1]) fails :closed
     expect finish().map(mark => (mark.dab_count, mark.dab(0).radius)) == [(1, 50.0)]
+  }
+}
+
+type Call = push(i8, i8, u16) | resize(Width, Width) | receive | close | work(Stage)
+type FewSlots = u8 where 1 <= it <= 4
+
+// Returns all that the app can see of the call. A stage that can't finish is stopped.
+fn outcome(call: Call) -> (Text, Frame, ink.Stats) {
+  var frame = Frame {}, answer = ""
+  match call {
+    :push(x, y, pressure) => ink.push(touch(x, y, pressure))
+    :resize(light, heavy) => ink.resize(light, heavy)
+    :receive => answer = "{ink.receive(edit frame)}"
+    :close => ink.close()
+    :work(stage) => tasks.limit_waits(1s, () => ink.work(stage))
+  } catch failure {
+    answer = "{failure}"
+  }
+
+  (answer, frame, ink.stats())
+}
+
+test "any calls have the same outcomes, however they're divided into blocks" (
+  blocks: List<List<Call>>,
+  reserved: FewSlots,
+) {
+  // These bring out whatever is still in the queues.
+  ending: List<Call> = [
+    :close,
+    :work(:smoothing),
+    :work(:width),
+    :work(:stamping),
+    :receive,
+    :receive,
+  ]
+  all_blocks = blocks + ending.map(call => [call].list())
+  settings = Settings { reserved_slots: reserved }
+
+  var pipeline = ink.new(settings), divided = List<(Text, Frame, ink.Stats)>()
+  for block in all_blocks {
+    with Ink = edit pipeline { divided.extend(block.map(outcome)) }
+  }
+
+  with Ink = ink.new(settings) {
+    expect divided == all_blocks.flat_map(block => block.map(outcome))
   }
 }
