@@ -65,6 +65,25 @@ The demo draws a compass rose, with the ink that was taken back in red:
 
     stet build demo/main.stet -o tmp/demo && tmp/demo > tmp/rose.svg
 
+## Holding a pipeline
+An app with event handlers should put one `with Ink = ink.new(…)` around both its event loop and the stages' threads, as above. Each handler then just calls `push` or `receive`, with no `with` of its own.
+
+You can also keep a `Pipeline` in a variable or a field, and lend it to one block after another:
+
+```stet
+type App { pipeline: ink.Pipeline }
+
+fn App.on_sample(edit self, sample: Sample) {
+  with Ink = edit @pipeline { ink.push(sample) }
+}
+```
+
+- **With `edit`, it carries on where it was,** with its samples, marks, widths and stats, and any close or stop.
+- **Without `edit`, the program doesn't build,** and the compiler says to add it. Nor does one that would copy a pipeline.
+- **No stage runs between blocks,** and a `work` that's ended early has stopped for good. So the samples wait, up to `reserved_slots` of them, for a block that runs the stages until the close. That's why live ink needs the one outer `with`.
+
+Marks that you haven't received go when the pipeline does. So before you drop it, close it and call `receive` until that returns false.
+
 ## Choosing the settings for a tablet
 A real hand trembles, so nearly every guess misses, and with the defaults the lookahead sits at 1. These settings keep the ink ahead of it. None of them changes the finished drawing. A *distance* is the difference in x plus the difference in y, both taken as positive, in the tablet's units.
 
@@ -143,7 +162,8 @@ The rest are proved of single parts. A guess is *open* until it's confirmed or s
 ## What's only tested
 The proofs leave out locking, sleeping and waking. They say that the marks which arrive are right, and not that they ever arrive. These are tested:
 - That the steps turn a sample's widths into the right dabs, at a landing, within a stroke and at a lift. And that a `resize` doesn't wait for room, and applies to a push that does.
-- That `work` and the ports in ink.stet connect the parts as proved.stet does, and that a stage's loop takes turns until the last.
+- That `work` and ports.stet connect the parts as proved.stet does, and that a stage's loop takes turns until the last.
+- That a kept pipeline carries on from block to block, and that the compiler refuses to copy one or to lend it without `edit`.
 - Locks, wake-ups, spinning, timeouts and closing, by simulation and on real threads. That includes that a failed `push` or `receive` has taken nothing, and that `receive` fills its frame only once.
 - That every waiting caller hears of a close or a stop, however many share a thread.
 - That a cancel, a deadline or a limit on time or memory runs a stage's cleanup to its end, that the failure then reaches `push` and `receive`, and that the other stages return. And that a late start, a second `work` or a limit after the last batch stops nothing.

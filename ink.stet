@@ -1,26 +1,31 @@
 // Draws ink ahead of the pen. Real samples and guessed ones go through three stages, each on a
 // thread that the app gives it, and come out as permanent and temporary marks.
 //
-// Every call here has to be inside `with Ink = ink.new(…) { … }`. Put that around the call that
-// starts the threads, so that they share one pipeline. README.md has an example.
+// Every call here has to be inside `with Ink = ink.new(…) { … }`, or `with Ink = edit kept { … }`
+// for a pipeline that's kept. Put that around the call that starts the threads, so that they share
+// one pipeline. README.md has an example.
 
 pub module
 
+part ports
+
 import tasks { CancelReason, Notify }
 import ./brush/brush as brushes
-import ./brush/sized { Widths }
+import ./brush/sized { SizedSample, Widths }
 import ./brush/smoothing { Point, Smoother }
 import ./brush/stamping { Stamper }
 import ./brush/width { Nib, Widener }
 import ./sample as samples
+import ./speculation/batch { Batch }
 import ./speculation/motion
 import ./speculation/policy { Policy }
 import ./speculation/queue { Slots }
 import ./speculation/score
-import ./threads/inlet { Inlet }
-import ./threads/link { Link }
+import ./threads/inlet { Answer, Inlet }
+import ./threads/link { Link, Supply }
 import ./threads/outlet { Outlet }
 import ./threads/stopped
+import ./threads/waiter { Waiter }
 import ./threads/wake as wakes { Wake, wake }
 import ./threads/worker as workers { Next, Worker }
 
@@ -65,51 +70,43 @@ pub data Settings {
 
 pub type Stage = stopped.Stage
 
+// ports.stet has the ports that this brings with it.
 pub port Ink {}
-
-// The pipeline's parts, in the order that a sample passes them. A caller's `uses` list has to name
-// the ones that it reaches, so using another port in a `pub fn` would break callers.
-locked port Pen = Inlet
-locked port Points = Link<Point>
-locked port Nibs = Link<Nib>
-locked port Canvas = Outlet
-
-// This gives each stage the brush when it starts.
-locked port Chosen = Settings { chosen_brush }
-
-fn Settings.chosen_brush(self) -> Brush { @brush }
 
 fn Settings.policy(self) -> Policy {
   Policy { max_guesses: @max_guesses, tolerance: @tolerance, span: @span, reach: @reach }
 }
 
-pub type Pipeline {
-  internal settings: Settings,
-  internal pen: Inlet,
-  internal points: Link<Point>,
-  internal nibs: Link<Nib>,
-  internal canvas: Outlet,
+// It's unique because samples that were pushed to an accidental copy would be dropped with it. The
+// parts are `pub` only since a field has to be, for other modules to lend it.
+pub unique type Pipeline {
+  settings: Settings,
+  pub pen: LockedPen,
+  pub points: LockedPoints,
+  pub nibs: LockedNibs,
+  pub canvas: LockedCanvas,
 }
 
 pub Pipeline is Ink {
   with Chosen = copy @settings
-  with Pen = copy @pen
-  with Points = copy @points
-  with Nibs = copy @nibs
-  with Canvas = copy @canvas
+  with Pen = edit @pen
+  with Points = edit @points
+  with Nibs = edit @nibs
+  with Canvas = edit @canvas
 }
 
 pub fn new(settings: Settings = Settings {}) -> Pipeline uses tasks {
   slots = Slots { real: settings.reserved_slots, guesses: settings.guess_slots }
+  widths = brushes.widths(settings.brush)
 
   // The pen, the three stages and the app each sleep on a key of their own.
   keys = List.filled_by(5, _ => Notify.new())
   Pipeline {
     settings,
-    pen: inlet.new(settings.policy(), brushes.widths(settings.brush), slots, keys[0], keys[1]),
-    points: link.new(slots, keys[1], keys[2]),
-    nibs: link.new(slots, keys[2], keys[3]),
-    canvas: outlet.new(slots, keys[3], keys[4]),
+    pen: LockedPen { inlet: inlet.new(settings.policy(), widths, slots, keys[0], keys[1]) },
+    points: LockedPoints { link: link.new(slots, keys[1], keys[2]) },
+    nibs: LockedNibs { link: link.new(slots, keys[2], keys[3]) },
+    canvas: LockedCanvas { outlet: outlet.new(slots, keys[3], keys[4]) },
   }
 }
 

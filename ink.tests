@@ -1,12 +1,8 @@
 import cores
 import random
 import sim
-import ./brush/sized { SizedSample }
-import ./speculation/batch { Batch }
 import ./tests/plain { Gesture, lift, touch }
-import ./threads/inlet { Answer }
-import ./threads/link { Supply }
-import ./threads/waiter { Waiter, flood_size }
+import ./threads/waiter { flood_size }
 
 const tiny = Settings { reserved_slots: 1, guess_slots: 1 }
 
@@ -340,8 +336,8 @@ SlowPen is Pen {
 
 test "a push that runs out of time still wakes the first stage" {
   pipeline = new()
-  slow = SlowPen { inner: pipeline.pen }
-  with Ink = copy pipeline, Pen = take slow {
+  slow = SlowPen { inner: pipeline.pen.inlet }
+  with Ink = take pipeline, Pen = take slow {
     beside_stages(() => {
       _ = tasks.sleep(1s)
       reason = stop_reason(tasks.Limits { cpu: :total(50ms) }, () => push(touch(1, 1)))

@@ -5,7 +5,7 @@
 // The one exception is a count of 2^56 hits, near samples or misses.
 //
 // This file is only here for its proofs. What it leaves out is the code that makes those calls,
-// which is the ports in ink.stet, the loop in `workers.run`, the cleanup in `work`, and all the
+// which is ports.stet, the loop in `workers.run`, the cleanup in `work`, and all the
 // sleeping and waking.
 
 import ./brush/brush as brushes { Brush }
@@ -14,7 +14,7 @@ import ./brush/smoothing { Point, Smoother }
 import ./brush/stamping { Mark, Stamper }
 import ./brush/step { outputs, outputs_of_first }
 import ./brush/width { Nib, Widener }
-import ./ink { Pipeline, Settings, Stage, StageStopped }
+import ./ink { Settings, Stage, StageStopped }
 import ./model/origin { Origins, keeps_origin, marks_of, nibs_of, points_of }
 import ./model/station as stations { Sink, Station, passes_on, sink_of }
 import ./sample { Sample, path_length }
@@ -113,16 +113,16 @@ pub fn System.new(settings: Settings) -> System {
   claim result.pen.widths.light == settings.brush.light_width
   claim result.pen.widths.heavy == settings.brush.heavy_width
 
-  Pipeline { pen, points, nibs, canvas, .. } = ink.new(settings)
+  pipeline = ink.new(settings)
   System {
     settings,
-    pen,
+    pen: pipeline.pen.inlet,
     smoothing: Station { worker: Worker(brushes.smoother(settings.brush)) },
-    points,
+    points: pipeline.points.link,
     width: Station { worker: Worker(brushes.widener(settings.brush)) },
-    nibs,
+    nibs: pipeline.nibs.link,
     stamping: Station { worker: Worker(brushes.stamper(settings.brush)) },
-    canvas,
+    canvas: pipeline.canvas.outlet,
   }
 }
 

@@ -1,6 +1,7 @@
 // A pipeline that's kept, and lent to one `with` block after another, carries on where it was.
 // test/misuse.sh has the ways of holding one that are refused.
 
+import cores
 import ink { Brush, Frame, Ink, Mark, Pipeline, Sample, Settings, Stage, Width }
 import tasks
 import ./plain { touch }
@@ -101,4 +102,21 @@ test "any calls have the same outcomes, however they're divided into blocks" (
   with Ink = ink.new(settings) {
     expect divided == all_blocks.flat_map(block => block.map(outcome))
   }
+}
+
+test "threads take up what an earlier block pushed, and leave their marks for a later one" {
+  var pipeline = ink.new()
+  with Ink = edit pipeline { ink.push(line[0]) }
+  with Ink = edit pipeline {
+    cores.each(4, core => if core < 3 {
+      ink.work(Stage.all[core])
+    } else {
+      for sample in line[1..] { ink.push(sample) }
+      ink.close()
+    })
+  }
+
+  var frame = Frame {}
+  with Ink = edit pipeline { expect ink.receive(edit frame) }
+  expect frame.permanent == plain.marks(Brush {}, line)
 }
