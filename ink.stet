@@ -235,6 +235,9 @@ pub fn resize(light_width: Width, heavy_width: Width) uses Pen {
 // If a stage has stopped, it fails instead, once the marks that got past it have been received.
 pub fn receive(edit frame: Frame, timeout: Duration = 0s) -> Bool fails StageStopped | CancelReason
     uses Canvas, tasks {
+  // No loop can get frames without offering its thread to the other tasks.
+  claim if succeeds { workers.yield_or_fail returned _ }
+
   var is_open = Canvas.deliver_if_ready(edit frame).map(after_delivery)
   if is_open is none and timeout > 0s {
     Canvas.receiver_copy().wait_until(Canvas.store_receiver, timeout, () => {

@@ -742,3 +742,47 @@ test "guessing is harmless in a long drawing where each thread has long stalls" 
     List.filled_by(12, n => Resize { turn: u8(rng.below(256)), light: 1, heavy: u8(1 + n % 2) })
   expect_harmless(settings, script, turns, resizes)
 }
+
+type Interruption = deadline | cancel
+
+// The loop takes every thread's turn itself, so each `receive` finds a new mark and has no need to
+// wait. It returns only if nothing interrupts it.
+fn Rig.paint_slowly(edit self, timeout: Duration, paint_time: Duration) {
+  var frame = Frame {}
+  while @marks.size < @script.size {
+    for turn in round.filter(turn => turn != :app) { @play(turn) }
+    is_open = receive(edit frame, timeout)
+    expect is_open and not frame.permanent.is_empty()
+    @marks.extend(frame.permanent)
+    sim.block_core(paint_time)
+  }
+}
+
+test "a loop that always finds new marks shares its thread, can be interrupted and loses none" (
+  paint_ms: Milliseconds,
+  due_ms: Milliseconds,
+  timeout_ms: u8?,
+  interruption: Interruption,
+) {
+  sim.set_max_delay(0ms)
+  (paint_time, due) = (1ms * paint_ms, 5ms * due_ms)
+  timeout = timeout_ms.map(ms => 1ms * ms) else forever
+  line = List.filled_by(120, n => touch(n * 10, 0))
+  var rig = Rig.new(Settings {}, line)
+  with Ink = new() {
+    // The cancel comes from another task on the thread, so it also shows when that one ran.
+    start = Clock.monotonic()
+    expect match interruption {
+      :deadline =>
+        tasks.limit_waits(due, () => rig.paint_slowly(timeout, paint_time)) fails :timed_out
+      :cancel => tasks.cancel_when(
+        () => rig.paint_slowly(timeout, paint_time),
+        () => _ = tasks.sleep(start + due - Clock.monotonic()),
+      ) fails :by_sibling
+    }
+
+    expect due <= Clock.monotonic() - start <= due + 3 * paint_time
+    rig.paint_slowly(timeout, 0s)
+    expect rig.marks == plain.marks(Brush {}, line)
+  }
+}
