@@ -40,5 +40,5 @@ None.
 - A stage has started once its `work` has made its first change, which is to register. A caller that's already over a limit may be stopped before that. The stage then hasn't started, and `work` can be called again.
 - If several stages stop, a failure may name any of them, and not always the same one. A caller that's canceled too may get either failure.
 - A stage that stops after a close is reported by `receive` even if every mark had got past it.
-- A `receive` that reports a stopped stage empties its frame, as one that returns false does.
+- A `receive` that reports a stopped stage empties its frame, as one that returns false does. One that fails for a cancel or a deadline leaves its frame as it was, and fails so even after the last mark.
 - A `push` or `receive` that's stopped by a limit on its time or memory leaves the pipeline working. But a stopped `push` may have been accepted, and the marks that a stopped `receive` had taken count as delivered, though they go with its frame.

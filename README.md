@@ -55,7 +55,9 @@ fn draw() {
 | `close()` | Ends the input. Accepted samples still get their marks. |
 | `stats()` | Returns the hits, the near samples, the misses and the current lookahead. |
 
-Without a timeout, `push` and `receive` don't wait for room or for marks, so one event loop can call both. One that finds none lets the thread's other tasks run, at most once a millisecond, and fails if its caller has been canceled. If your tablet goes quiet when the pen is still, push its last sample again, or the ink will stay ahead of the pen.
+Without a timeout, `push` and `receive` don't wait for room or for marks, so one event loop can call both. A `push` that finds no room lets the thread's other tasks run, at most once a millisecond, and fails if its caller is canceled or past its deadline. Every `receive` does that, with any timeout, and takes no marks if it fails so. A drawing loop that's slower than the pen therefore still shares its thread and can be ended, within three calls or a few milliseconds, whichever is longer.
+
+If your tablet goes quiet when the pen is still, push its last sample again, or the ink will stay ahead of the pen.
 
 If a limit on time or memory stops the caller of `receive`, the marks that it had taken count as delivered, and no later frame has them. So call `receive` outside such limits, and pass the frame to the work that needs one.
 
@@ -157,6 +159,7 @@ The rest are proved of single parts. A guess is *open* until it's confirmed or s
 - **A frame** has each new permanent mark once. Its temporary marks are the guesses that the last stage has sent and not yet confirmed or squashed, so a wrong guess can show until the real sample's mark arrives. The last frame has none.
 - **When a stage stops,** both ends are told before its output is ended, so `receive` can't take the stop for a close.
 - **`push`** gets its sample accepted at most once however long it waits, and has done so if it succeeds.
+- **`receive`** never succeeds without having offered its thread to the other tasks.
 - **The brush's steps** don't allocate or panic, and a mark unpacks to the numbers that were packed into it.
 
 ## What's only tested
@@ -167,7 +170,7 @@ The proofs leave out locking, sleeping and waking. They say that the marks which
 - Locks, wake-ups, spinning, timeouts and closing, by simulation and on real threads. That includes that a failed `push` or `receive` has taken nothing, and that `receive` fills its frame only once.
 - That every waiting caller hears of a close or a stop, however many share a thread.
 - That a cancel, a deadline or a limit on time or memory runs a stage's cleanup to its end, that the failure then reaches `push` and `receive`, and that the other stages return. And that a late start, a second `work` or a limit after the last batch stops nothing.
-- That a caller which only polls hears of a cancel once it finds no room or no new marks, and that a busy task on the same thread delays a timeout or a sample by only a few of its turns.
+- That a drawing loop shares its thread and hears of a cancel or a deadline in time, even if it always finds new marks. That a `push` which only polls hears of one once it finds no room, and that a busy task on the same thread delays a timeout or a sample by only a few of its turns.
 - That a caller which is stopped by a limit on its time or memory, just after a locked call, still wakes the stage that it gave work to.
 - That the whole screen shows the real samples and then just the guesses that follow from those, and that guessing never costs a real sample a turn. Generated schedules stall each thread in turn, and resize between any two turns.
 - The shape of the line, against a model that lays one dab at a time, and a packed mark's dabs against a plain one's, bit for bit. The proofs' plain loop uses the same three steps, so it would share their mistakes.

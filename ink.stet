@@ -233,24 +233,28 @@ pub fn resize(light_width: Width, heavy_width: Width) uses Pen {
 // Overwrites `frame` with what to draw now, after waiting up to `timeout` for something to change.
 // Returns false, with an empty frame, once the pipeline is closed and every mark has been received.
 // If a stage has stopped, it fails instead, once the marks that got past it have been received.
+//
+// It lets the thread's other tasks run if they're due a turn. If the caller is canceled or past its
+// deadline, it fails, takes no marks and leaves `frame` as it was.
 pub fn receive(edit frame: Frame, timeout: Duration = 0s) -> Bool fails StageStopped | CancelReason
     uses Canvas, tasks {
   // No loop can get frames without offering its thread to the other tasks.
   claim if succeeds { workers.yield_or_fail returned _ }
 
+  // This comes before any marks are taken, so that a caller which fails here loses none.
+  workers.yield_or_fail()
   var is_open = Canvas.deliver_if_ready(edit frame).map(after_delivery)
   if is_open is none and timeout > 0s {
     Canvas.receiver_copy().wait_until(Canvas.store_receiver, timeout, () => {
       is_open = Canvas.deliver_if_ready(edit frame).map(after_delivery)
       is_open is not none
     })
+
+    // A cancel or a deadline may be what ended the wait.
+    if is_open is none { workers.yield_or_fail() }
   }
 
-  if is_open is some(answer) { return answer }
-
-  // A cancel stops the stages too, so a loop that only polls would otherwise never end.
-  workers.yield_or_fail()
-  after_delivery(Canvas.deliver(edit frame))
+  is_open else after_delivery(Canvas.deliver(edit frame))
 }
 
 fn after_delivery(delivery: (Bool, Wake)) -> Bool {
