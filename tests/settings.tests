@@ -1,6 +1,6 @@
 // Worked examples of the settings for guessing. test/trembling.stet has one on real threads.
 
-import ink { Frame, Ink, Mark, Sample, Settings, Stage, Stats }
+import ink { Dab, Frame, Ink, Mark, Sample, Settings, Stage, Stats }
 import tasks
 import ./plain { touch }
 
@@ -124,4 +124,26 @@ test "reach limits the length of the path, even where that doubles back" {
 test "a reach of 0 still lets a pen that stays in one place be guessed" {
   guesses = List.filled_by(4, n => touch(5, 5, 300 + 100 * n))
   expect_guesses(Settings { reach: 0 }, [touch(5, 5, 100), touch(5, 5, 200)], guesses)
+}
+
+// README.md's settings for a tablet with 1,000 samples a second.
+const fast_tablet = Settings { max_guesses: 21, tolerance: 8, span: 8, reach: 500 }
+
+const landing: List<Sample> = [
+  touch(0, 0, 100),
+  touch(1, 0, 600),
+  touch(2, 0, 900),
+  touch(3, 0, 1000),
+  touch(4, 0, 1000),
+]
+
+fn dabs_of(marks: [Mark]) -> List<Dab> {
+  var dabs = List<Dab>()
+  for mark in marks { mark.each_dab(dab => dabs.push(dab)) }
+  dabs
+}
+
+test "a light landing flashes no blot" {
+  temporary = draw(fast_tablet, landing[..each(1..=landing.size)]).0
+  for dab in dabs_of(temporary) { expect dab.radius <= 7.5 }
 }
