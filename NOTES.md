@@ -15,6 +15,7 @@ None.
 9. In every frame, the guesses behind the temporary marks make a path no longer than `reach`, from the sample of the last permanent mark, however slow a thread is.
 10. A `resize` never changes the mark of a sample that was accepted before it, however slow a thread is.
 11. However I hold a pipeline, no accepted sample is lost without a word.
+12. In every frame, the guesses behind the temporary marks climb no more than `swell` from the sample of the last permanent mark, however slow a thread is.
 
 ## Other rules that a user would notice
 - A guess carries on from the newest sample at the average rate of the stroke's last `span` steps, or of all its steps if it has fewer. Open guesses count as samples. The rates of x, y and pressure are each rounded to a whole number, with halves away from zero.

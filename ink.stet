@@ -63,6 +63,9 @@ pub data Settings {
   // A guess is held back if the path to it from the newest real sample would be longer than this.
   reach: u16? = none,
 
+  // It's also held back if the rises in pressure along that path would add up to more than this.
+  swell: u16? = none,
+
   // Each queue has `reserved_slots` for real input, and `guess_slots` more for guesses.
   reserved_slots: SlotCount = 256,
   guess_slots: SlotCount = 64,
@@ -74,7 +77,13 @@ pub type Stage = stopped.Stage
 pub port Ink {}
 
 fn Settings.policy(self) -> Policy {
-  Policy { max_guesses: @max_guesses, tolerance: @tolerance, span: @span, reach: @reach }
+  Policy {
+    max_guesses: @max_guesses,
+    tolerance: @tolerance,
+    span: @span,
+    reach: @reach,
+    swell: @swell,
+  }
 }
 
 // It's unique because samples that were pushed to an accidental copy would be dropped with it. The

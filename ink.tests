@@ -619,9 +619,9 @@ fn Rig.draw(edit self) {
     path.push(plain.next_guess(@settings.span, path) else panic("there was nothing to guess"))
   }
 
-  if @settings.reach is some(reach) {
-    expect plain.path_length(path.last_items(frame.temporary.size + 1)) <= reach
-  }
+  guessed = path.last_items(frame.temporary.size + 1)
+  if @settings.reach is some(reach) { expect plain.path_length(guessed) <= reach }
+  if @settings.swell is some(swell) { expect plain.climb(guessed) <= swell }
 
   calls = @drawn_calls() + plain.pushes(path[@marks.size..])
   expect @marks + frame.temporary == plain.marks_of(@settings.brush, calls)
@@ -695,6 +695,22 @@ test "guessing is harmless, and stays within reach, with any tolerance and span"
   expect_harmless(settings, plain.perform(gestures), turns)
 }
 
+// A gesture changes the pressure in steps of 16, by up to about 2,000.
+test "guessing is harmless, and climbs no more than the swell" (
+  gestures: Gestures,
+  turns: List<Turn>,
+  guesses: plain.Steps,
+  reserved: FewSlots,
+  spare: FewSlots,
+  span: Span,
+  reach: u16?,
+  swell: u8,
+) {
+  queues = Settings { reserved_slots: reserved, guess_slots: spare }
+  settings = Settings { ..queues, max_guesses: guesses, span, reach, swell: u16(swell) * 16 }
+  expect_harmless(settings, plain.perform(gestures), turns)
+}
+
 test "guessing is harmless with resizes between any two turns" (
   gestures: Gestures,
   turns: List<Turn>,
@@ -704,9 +720,10 @@ test "guessing is harmless with resizes between any two turns" (
   spare: FewSlots,
   span: Span,
   reach: u16?,
+  swell: u16?,
 ) {
   queues = Settings { reserved_slots: reserved, guess_slots: spare }
-  settings = Settings { ..queues, max_guesses: guesses, span, reach }
+  settings = Settings { ..queues, max_guesses: guesses, span, reach, swell }
   expect_harmless(settings, plain.perform(gestures), turns, resizes)
 }
 

@@ -17,7 +17,7 @@ import ./brush/width { Nib, Widener }
 import ./ink { Settings, Stage, StageStopped }
 import ./model/origin { Origins, keeps_origin, marks_of, nibs_of, points_of }
 import ./model/station as stations { Sink, Station, passes_on, sink_of }
-import ./sample { Sample, path_length }
+import ./sample { Sample, climb, path_length }
 import ./speculation/batch { Story }
 import ./speculation/guesser { is_within, part_is_within }
 import ./speculation/score
@@ -321,6 +321,12 @@ pub fn System.receive(edit self, edit frame: Frame) -> Bool fails StageStopped {
   claim if @settings.reach is some(reach) and not frame.temporary.is_empty() {
     identical(@canvas.delivered + frame.temporary, plain_marks(@settings.brush, drawn))
       and path_length(samples_of(drawn)[@canvas.delivered.size - 1..]) <= reach
+  }
+
+  // Nor does it climb more than the swell.
+  claim if @settings.swell is some(swell) and not frame.temporary.is_empty() {
+    identical(@canvas.delivered + frame.temporary, plain_marks(@settings.brush, drawn))
+      and climb(samples_of(drawn)[@canvas.delivered.size - 1..]) <= swell
   }
 
   proof screen_is_within_reach(self)

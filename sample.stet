@@ -11,12 +11,27 @@ pub fn Sample.distance_to(self, other: Sample) -> Int {
   (Int(@x) - other.x).abs() + (Int(@y) - other.y).abs()
 }
 
+// A fall counts as 0.
+pub fn Sample.rise_to(self, other: Sample) -> Int {
+  claim result == max(other.pressure - @pressure, 0)
+
+  max(Int(other.pressure) - @pressure, 0)
+}
+
 // The sum of the distances from each sample to the next.
 pub spec fn path_length(path: [Sample]) -> Int {
   claim result >= 0
 
   if path.size < 2 { return 0 }
   path_length(path[..path.size - 1]) + path[path.size - 2].distance_to(path[path.size - 1])
+}
+
+// The sum of the rises in pressure from each sample to the next.
+pub spec fn climb(path: [Sample]) -> Int {
+  claim result >= 0
+
+  if path.size < 2 { return 0 }
+  climb(path[..path.size - 1]) + path[path.size - 2].rise_to(path[path.size - 1])
 }
 
 pub proof fn part_is_no_longer(path: [Sample], from: Int, to: Int) {

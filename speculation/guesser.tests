@@ -91,7 +91,7 @@ test "in a burst, only the samples before the first miss are confirms" {
 type Eager {
   policy: Policy,
   stats: Stats,
-  path: List<Sample> = [lift],  // The real samples, and then the guesses, even those out of reach.
+  path: List<Sample> = [lift],  // The real samples, and then the guesses, even those held back.
   real_count: Size = 1,
   was_close: Bool? = none,
 }
@@ -99,10 +99,14 @@ type Eager {
 fn Eager.guesses(self) -> [Sample] { @path[@real_count..] }
 
 fn Eager.open(self) -> [Sample] {
-  reach = @policy.reach else return @guesses()
   var end = @path.size
-  while plain.path_length(@path[@real_count - 1..end]) > reach { end -= 1 }
+  while @is_too_far(@path[@real_count - 1..end]) { end -= 1 }
   @path[@real_count..end]
+}
+
+fn Eager.is_too_far(self, path: [Sample]) -> Bool {
+  (@policy.reach is some(reach) and plain.path_length(path) > reach)
+    or (@policy.swell is some(swell) and plain.climb(path) > swell)
 }
 
 fn Eager.push(edit self, sample: Sample) {
@@ -154,16 +158,19 @@ test "bursts of a drawing are judged as they would be a sample at a time" (
   tolerance: u8?,
   span: Span,
   reach: u8?,
+  swell: u8?,
   gestures: List<Gesture>,
   burst_sizes: List<u8>,
 ) {
   for policy in [
     Policy { max_guesses },
+    Policy { max_guesses, span, swell: swell.map(n => u16(n) * 16) },
     Policy {
       max_guesses,
       tolerance: tolerance.map(n => u16(n)),
       span,
       reach: reach.map(n => u16(n)),
+      swell: swell.map(n => u16(n) * 16),
     },
   ] {
     expect_same_as_eager(policy, plain.perform(gestures), burst_sizes)

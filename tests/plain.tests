@@ -21,6 +21,15 @@ pub fn path_length(path: [Sample]) -> Int {
   length
 }
 
+pub fn climb(path: [Sample]) -> Int {
+  var total = 0
+  for n in 1..path.size {
+    if path[n].pressure > path[n - 1].pressure { total += path[n].pressure - path[n - 1].pressure }
+  }
+
+  total
+}
+
 // The guess that follows a path, worked out in floats, which are exact enough to find each half.
 pub fn next_guess(span: Int, path: [Sample]) -> Sample? {
   stroke = path[(path.find_last_where(sample => sample.pressure == 0) else -1) + 1..]

@@ -127,7 +127,7 @@ test "a reach of 0 still lets a pen that stays in one place be guessed" {
 }
 
 // README.md's settings for a tablet with 1,000 samples a second.
-const fast_tablet = Settings { max_guesses: 21, tolerance: 8, span: 8, reach: 500 }
+const fast_tablet = Settings { max_guesses: 21, tolerance: 8, span: 8, reach: 500, swell: 500 }
 
 const landing: List<Sample> = [
   touch(0, 0, 100),
