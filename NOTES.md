@@ -23,12 +23,13 @@ None.
 - The distance between two samples is their difference in x plus their difference in y, both taken as positive.
 - A sample is near if it differs from its guess, isn't a lift, and is no further from it than `tolerance`. It squashes every open guess, as a miss does.
 - A guess that would make the guessed path longer than `reach` is held back, with all after it, until confirmations have shortened the path. That never changes the stats.
+- The guessed path's climb is the sum of its steps' rises in pressure, from the newest real sample through each open guess. A fall counts as 0. A guess that would make the climb more than `swell` is held back, with all after it, until confirmations have lowered it enough. That never changes the stats either, and a guess has to fit both limits.
 - A guess has to match a sample's pressure as well as its position, since pressure sets the width. So a tablet with noisy pressure gets few confirmations. It still gets temporary marks.
 - The lookahead starts at `max_guesses`. A miss that follows a miss halves it, and a hit or a near sample that follows either adds one. It carries over between strokes.
 - The lookahead never falls below 1 while guessing is on, since that guess is how we learn that the pen is predictable again.
 - Only misses in a row count as repeated. So a pen that misses on every other sample keeps its full lookahead.
 - The default `reserved_slots` is 256. It decides when a push is refused, and how far the ink can fall behind.
-- The stats count each sample that could have been guessed as a hit, near or a miss, even if `reach` held its guess back, or it was in a burst that came before any stage saw the guess. So they don't depend on the threads' timing.
+- The stats count each sample that could have been guessed as a hit, near or a miss, even if `reach` or `swell` held its guess back, or it was in a burst that came before any stage saw the guess. So they don't depend on the threads' timing.
 - Once a stage has taken 32 or more samples at a time, the next ones wait until they fill the first queue, or for about 0.1 ms. Under a test's simulated clock that's 1 ms. In such a flood, a call that has to wait spins first, on top of its timeout. That takes about 40 microseconds, or if its thread has a busy task, a millisecond and then the rest of that task's turn.
 - A pressure of 0 ends the stroke, and the smoothed line then runs on to within one dab's spacing of where the pen last touched. The lifted sample's position is ignored, and further ones make empty marks.
 - Pressure above the brush's `full_pressure` counts as full.

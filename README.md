@@ -47,7 +47,7 @@ fn draw() {
 
 | Call | What it does |
 |-|-|
-| `new(settings)` | Makes a pipeline. `Settings` has the brush, the queues' sizes and the four settings for guessing, below. |
+| `new(settings)` | Makes a pipeline. `Settings` has the brush, the queues' sizes and the five settings for guessing, below. |
 | `work(stage)` | Runs one stage until the pipeline is closed, or another stage has stopped. Your app starts the threads, and may use tasks instead. |
 | `push(sample, timeout)` | Adds a real sample. It fails, and changes nothing, if the pipeline is full or closed, or a stage has stopped. |
 | `resize(light_width, heavy_width)` | Changes the brush's widths for every sample that's accepted after it, even in the middle of a stroke. Any thread may call it, at any time. It never waits for room or fails, and after a close or a stop it does nothing. |
@@ -95,13 +95,16 @@ A real hand trembles, so nearly every guess misses, and with the defaults the lo
 | `tolerance` | Unset | A sample within this distance of its guess is *near*, unless it's a lift. It squashes the guesses as a miss does, but keeps the lookahead as a hit does. | Start at 8 times the tremble, which is the most that x or y is off. Raise it until ordinary strokes give few misses in `stats()`. A slower tablet needs more, since a curve bends further between samples. |
 | `span` | 1 | A guess carries on at the average rate of this many steps, up to 16. | The samples in about 8 ms. More steadies the ink, but makes it slower to follow a turn. |
 | `reach` | Unset | The longest path that the guesses may make from the newest real sample, which limits overshoot. | The most overshoot that you can accept. The ink trails again whenever the pen covers more than this during the delay. |
+| `swell` | Unset | The most that the guesses may *climb*, from 0 to 65,535, which keeps a landing from flashing a blot. The climb is the sum of each step's rise in pressure, from the newest real sample through each guess. A fall counts as 0. | The extra pressure that you can accept in a preview. With the default brush, 500 adds 1.7 to a dab's radius. The ink trails again whenever the pressure rises by more than this during the delay. |
 
-Here's a set for each of two tablets that have 200 units to the millimeter, tremble by one unit, and show their ink 20 ms late. For other units, scale `tolerance` and `reach`.
+A guess has to fit both `reach` and `swell`. One that doesn't is held back, with all after it, until confirmations have made room. Neither changes the stats.
 
-| Samples a second | `max_guesses` | `tolerance` | `span` | `reach` | Gap from ink to pen | Overshoot at a sharp turn |
-|-|-|-|-|-|-|-|
-| 240 | 6 | 12 | 2 | 600 | 0.24 mm, from 1.8 mm with no guessing | 1.6 mm, from 4.1 mm with no `reach` |
-| 1,000 | 21 | 8 | 8 | 500 | 0.17 mm, from 1.6 mm with no guessing | 2.2 mm, from 4.0 mm with no `reach` |
+Here's a set for each of two tablets that have 200 units to the millimeter, tremble by one unit, and show their ink 20 ms late. For other units, scale `tolerance` and `reach`, and if full pressure isn't 8,191, scale `swell`.
+
+| Samples a second | `max_guesses` | `tolerance` | `span` | `reach` | `swell` | Gap from ink to pen | Overshoot at a sharp turn |
+|-|-|-|-|-|-|-|-|
+| 240 | 6 | 12 | 2 | 600 | 500 | 0.24 mm, from 1.8 mm with no guessing | 1.6 mm, from 4.1 mm with no `reach` |
+| 1,000 | 21 | 8 | 8 | 500 | 500 | 0.17 mm, from 1.6 mm with no guessing | 2.2 mm, from 4.0 mm with no `reach` |
 
 Those figures are for a made-up hand, so try them on your own. bench/hand.stet prints them, and shows what each setting adds:
 
@@ -141,7 +144,7 @@ bench/main.stet compares guessing with no guessing, for steady and shaky hands.
 proved.stet joins the pipeline's real parts, and proves these for any settings, any order of the threads, and any stages that stop. The *plain loop* smooths, widens and stamps one sample at a time, with no guesses or threads.
 - **The permanent marks are those with guessing turned off.** The ones delivered so far are always the plain loop's first marks for the accepted samples. When `receive` returns false, all have been delivered and no stage has stopped.
 - **A `resize` applies to just the samples that are accepted after it.** Each sample has the widths of the last `resize` before it, or the brush's if there was none, and no later one changes its mark. A `resize` makes no permanent mark, takes no slot and leaves the stats alone. After a close or a stop it changes nothing.
-- **The guesses in a frame stay within `reach`.** The temporary marks are those of a path that starts at the last permanent mark's sample, and is no longer than `reach`. That limits the guessed positions, and a dab's radius comes on top.
+- **The guesses in a frame stay within `reach` and `swell`.** The temporary marks are those of a path that starts at the last permanent mark's sample, is no longer than `reach` and climbs no more than `swell`. That limits the guessed positions and pressures. A dab's radius comes on top of the one, and the width that the brush makes of the other is only tested.
 - **`receive` reports a stop only for a stage that has stopped.** By then, just the samples that got past every stopped stage have their marks, no temporary mark is left, and no more samples can be accepted.
 - **An accepted sample is kept, and a refused one changes nothing.** A sample is refused only after a close or a stop, or if real samples fill the first queue's reserved slots.
 - **No queue overflows, and nothing is confirmed that wasn't guessed.** Nor can the parts panic in a push, a resize, a stage's work, a delivery, a close or a stop, unless a count in the stats passes 2^56.
@@ -150,10 +153,10 @@ These proofs leave out what happens to the caller of `push` or `receive`. Either
 
 The rest are proved of single parts. A guess is *open* until it's confirmed or squashed.
 - **Confirming.** An open guess is confirmed exactly when it, and each open guess before it, equals its real sample and has the same widths. The first that doesn't is squashed, with all after it.
-- **The stats.** A sample that confirms a guess is a hit. One that differs from its guess is near if it's touching and within `tolerance`, and otherwise a miss. With guessing on, the stats depend on the accepted samples, and not on bursts, resizes or `reach`. With it off, they stay at 0.
+- **The stats.** A sample that confirms a guess is a hit. One that differs from its guess is near if it's touching and within `tolerance`, and otherwise a miss. With guessing on, the stats depend on the accepted samples, and not on bursts, resizes, `reach` or `swell`. With it off, they stay at 0.
 - **The lookahead.** A miss that follows a miss halves it, down to 1. A hit or a near sample that follows either adds one, up to `max_guesses`.
 - **Each guess** carries on at the rounded average rate of its stroke's last `span` steps, or of all of them if there are fewer.
-- **Guesses are made and passed on.** Until a close or a stop, a first stage that has caught up with the pen gets as many as the lookahead, `reach` and its queue allow, unless the pen is lifted, has only just landed or would leave the tablet. From there on, a guess is held back only for lack of room, or behind a real sample.
+- **Guesses are made and passed on.** Until a close or a stop, a first stage that has caught up with the pen gets as many as the lookahead, `reach`, `swell` and its queue allow, unless the pen is lifted, has only just landed or would leave the tablet. From there on, a guess is held back only for lack of room, or behind a real sample.
 - **Each of the three stages** sends on just what it would make of the same input without guessing, so a squashed guess leaves no trace. In each turn it moves as many real samples as the next queue has room for. It finishes only if its input has ended or a stage has stopped.
 - **Each queue** gives its reserved slots only to real samples, offers every one that's free, and doesn't lose, repeat or reorder a real sample or an open guess.
 - **A frame** has each new permanent mark once. Its temporary marks are the guesses that the last stage has sent and not yet confirmed or squashed, so a wrong guess can show until the real sample's mark arrives. The last frame has none.

@@ -60,6 +60,7 @@ pub type System {
   claim @pen.policy().max_guesses == @settings.max_guesses
   claim @pen.policy().tolerance == @settings.tolerance
   claim @pen.policy().span == @settings.span and @pen.policy().reach == @settings.reach
+  claim @pen.policy().swell == @settings.swell
   claim every capacity in [
     @pen.queue.capacity,
     @points.queue.capacity,
@@ -69,13 +70,13 @@ pub type System {
     capacity.real == @settings.reserved_slots and capacity.guesses == @settings.guess_slots
   }
 
-  // Every open guess comes from samples that were within reach.
+  // Every open guess comes from samples that were within the reach and the swell.
   claim @points.queue.sent.is_part_of(points_of(@settings.brush, @origins.points_sent))
   claim @points.queue.taken.is_part_of(points_of(@settings.brush, @origins.points_taken))
   claim @nibs.queue.sent.is_part_of(nibs_of(@settings.brush, @origins.nibs_sent))
   claim @nibs.queue.taken.is_part_of(nibs_of(@settings.brush, @origins.nibs_taken))
   claim @canvas.heard.is_part_of(marks_of(@settings.brush, @origins.marks))
-  claim @origins.are_within(@settings.reach)
+  claim @origins.are_within(@pen.policy())
 
   // Only a stage that has stopped is blamed, and only the stages before one are cut off.
   claim if @pen.stopped is some(stage) { @is_stopped(stage) }
@@ -329,7 +330,7 @@ pub fn System.receive(edit self, edit frame: Frame) -> Bool fails StageStopped {
       and climb(samples_of(drawn)[@canvas.delivered.size - 1..]) <= swell
   }
 
-  proof screen_is_within_reach(self)
+  proof screen_is_within_limits(self)
   proof real_marks_are_plain(self)
   @canvas.deliver(edit frame).0
 }
@@ -399,17 +400,17 @@ spec fn System.drawn_samples(self) -> [SizedSample] {
   @origins.marks.items[..min(@canvas.heard.items.size, @origins.marks.items.size)]
 }
 
-proof fn screen_is_within_reach(system: System) {
+proof fn screen_is_within_limits(system: System) {
   spec heard = system.canvas.heard
   spec drawn = Story { items: system.drawn_samples(), real_count: heard.real_count }
-  claim is_within(system.settings.reach, drawn)
+  claim is_within(system.pen.policy(), drawn)
   claim if heard.open_count() > 0 {
     identical(heard.items[..], plain_marks(system.settings.brush, drawn.items))
   }
 
   if heard.open_count() > 0 {
     (brush, whole) = (system.settings.brush, system.origins.marks)
-    part_is_within(system.settings.reach, drawn, whole)
+    part_is_within(system.pen.policy(), drawn, whole)
     outputs_of_first(brushes.smoother(brush), whole.items, heard.items.size)
     outputs_of_first(brushes.widener(brush), points_of(brush, whole).items, heard.items.size)
     outputs_of_first(brushes.stamper(brush), nibs_of(brush, whole).items, heard.items.size)

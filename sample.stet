@@ -34,12 +34,12 @@ pub spec fn climb(path: [Sample]) -> Int {
   climb(path[..path.size - 1]) + path[path.size - 2].rise_to(path[path.size - 1])
 }
 
-pub proof fn part_is_no_longer(path: [Sample], from: Int, to: Int) {
+pub proof fn part_is_no_further(path: [Sample], from: Int, to: Int) {
   require 0 <= from <= to <= path.size
 
-  claim path_length(path[from..to]) <= path_length(path)
+  claim path_length(path[from..to]) <= path_length(path) and climb(path[from..to]) <= climb(path)
 
   if from < path.size {
-    part_is_no_longer(path[..path.size - 1], from, min(to, path.size - 1))
+    part_is_no_further(path[..path.size - 1], from, min(to, path.size - 1))
   }
 }

@@ -20,11 +20,13 @@ fn main() {
     (1000, Settings { max_guesses: 21, tolerance: 8 }),
     (1000, Settings { max_guesses: 21, tolerance: 8, span: 8 }),
     (1000, Settings { max_guesses: 21, tolerance: 8, span: 8, reach: 500 }),
+    (1000, Settings { max_guesses: 21, tolerance: 8, span: 8, reach: 500, swell: 500 }),
     (240, Settings { max_guesses: 0 }),
     (240, Settings { max_guesses: 6 }),
     (240, Settings { max_guesses: 6, tolerance: 12 }),
     (240, Settings { max_guesses: 6, tolerance: 12, span: 2 }),
     (240, Settings { max_guesses: 6, tolerance: 12, span: 2, reach: 600 }),
+    (240, Settings { max_guesses: 6, tolerance: 12, span: 2, reach: 600, swell: 500 }),
   ] {
     compare(rate, settings)
   }
@@ -55,6 +57,7 @@ fn describe(settings: Settings) -> Text {
   var text = "max_guesses {settings.max_guesses}, span {settings.span}"
   if settings.tolerance is some(tolerance) { text.add(", tolerance {tolerance}") }
   if settings.reach is some(reach) { text.add(", reach {reach}") }
+  if settings.swell is some(swell) { text.add(", swell {swell}") }
   text
 }
 

@@ -1,6 +1,6 @@
-// Follows guesses down the pipeline, to show that those behind a frame are within reach. Only the
-// first queue holds samples. So each later story has an origin, which is what the first stage had
-// heard when the story's open guesses set out.
+// Follows guesses down the pipeline, to show that those behind a frame are within the reach and the
+// swell. Only the first queue holds samples. So each later story has an origin, which is what the
+// first stage had heard when the story's open guesses set out.
 
 import ../brush/brush as brushes { Brush }
 import ../brush/sized { SizedSample }
@@ -10,6 +10,7 @@ import ../brush/step { Step, outputs, outputs_of_first }
 import ../brush/width { Nib }
 import ../speculation/batch { Story }
 import ../speculation/guesser { is_within }
+import ../speculation/policy { Policy }
 import ../speculation/stage { Stage }
 
 pub spec data Origins {
@@ -20,9 +21,9 @@ pub spec data Origins {
   marks: Story<SizedSample> = Story {},
 }
 
-pub spec fn Origins.are_within(self, reach: u16?) -> Bool {
+pub spec fn Origins.are_within(self, policy: Policy) -> Bool {
   every origin in [@points_sent, @points_taken, @nibs_sent, @nibs_taken, @marks] {
-    is_within(reach, origin)
+    is_within(policy, origin)
   }
 }
 

@@ -1,7 +1,7 @@
 // Guesses the pen's next samples, and judges the guesses as the real ones arrive.
 
 import ../brush/sized { SizedSample, samples_of }
-import ../sample { Sample, part_is_no_longer, path_length }
+import ../sample { Sample, climb, part_is_no_further, path_length }
 import ./batch { Story }
 import ./motion { Motion, foresees, guess_after, look_back }
 import ./policy as policies { Policy }
@@ -12,7 +12,8 @@ pub type Guesser {
 
   // The newest samples, counting the open guesses. The next guess carries on from these.
   tip: Motion,
-  slack: Int?,  // How much longer the guessed path may get, or none if there's no limit.
+  slack: Int?,     // How much longer the guessed path may get, or none if there's no limit.
+  headroom: Int?,  // Likewise, how much more it may climb.
   pub readonly score: Score,
 }
   claim @open.size <= @score.policy.max_guesses
@@ -29,6 +30,13 @@ pub type Guesser {
     @slack is none
   }
 
+  // Nor does it climb more than the swell.
+  claim if @score.policy.swell is some(swell) {
+    @headroom is some(headroom) and headroom == swell - climb(@path()) and headroom >= 0
+  } else {
+    @headroom is none
+  }
+
 // The newest real sample, and then the open guesses.
 pub spec fn Guesser.path(self) -> [Sample] { [look_back(@score.motion.seen, 0)] + @open.items() }
 
@@ -40,6 +48,7 @@ pub fn Guesser.new(policy: Policy) -> Guesser {
     open: Deque(),
     tip: Motion.new(policy.span),
     slack: policy.reach.map(reach => Int(reach)),
+    headroom: policy.swell.map(swell => Int(swell)),
     score: Score.new(policy),
   }
 }
@@ -104,10 +113,19 @@ pub inline fn Guesser.judge(edit self, samples: [Sample]) -> Size {
     @tip.copy_from(@score.motion)
   }
 
+  prove every index in 0..@open.size {
+    @score.motion.seen + @open.items()[..index]
+      == (old @score).motion.seen + before[..confirms + index]
+  }
+
   proof hits_then_squash(was, before, samples, confirms)
-  proof part_is_no_longer((old self).path(), confirms, before.size + 1)
+  proof part_is_no_further((old self).path(), confirms, before.size + 1)
   if @score.policy.reach is some(reach) {
     @slack = reach - length_from(@score.motion.newest(), @open)
+  }
+
+  if @score.policy.swell is some(swell) {
+    @headroom = swell - climb_from(@score.motion.newest(), @open)
   }
 
   confirms
@@ -120,6 +138,7 @@ pub fn Guesser.drop_guesses(edit self) {
   @open.clear()
   @tip.copy_from(@score.motion)
   @slack = @score.policy.reach.map(reach => Int(reach))
+  @headroom = @score.policy.swell.map(swell => Int(swell))
 }
 
 fn length_from(start: Sample, guesses: Deque<Sample>) -> Size {
@@ -139,15 +158,31 @@ fn length_from(start: Sample, guesses: Deque<Sample>) -> Size {
   length
 }
 
-// Whether fewer guesses are open than may be, and there's another to make that's within reach.
-pub spec fn Guesser.has_more(self) -> Bool {
-  next = guess_after(@score.policy.span, @score.motion.seen + @open.items()) else return false
-  if @score.policy.reach is some(reach) and path_length(@path() + [next]) > reach { return false }
-  @open.size < @score.stats.lookahead
+fn climb_from(start: Sample, guesses: Deque<Sample>) -> Size {
+  require guesses.size <= u8.max_value()
+
+  claim result == climb([start] + guesses.items())
+
+  var total = 0, previous = start
+  for at, guess in guesses {
+    invariant total == climb([start] + guesses.items()[..at]) and total <= at << 16
+    invariant previous == ([start] + guesses.items())[at]
+
+    total += previous.rise_to(guess)
+    previous = guess
+  }
+
+  total
 }
 
-// Opens one more guess, unless enough are open, there's nothing to go on or it's out of reach. The
-// caller has to send each guess that it gets.
+// Whether fewer guesses are open than may be, and there's another to make that the policy allows.
+pub spec fn Guesser.has_more(self) -> Bool {
+  next = guess_after(@score.policy.span, @score.motion.seen + @open.items()) else return false
+  @open.size < @score.stats.lookahead and @score.policy.allows(@path() + [next])
+}
+
+// Opens one more guess, unless enough are open, there's nothing to go on or it's beyond the reach
+// or the swell. The caller has to send each guess that it gets.
 pub fn Guesser.guess(edit self) -> Sample? {
   claim (result is not none) == (old self).has_more()
   claim if result is some(guess) {
@@ -160,24 +195,25 @@ pub fn Guesser.guess(edit self) -> Sample? {
 
   if @open.size >= @score.stats.lookahead { return none }
   next = try @tip.guess()
+  newest = @tip.newest()
+  if @headroom is some(headroom) and newest.rise_to(next) > headroom { return none }
   if edit @slack is some(slack) {
-    step = @tip.newest().distance_to(next)
+    step = newest.distance_to(next)
     if step > slack { return none }
     slack -= step
   }
 
+  if edit @headroom is some(headroom) { headroom -= newest.rise_to(next) }
   @open.push_back(next)
   @tip.add([next])
   next
 }
 
-// Whether the path from the newest real sample through the open guesses is no longer than the
-// reach.
-pub spec fn is_within(reach: u16?, story: Story<SizedSample>) -> Bool {
-  limit = reach else return true
+// Whether the path from the newest real sample through the open guesses is within the reach and the
+// swell.
+pub spec fn is_within(policy: Policy, story: Story<SizedSample>) -> Bool {
   story.open_count() <= 0
-    or (story.real_count > 0
-      and path_length(samples_of(story.items)[story.real_count - 1..]) <= limit)
+    or (story.real_count > 0 and policy.allows(samples_of(story.items)[story.real_count - 1..]))
 }
 
 pub proof fn open_is_within(guesser: Guesser, story: Story<SizedSample>) {
@@ -186,7 +222,7 @@ pub proof fn open_is_within(guesser: Guesser, story: Story<SizedSample>) {
   require guesser.score.policy.max_guesses == 0
     or samples_of(story.real()) == guesser.score.motion.seen
 
-  claim is_within(guesser.score.policy.reach, story)
+  claim is_within(guesser.score.policy, story)
 
   if story.open_count() > 0 {
     // The first guess was made from real samples, so the path has one to start from.
@@ -197,16 +233,16 @@ pub proof fn open_is_within(guesser: Guesser, story: Story<SizedSample>) {
   }
 }
 
-pub proof fn part_is_within(reach: u16?, part: Story<SizedSample>, whole: Story<SizedSample>) {
-  require part.is_part_of(whole) and is_within(reach, whole)
+pub proof fn part_is_within(policy: Policy, part: Story<SizedSample>, whole: Story<SizedSample>) {
+  require part.is_part_of(whole) and is_within(policy, whole)
 
-  claim is_within(reach, part)
+  claim is_within(policy, part)
 
-  if reach is not none and part.open_count() > 0 {
+  if part.open_count() > 0 {
     // A confirm takes a step off the path's start, and a guess that's held back takes one off its
     // end.
     start = whole.real_count - 1
-    part_is_no_longer(
+    part_is_no_further(
       samples_of(whole.items)[start..],
       part.real_count - 1 - start,
       part.items.size - start,

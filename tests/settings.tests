@@ -147,3 +147,38 @@ test "a light landing flashes no blot" {
   temporary = draw(fast_tablet, landing[..each(1..=landing.size)]).0
   for dab in dabs_of(temporary) { expect dab.radius <= 7.5 }
 }
+
+test "swell holds back the guesses that would climb too far, and changes no stats" {
+  expect_guesses(fast_tablet, landing[..2], [touch(2, 0, 1100)])
+  expect_guesses(fast_tablet, landing[..3], [touch(3, 0, 1300)])
+  expect_guesses(fast_tablet, landing[..4], [touch(4, 0, 1300)])
+  expect_guesses(fast_tablet, landing, [touch(5, 0, 1225), touch(6, 0, 1450)])
+
+  tighter = Settings { ..fast_tablet, swell: 499 }
+  expect_guesses(tighter, landing[..2], [])
+
+  unlimited = Settings { ..fast_tablet, swell: none }
+  for count in 2..=landing.size { expect draw(unlimited, landing[..count]).0.size == 21 }
+  for settings in [fast_tablet, tighter, unlimited] {
+    expect stats_after(settings, landing) == Stats { hits: 0, near: 3, misses: 0, lookahead: 21 }
+  }
+}
+
+test "the climb adds up every rise, and a guess has to fit both the swell and the reach" {
+  line = [touch(0, 0, 1000), touch(10, 0, 1400), touch(20, 0, 1200)]
+  guesses = [touch(30, 0, 1300), touch(40, 0, 1250), touch(50, 0, 1275), touch(60, 0, 1262)]
+  expect_guesses(Settings { span: 2, swell: 125 }, line, guesses)
+  expect_guesses(Settings { span: 2, swell: 124 }, line, guesses[..2])
+  expect_guesses(Settings { span: 2, swell: 99 }, line, [])
+  expect_guesses(Settings { span: 2, swell: 125, reach: 35 }, line, guesses[..3])
+
+  // A confirmation takes the first rise off the climb.
+  later = guesses[1..] + [touch(70, 0, 1268)]
+  expect_guesses(Settings { span: 2, swell: 124 }, line[..] + guesses[..1], later)
+  expect stats_after(Settings { span: 2, swell: 124 }, line[..] + guesses[..1]).hits == 1
+}
+
+test "a swell of 0 still lets a falling pressure be guessed" {
+  guesses = [touch(20, 0, 2000), touch(30, 0, 1000), touch(40, 0, 1), touch(50, 0, 1)]
+  expect_guesses(Settings { swell: 0 }, [touch(0, 0, 4000), touch(10, 0, 3000)], guesses)
+}

@@ -75,8 +75,8 @@ pub port type Inlet {
     tally_of(@guesser.score) == tally_for(@policy(), samples_of(@queue.sent.real()))
   }
 
-  // The guesses that the first stage has are within reach, however far behind it is.
-  claim is_within(@policy().reach, @queue.taken)
+  // The guesses that the first stage has are within the limits, however far behind it is.
+  claim is_within(@policy(), @queue.taken)
 
   claim every method except [push] { @accepted == old @accepted }
   claim every method except [resize] { @widths == old @widths }
@@ -228,7 +228,7 @@ pub fn Inlet.receive(edit self, max_real: Size, edit inbox: Batch<SizedSample>) 
   proof open_is_within(@guesser, @queue.sent)
   @queue.take_batch(max_real, edit inbox)
   proof part_is_within(
-    @policy().reach,
+    @policy(),
     @queue.taken,
     if @queue.is_empty() { @queue.sent } else { old @queue.taken },
   )
