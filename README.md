@@ -57,7 +57,7 @@ fn draw() {
 
 Without a timeout, `push` and `receive` don't wait for room or for marks, so one event loop can call both. A `push` that finds no room lets the thread's other tasks run, at most once a millisecond, and fails if its caller is canceled or past its deadline. Every `receive` does that, with any timeout, and takes no marks if it fails so. A drawing loop that's slower than the pen therefore still shares its thread and can be ended, within three calls or a few milliseconds, whichever is longer.
 
-If your tablet goes quiet when the pen is still, push its last sample again, or the ink will stay ahead of the pen.
+If your tablet goes quiet when the pen is still, the ink will stay ahead of the pen. To bring it back, push the last sample `span` more times. That's once with the defaults, twice with the settings below for 240 samples a second, and 8 times with those for 1,000. Every guess is then that sample, whatever the other settings are, and fewer repeats may not be enough. Each repeat is a real sample, with a permanent mark of its own.
 
 If a limit on time or memory stops the caller of `receive`, the marks that it had taken count as delivered, and no later frame has them. So call `receive` outside such limits, and pass the frame to the work that needs one.
 
@@ -176,4 +176,5 @@ The proofs leave out locking, sleeping and waking. They say that the marks which
 - That a drawing loop shares its thread and hears of a cancel or a deadline in time, even if it always finds new marks. That a `push` which only polls hears of one once it finds no room, and that a busy task on the same thread delays a timeout or a sample by only a few of its turns.
 - That a caller which is stopped by a limit on its time or memory, just after a locked call, still wakes the stage that it gave work to.
 - That the whole screen shows the real samples and then just the guesses that follow from those, and that guessing never costs a real sample a turn. Generated schedules stall each thread in turn, and resize between any two turns.
+- That `span` repeats of a sample make every guess that sample.
 - The shape of the line, against a model that lays one dab at a time, and a packed mark's dabs against a plain one's, bit for bit. The proofs' plain loop uses the same three steps, so it would share their mistakes.

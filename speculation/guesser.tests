@@ -177,6 +177,28 @@ test "bursts of a drawing are judged as they would be a sample at a time" (
   }
 }
 
+test "whatever came before, `span` repeats of a sample make every guess that sample" (
+  policy: Policy,
+  gestures: List<Gesture>,
+  last: Sample,
+) {
+  var guesser = Guesser.new(policy)
+  for sample in plain.perform(gestures) + List.filled(1 + policy.span, last) {
+    _ = guesser.judge([sample])
+    _ = guesser.new_guesses()
+  }
+
+  count = if last.is_touching() { guesser.score.stats.lookahead } else { 0 }
+  expect guesser.open.into_list() == List.filled(count, last)
+}
+
+test "one repeat fewer may not be enough" {
+  span = each(1..=16)
+  var guesser = Guesser.new(Policy { max_guesses: 1, span: u8(span) })
+  _ = guesser.judge([touch(0, 0)].list() + List.filled(span, touch(100, 0)))
+  expect guesser.new_guesses()[0].x > 100
+}
+
 // Values at the ends of their ranges make guesses that are off the tablet, or clamped.
 type Edge = u8 where it < 4
 

@@ -126,8 +126,9 @@ test "a reach of 0 still lets a pen that stays in one place be guessed" {
   expect_guesses(Settings { reach: 0 }, [touch(5, 5, 100), touch(5, 5, 200)], guesses)
 }
 
-// README.md's settings for a tablet with 1,000 samples a second.
+// README.md's settings for tablets with 1,000 and 240 samples a second.
 const fast_tablet = Settings { max_guesses: 21, tolerance: 8, span: 8, reach: 500, swell: 500 }
+const slow_tablet = Settings { max_guesses: 6, tolerance: 12, span: 2, reach: 600, swell: 500 }
 
 const landing: List<Sample> = [
   touch(0, 0, 100),
@@ -181,4 +182,13 @@ test "the climb adds up every rise, and a guess has to fit both the swell and th
 test "a swell of 0 still lets a falling pressure be guessed" {
   guesses = [touch(20, 0, 2000), touch(30, 0, 1000), touch(40, 0, 1), touch(50, 0, 1)]
   expect_guesses(Settings { swell: 0 }, [touch(0, 0, 4000), touch(10, 0, 3000)], guesses)
+}
+
+test "a pen that stops and repeats its last sample `span` times gets its ink back" {
+  (settings, step, end) = each((fast_tablet, 8, 240), (slow_tablet, 80, 800))
+  last = touch(end, 0)
+  line = List.filled_by(end / step + 1, n => touch(n * step, 0)) + List.filled(settings.span, last)
+  (temporary, stats) = draw(settings, line)
+  expect_guesses(settings, line, List.filled(stats.lookahead, last))
+  for dab in dabs_of(temporary) { expect dab.x <= F64(end) }
 }
