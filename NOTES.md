@@ -33,7 +33,7 @@ None.
 - Once a stage has taken 32 or more samples at a time, the next ones wait until they fill the first queue, or for about 0.1 ms. Under a test's simulated clock that's 1 ms. In such a flood, a call that has to wait spins first, on top of its timeout. That takes about 40 microseconds, or if its thread has a busy task, a millisecond and then the rest of that task's turn.
 - A pressure of 0 ends the stroke, and the smoothed line then runs on to within one dab's spacing of where the pen last touched. The lifted sample's position is ignored, and further ones make empty marks.
 - Pressure above the brush's `full_pressure` counts as full.
-- Pressing harder without moving grows a dot.
+- A change of width counts as travel. So a pen that stays where it landed lays a new dab only once the line's width has changed, since the last dab, by `spacing` percent of that width, taken as the narrower of before and after the sample. Pressing harder may therefore not grow a dot at all, and its last dab can be short of the line's width by anything less than `spacing` percent.
 - A sample has the widths of the last `resize` before it was accepted, or the brush's if there was none. That includes a lift, and a push that was waiting for room during the call.
 - After a `resize`, a new stroke lands at its new width. One that's under way carries on, and its width goes halfway to the new one with each sample.
 - A guess has the widths of the newest real sample, so a `resize` leaves the temporary marks as they are until the next sample. If that has other widths, it squashes every open guess. It still counts as a hit if it's just where it was guessed.

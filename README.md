@@ -63,6 +63,8 @@ If a limit on time or memory stops the caller of `receive`, the marks that it ha
 
 After a `resize`, a new stroke lands at its new width, and one that's under way goes halfway to it with each sample. The temporary marks keep the old widths until the next sample.
 
+Pressing harder where the pen landed grows its dot in steps, and may not grow it at all. The line's width goes halfway to the new pressure's with each sample, and a new dab is laid only once it has changed, since the last dab, by the brush's `spacing` percent of that width. So however long the pressure is held, the dot can end up to `spacing` percent short, and a lift doesn't make that up. The default is 20, so a dot that's held at full pressure ends with a radius from 25.6 to 32, and doesn't grow if it landed at 6,320 or more. For a closer fit, lower `spacing`.
+
 The demo draws a compass rose, with the ink that was taken back in red:
 
     stet build demo/main.stet -o tmp/demo && tmp/demo > tmp/rose.svg
@@ -177,4 +179,5 @@ The proofs leave out locking, sleeping and waking. They say that the marks which
 - That a caller which is stopped by a limit on its time or memory, just after a locked call, still wakes the stage that it gave work to.
 - That the whole screen shows the real samples and then just the guesses that follow from those, and that guessing never costs a real sample a turn. Generated schedules stall each thread in turn, and resize between any two turns.
 - That `span` repeats of a sample make every guess that sample.
+- When a still dot grows, and how far short it can end.
 - The shape of the line, against a model that lays one dab at a time, and a packed mark's dabs against a plain one's, bit for bit. The proofs' plain loop uses the same three steps, so it would share their mistakes.

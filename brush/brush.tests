@@ -43,6 +43,31 @@ test "pressing without moving grows a dot, up to the heavy width" {
   expect dabs.any(dab => dab.radius > 25.0)
 }
 
+// The radii of a dot that lands and is then held still, until its width has settled.
+fn dot(brush: Brush, landing: Int, held: Int) -> List<F64> {
+  samples = [touch(0, 0, landing)].list() + List.filled(50, touch(0, 0, held)) + [lift]
+  draw(brush, samples).map(dab => dab.radius)
+}
+
+test "a dot grows only once its width has changed by a dab's spacing" {
+  expect dot(Brush {}, 6700, 8191).map(radius => radius.to_fixed(2)) == ["26.90"]
+  expect dot(Brush {}, 6000, 8191).map(radius => radius.to_fixed(2)) == ["24.51", "30.54"]
+  for landing in 1..=8191 {
+    radii = dot(Brush {}, landing, 8191)
+    expect (radii.size > 1) == (landing < 6320) and 25.6 <= radii[radii.size - 1] <= 32.0
+  }
+}
+
+test "a dot ends less than `spacing` percent short of the width for its pressure" (
+  brush: Brush,
+  landing: FullPressure,
+  held: FullPressure,
+) {
+  wanted = dot(brush, held, held)[0]
+  radii = dot(brush, landing, held)
+  expect wanted - radii[radii.size - 1] < wanted * F64(brush.spacing) / 100.0
+}
+
 test "a jump across the largest tablet is one mark" {
   finest = Brush { smoothing: 0, light_width: 1, heavy_width: 1, spacing: 1 }
   (low, high) = (-(1 << 31), (1 << 31) - 1)

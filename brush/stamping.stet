@@ -161,7 +161,8 @@ fn Stamper.draw_to(self, end: Disc) -> (Size, Mark) {
   (since_last_dab, mark)
 }
 
-// A change of width counts as travel, so that a dot grows when the pen presses without moving.
+// A change of width counts as travel, so that a still pen lays a new dab once its width has
+// changed by the spacing.
 fn distance(start: Disc, end: Disc) -> Length {
   claim never panics
 
