@@ -113,6 +113,7 @@ pub inline fn Guesser.judge(edit self, samples: [Sample]) -> Size {
     @tip.copy_from(@score.motion)
   }
 
+  // Each guess that stays open still comes after the same samples, so it still follows from them.
   prove every index in 0..@open.size {
     @score.motion.seen + @open.items()[..index]
       == (old @score).motion.seen + before[..confirms + index]
