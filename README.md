@@ -164,7 +164,7 @@ The rest are proved of single parts. A guess is *open* until it's confirmed or s
 - **A frame** has each new permanent mark once. Its temporary marks are the guesses that the last stage has sent and not yet confirmed or squashed, so a wrong guess can show until the real sample's mark arrives. The last frame has none.
 - **When a stage stops,** both ends are told before its output is ended, so `receive` can't take the stop for a close.
 - **`push`** gets its sample accepted at most once however long it waits, and has done so if it succeeds.
-- **`receive`** never succeeds without having offered its thread to the other tasks.
+- **`receive`** never succeeds without having called `yield_or_fail`. That this lets the thread's other tasks run, and reports a cancel or a deadline, is only tested.
 - **The brush's steps** don't allocate or panic, and a mark unpacks to the numbers that were packed into it.
 
 ## What's only tested
