@@ -1,7 +1,10 @@
 import cores
 import random
 import sim
-import ./tests/plain { Gesture, lift, touch }
+import ./tests/helpers/inputs {
+  FewSlots, Gestures, Milliseconds, Steps, lift, perform, straight_line, touch,
+}
+import ./tests/plain
 import ./threads/waiter { flood_size }
 
 const tiny = Settings { reserved_slots: 1, guess_slots: 1 }
@@ -45,7 +48,7 @@ fn on_five_threads<E: Copy>(expected: [Mark], pen: concurrent fn() fails E) {
 }
 
 test "ink runs ahead of the pen, and is taken back when the pen turns" {
-  line = List.filled_by(7, n => touch(n * 10, 0))
+  line = straight_line(7)
   straight = plain.marks(Brush {}, line)
   turned = plain.marks(Brush {}, line[..3] + List.filled_by(5, n => touch(20, n * 10 + 10)))
   most = u32.max_value()
@@ -79,7 +82,7 @@ test "a receive that finds nothing new keeps the ink ahead of the pen, and repea
 }
 
 test "five threads draw what one would have, whatever their order" {
-  drawn = plain.perform([:coast(5), :steer(-3, 8), :coast(2), :hop, :press(9), :coast(3)])
+  drawn = perform([:coast(5), :steer(-3, 8), :coast(2), :hop, :press(9), :coast(3)])
   expected = plain.marks(Brush {}, drawn)
   with Ink = new(each(tiny, Settings {})) {
     simulate(only: [], () => on_five_threads(expected, () => {
@@ -148,7 +151,7 @@ fn Counts.note_resize(edit self, before: Size) {
 fn Counts.all(self) -> Counts { self }
 
 test "five threads draw a flood, whatever their order" {
-  drawn = plain.perform(List.filled_by(150, n => if n % 9 == 8 {
+  drawn = perform(List.filled_by(150, n => if n % 9 == 8 {
     :hop
   } else if n % 2 == 0 {
     :coast(8)
@@ -176,7 +179,7 @@ fn keep_trying<E>(attempt: fn(Duration) fails E) {
 }
 
 test "a push or a receive that gives up at any moment can be repeated, and loses nothing" {
-  drawn = plain.perform([:coast(6), :steer(-3, 8), :coast(5)])
+  drawn = perform([:coast(6), :steer(-3, 8), :coast(5)])
   with Ink = new(tiny) {
     simulate(only: [], () => cores.each(5, core => match core {
       0 => {
@@ -198,7 +201,7 @@ test "a push or a receive that gives up at any moment can be repeated, and loses
 }
 
 test "a close that races with the pushes keeps just the samples that were accepted" {
-  line = List.filled_by(6, n => touch(n * 10, 0))
+  line = straight_line(6)
   with Ink = new(tiny) {
     simulate(only: [], () => cores.each(5, core => match core {
       0 => {
@@ -225,7 +228,7 @@ fn push_until_closed(line: [Sample]) -> Int {
 }
 
 test "the end of a flood is drawn without waiting for more" {
-  line = List.filled_by(100 + each(0, 1, 40), n => touch(n * 10, 0))
+  line = straight_line(100 + each(0, 1, 40))
   with Ink = new() {
     beside_stages(() => {
       var frame = Frame {}, marks = List<Mark>()
@@ -246,12 +249,12 @@ test "the end of a flood is drawn without waiting for more" {
 // No close or later sample comes to make up for a wake that was missed.
 test "every mark and every guess arrives while the pen rests" (
   brush: Brush,
-  guesses: plain.Steps,
+  guesses: Steps,
   reserved: FewSlots,
   spare: FewSlots,
-  count: plain.Steps,
+  count: Steps,
 ) {
-  line = List.filled_by(count + 2 + guesses, n => touch(n * 10, 0))
+  line = straight_line(count + 2 + guesses)
   expected = plain.marks(brush, line)
   settings = Settings { brush, max_guesses: guesses, reserved_slots: reserved, guess_slots: spare }
   with Ink = new(settings) {
@@ -295,7 +298,7 @@ fn stop_reason<E: Copy>(limits: tasks.Limits, call: concurrent fn() fails E) -> 
 // The frame is copied to the caller as the locked call returns, which takes it over its limit.
 test "a receive that runs out of memory still wakes the stage that was waiting for room" {
   slots: SlotCount = 2000
-  line = List.filled_by(slots + 1, n => touch(n * 10, 0))
+  line = straight_line(slots + 1)
   with Ink = new(Settings { reserved_slots: slots, max_guesses: 0 }) {
     beside_stages(() => {
       for sample in line { push(sample, forever) }
@@ -420,7 +423,6 @@ test "a receive after a burst ends soon after its timeout, even beside a busy ta
   }
 }
 
-type Milliseconds = u8 where 1 <= it <= 20
 type Burst = u8 where 1 <= it <= 3 * flood_size
 
 // What a busy task may add to a wait: a few of its turns, and the clock's rounding.
@@ -506,7 +508,7 @@ test "a loop that only polls ends when another task cancels it" {
 }
 
 test "a loop that only polls gets its marks from stages that share its thread" {
-  line = List.filled_by(3, n => touch(n * 10, 0))
+  line = straight_line(3)
   with Ink = new(tiny) {
     beside_stages(() => {
       var frame = Frame {}, marks = List<Mark>(), pushed = 0
@@ -545,10 +547,8 @@ test "a stage can't be started twice" {
 // The rest of this file takes the threads' turns one at a time, in a generated order, so that any
 // of them can stall for as long as it likes.
 type Turn = pen | stage(Stage) | app
-type FewSlots = u8 where 1 <= it <= 4
 
 // The rig redraws the whole script at each frame, so its time grows with the square of the length.
-type Gestures = List<Gesture> where it.size <= 48
 type Script = List<Sample> where it.size <= 128
 
 type Rig {
@@ -672,18 +672,18 @@ fn expect_harmless(settings: Settings, script: [Sample], turns: [Turn], resizes:
 test "guessing is harmless with small queues" (
   gestures: Gestures,
   turns: List<Turn>,
-  guesses: plain.Steps,
+  guesses: Steps,
   reserved: FewSlots,
   spare: FewSlots,
 ) {
   settings = Settings { max_guesses: guesses, reserved_slots: reserved, guess_slots: spare }
-  expect_harmless(settings, plain.perform(gestures), turns)
+  expect_harmless(settings, perform(gestures), turns)
 }
 
 test "guessing is harmless, and stays within reach, with any tolerance and span" (
   gestures: Gestures,
   turns: List<Turn>,
-  guesses: plain.Steps,
+  guesses: Steps,
   reserved: FewSlots,
   spare: FewSlots,
   tolerance: u16?,
@@ -692,14 +692,14 @@ test "guessing is harmless, and stays within reach, with any tolerance and span"
 ) {
   queues = Settings { reserved_slots: reserved, guess_slots: spare }
   settings = Settings { ..queues, max_guesses: guesses, tolerance, span, reach: u16(reach) }
-  expect_harmless(settings, plain.perform(gestures), turns)
+  expect_harmless(settings, perform(gestures), turns)
 }
 
 // A gesture changes the pressure in steps of 16, by up to about 2,000.
 test "guessing is harmless, and climbs no more than the swell" (
   gestures: Gestures,
   turns: List<Turn>,
-  guesses: plain.Steps,
+  guesses: Steps,
   reserved: FewSlots,
   spare: FewSlots,
   span: Span,
@@ -708,14 +708,14 @@ test "guessing is harmless, and climbs no more than the swell" (
 ) {
   queues = Settings { reserved_slots: reserved, guess_slots: spare }
   settings = Settings { ..queues, max_guesses: guesses, span, reach, swell: u16(swell) * 16 }
-  expect_harmless(settings, plain.perform(gestures), turns)
+  expect_harmless(settings, perform(gestures), turns)
 }
 
 test "guessing is harmless with resizes between any two turns" (
   gestures: Gestures,
   turns: List<Turn>,
   resizes: List<Resize>,
-  guesses: plain.Steps,
+  guesses: Steps,
   reserved: FewSlots,
   spare: FewSlots,
   span: Span,
@@ -724,7 +724,7 @@ test "guessing is harmless with resizes between any two turns" (
 ) {
   queues = Settings { reserved_slots: reserved, guess_slots: spare }
   settings = Settings { ..queues, max_guesses: guesses, span, reach, swell }
-  expect_harmless(settings, plain.perform(gestures), turns, resizes)
+  expect_harmless(settings, perform(gestures), turns, resizes)
 }
 
 test "guessing is harmless with any brush and any samples" (
@@ -739,7 +739,7 @@ test "guessing is harmless with any brush and any samples" (
 test "guessing is harmless in a long drawing where each thread has long stalls" (seed: u32) {
   set_time_limit(120s)
   var rng = random.new(seed)
-  script = plain.perform(List.filled_by(60, _ => match rng.below(8) {
+  script = perform(List.filled_by(60, _ => match rng.below(8) {
     0 => :hop
     1 | 2 => :steer(i8(rng.below(21) - 10), i8(rng.below(21) - 10))
     else => :coast(8)
@@ -784,7 +784,7 @@ test "a loop that always finds new marks shares its thread, can be interrupted a
   sim.set_max_delay(0ms)
   (paint_time, due) = (1ms * paint_ms, 5ms * due_ms)
   timeout = timeout_ms.map(ms => 1ms * ms) else forever
-  line = List.filled_by(120, n => touch(n * 10, 0))
+  line = straight_line(120)
   var rig = Rig.new(Settings {}, line)
   with Ink = new() {
     // The cancel comes from another task on the thread, so it also shows when that one ran.

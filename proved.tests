@@ -1,19 +1,18 @@
 // A model that got stuck would keep every claim, so these check that it always comes to an end.
 
-import ./tests/plain { Gesture }
+import ./tests/helpers/inputs { FewSlots, Gestures, Steps, perform, touch }
+import ./tests/plain
 
 type Thread = pen | smoothing | width | stamping | app
-type FewSlots = u8 where 1 <= it <= 4
-type Gestures = List<Gesture> where it.size <= 48
 
 test "the model finishes its drawing, whatever the order of its locked calls" (
   gestures: Gestures,
   order: List<Thread>,
-  guesses: plain.Steps,
+  guesses: Steps,
   reserved: FewSlots,
   spare: FewSlots,
 ) {
-  script = plain.perform(gestures)
+  script = perform(gestures)
   var system =
     System.new(Settings { max_guesses: guesses, reserved_slots: reserved, guess_slots: spare })
   var frame = Frame {}, marks = List<Mark>(), pushed = 0, is_open = true
@@ -39,12 +38,12 @@ test "the model finishes its drawing, whatever the order of its locked calls" (
   expect marks == plain.marks(Brush {}, script)
 }
 
-test "the model reports a stop, whenever it comes" (rounds: plain.Steps, stage: Stage) {
+test "the model reports a stop, whenever it comes" (rounds: Steps, stage: Stage) {
   var system = System.new(Settings { reserved_slots: 2 }), frame = Frame {}
   for round in 0..100 {
     if round == rounds { system.stop(stage) }
     for change in Cleanup.all { system.clean_up(stage, change) }
-    _ = system.push(plain.touch(round, 0))
+    _ = system.push(touch(round, 0))
     system.step_smoothing()
     system.step_width()
     system.step_stamping()

@@ -1,5 +1,6 @@
 import ../sample { Sample }
-import ../tests/plain { lift, touch }
+import ../tests/helpers/inputs { lift, touch }
+import ../tests/plain
 import ./stamping { Dab }
 
 // It lays a dab every 5 units.

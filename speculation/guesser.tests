@@ -1,4 +1,5 @@
-import ../tests/plain { Gesture, lift, touch }
+import ../tests/helpers/inputs { Gesture, lift, perform, touch }
+import ../tests/plain
 import ./motion { Span }
 
 fn Guesser.new_guesses(edit self) -> List<Sample> {
@@ -173,7 +174,7 @@ test "bursts of a drawing are judged as they would be a sample at a time" (
       swell: swell.map(n => u16(n) * 16),
     },
   ] {
-    expect_same_as_eager(policy, plain.perform(gestures), burst_sizes)
+    expect_same_as_eager(policy, perform(gestures), burst_sizes)
   }
 }
 
@@ -183,7 +184,7 @@ test "whatever came before, `span` repeats of a sample make every guess that sam
   last: Sample,
 ) {
   var guesser = Guesser.new(policy)
-  for sample in plain.perform(gestures) + List.filled(1 + policy.span, last) {
+  for sample in perform(gestures) + List.filled(1 + policy.span, last) {
     _ = guesser.judge([sample])
     _ = guesser.new_guesses()
   }

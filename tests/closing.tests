@@ -4,7 +4,7 @@ import cores
 import ink { Frame, Ink, Settings, Stage }
 import sim
 import tasks
-import ./plain { lift }
+import ./helpers/inputs { lift }
 
 fn receive_all() {
   var frame = Frame {}

@@ -4,9 +4,10 @@
 import cores
 import ink { Brush, Frame, Ink, Mark, Pipeline, Sample, Settings, Stage, Width }
 import tasks
-import ./plain { touch }
+import ./helpers/inputs { FewSlots, at, touch }
+import ./plain
 
-const line: List<Sample> = [touch(0, 0, 8191), touch(100, 0, 8191), touch(200, 0, 8191)]
+const line: List<Sample> = [at(0), at(100), at(200)]
 
 // Runs the stages of a closed pipeline, and returns the permanent marks.
 fn finish() -> List<Mark> {
@@ -60,7 +61,6 @@ test "a resize and a close outlast their blocks" {
 }
 
 type Call = push(i8, i8, u16) | resize(Width, Width) | receive | close | work(Stage)
-type FewSlots = u8 where 1 <= it <= 4
 
 // Returns all that the app can see of the call. A stage that can't finish is stopped.
 fn outcome(call: Call) -> (Text, Frame, ink.Stats) {

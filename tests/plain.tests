@@ -6,12 +6,6 @@ import ../brush/stamping { Dab, Mark }
 import ../sample { Sample }
 import ../speculation/batch { Batch }
 
-pub fn touch(x: Int, y: Int, pressure: Int = 4000) -> Sample {
-  Sample { x: i32(x), y: i32(y), pressure: u16(pressure) }
-}
-
-pub const lift = Sample { x: 0, y: 0, pressure: 0 }
-
 pub fn path_length(path: [Sample]) -> Int {
   var length = 0
   for n in 1..path.size {
@@ -134,27 +128,4 @@ pub fn dabs(first: Brush, calls: [Call]) -> List<Dab> {
 fn dab_between(here: [Int; 3], there: [Int; 3], along: F64) -> Dab {
   place = [0, 1, 2].map(axis => (F64(here[axis]) + F64(there[axis] - here[axis]) * along) / 256.0)
   Dab { x: place[0], y: place[1], radius: place[2] / 2.0 }
-}
-
-// Random samples would never match a guess, so generated tests steer a pen that has momentum.
-pub type Gesture = coast(Steps) | steer(i8, i8) | press(i8) | hop
-pub type Steps = u8 where it <= 8
-
-pub fn perform(gestures: [Gesture]) -> List<Sample> {
-  var samples = List<Sample>(), x = 0, y = 0, pressure = 4000, velocity = (9, 4)
-  for gesture in gestures {
-    match gesture {
-      :coast(_) => {}
-      :steer(across, down) => velocity = (across, down)
-      :press(more) => pressure = (pressure + Int(more) * 16).clamp(1, 8191)
-      :hop => samples.push(lift)
-    }
-
-    for _ in 0..(if gesture is :coast(steps) { Int(steps) } else { 1 }) {
-      (x, y) = (x + velocity.0, y + velocity.1)
-      samples.push(touch(x, y, pressure))
-    }
-  }
-
-  samples
 }

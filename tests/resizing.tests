@@ -3,10 +3,8 @@
 import ink { Dab, Frame, Ink, Mark, Sample, Settings, Stage, StageStopped, Stats }
 import sim
 import tasks { CancelReason }
-import ./plain { lift, touch }
-
-// A sample at full pressure.
-fn at(x: Int) -> Sample { touch(x, 0, 8191) }
+import ./helpers/inputs { at, lift, touch }
+import ./plain
 
 fn settle() { _ = tasks.sleep(1s) }
 

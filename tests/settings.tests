@@ -2,7 +2,8 @@
 
 import ink { Dab, Frame, Ink, Mark, Sample, Settings, Stage, Stats }
 import tasks
-import ./plain { touch }
+import ./helpers/inputs { touch }
+import ./plain
 
 // Lets the stages settle after each push, and returns the last temporary marks and the stats.
 fn draw(settings: Settings, samples: [Sample]) -> (List<Mark>, Stats) {

@@ -4,16 +4,15 @@ import cores
 import ink { AlreadyStarted, Brush, Frame, Ink, Mark, Sample, Settings, Stage, StageStopped, Stats }
 import sim
 import tasks { CancelReason, Limits, Notify, StopReport }
-import ./plain { touch }
+import ./helpers/inputs { Steps, straight_line, touch }
+import ./plain
 
-fn line(count: Size) -> List<Sample> { List.filled_by(count, n => touch(n * 10, 0)) }
-
-fn line_marks(count: Size) -> List<Mark> { plain.marks(Brush {}, line(count)) }
+fn line_marks(count: Size) -> List<Mark> { plain.marks(Brush {}, straight_line(count)) }
 
 fn settle() { _ = tasks.sleep(1s) }
 
 fn push_line(count: Size) {
-  for sample in line(count) {
+  for sample in straight_line(count) {
     ink.push(sample)
     settle()
   }
@@ -204,10 +203,10 @@ test "a stage that starts late, or is started twice, hasn't stopped" {
 }
 
 // The rest of this file stops any of the stages, in any way and at any moment.
-type Milliseconds = u8 where it <= 6
+type Delay = u8 where it <= 6
 type Few = u8 where 1 <= it <= 3
 type Cause = cancel | deadline | limit
-data Fate { start: Milliseconds, stop: (Cause, Milliseconds)? }
+data Fate { start: Delay, stop: (Cause, Delay)? }
 
 // What the threads saw.
 locked port Seen = Sightings { note_return, note_accepted, note_marks, note_report, all }
@@ -286,7 +285,7 @@ test "however stages stop, every call ends, and no sample is lost without a word
   fates: [Fate; 3],
   reserved: Few,
   callers: Few,
-  count: plain.Steps,
+  count: Steps,
   wants_close: Bool,
 ) {
   closes = wants_close or fates.all(fate => fate.stop is none)

@@ -1,4 +1,4 @@
-import ../tests/plain { touch }
+import ../tests/helpers/inputs { touch }
 
 const thin = Widths { light: 1, heavy: 2 }
 

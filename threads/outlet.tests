@@ -1,7 +1,8 @@
 import ../brush/brush { Brush }
-import ../tests/plain { touch }
+import ../tests/helpers/inputs { straight_line }
+import ../tests/plain
 
-const marks = plain.marks(Brush {}, List.filled_by(4, n => touch(n * 10, 0)))
+const marks = plain.marks(Brush {}, straight_line(4))
 
 fn small_outlet() -> Outlet {
   new(Slots { real: 2, guesses: 4 }, Notify.new(), Notify.new())
