@@ -4,47 +4,22 @@ import sim
 import ./tests/helpers/inputs {
   FewSlots, Gestures, Milliseconds, Steps, lift, perform, straight_line, touch,
 }
+import ./tests/helpers/running {
+  beside_stages, frame_after, receive_all, settle, simulate_five_threads,
+}
 import ./tests/plain
 import ./threads/waiter { flood_size }
 
 const tiny = Settings { reserved_slots: 1, guess_slots: 1 }
 
-fn receive_all() -> List<Mark> {
-  var frame = Frame {}, marks = List<Mark>()
-  while receive(edit frame, forever) { marks.extend(frame.permanent) }
-  expect frame == Frame {}
-  marks
-}
-
-fn beside_stages<E: Copy>(app: fn() fails E) {
-  _ = tasks.all(
+fn expect_five_threads_to_draw<E: Copy>(expected: [Mark], move_pen: concurrent fn() fails E) {
+  simulate_five_threads(
+    () => { expect receive_all() == expected },
     () => {
-      app()
+      move_pen()
       close()
-      _ = receive_all()
     },
-    () => tasks.each_index(3, n => work(Stage.all[n])),
   )
-}
-
-// The sleep lets the stages do all that they can.
-fn frame_after(pushed: [Sample]) -> Frame {
-  for sample in pushed { push(sample) }
-  _ = tasks.sleep(1s)
-  var frame = Frame {}
-  expect receive(edit frame)
-  frame
-}
-
-fn on_five_threads<E: Copy>(expected: [Mark], pen: concurrent fn() fails E) {
-  cores.each(5, core => match core {
-    0 => { expect receive_all() == expected }
-    1 => {
-      pen()
-      close()
-    }
-    else => work(Stage.all[core - 2])
-  })
 }
 
 test "ink runs ahead of the pen, and is taken back when the pen turns" {
@@ -85,18 +60,18 @@ test "five threads draw what one would have, whatever their order" {
   drawn = perform([:coast(5), :steer(-3, 8), :coast(2), :hop, :press(9), :coast(3)])
   expected = plain.marks(Brush {}, drawn)
   with Ink = new(each(tiny, Settings {})) {
-    simulate(only: [], () => on_five_threads(expected, () => {
+    expect_five_threads_to_draw(expected, () => {
       for sample in drawn { push(sample, forever) }
-    }))
+    })
   }
 }
 
 test "tasks that push at the same time each get their marks" {
   expected = plain.marks(Brush {}, List.filled(9, touch(5, 5)))
   with Ink = new(tiny) {
-    simulate(only: [], () => on_five_threads(expected, () => tasks.each_index(3, _ => {
+    expect_five_threads_to_draw(expected, () => tasks.each_index(3, _ => {
       for _ in 0..3 { push(touch(5, 5), forever) }
-    })))
+    }))
   }
 }
 
@@ -124,7 +99,7 @@ test "a resize from another thread applies from some sample that was pushed abou
           Tally.note_push()
         }
 
-        _ = tasks.sleep(1s)
+        settle()
         close()
       }
       2 => {
@@ -161,9 +136,9 @@ test "five threads draw a flood, whatever their order" {
 
   expected = plain.marks(Brush {}, drawn)
   with Ink = new(Settings { reserved_slots: flood_size }) {
-    simulate(only: [], () => on_five_threads(expected, () => {
+    expect_five_threads_to_draw(expected, () => {
       for sample in drawn { push(sample, forever) }
-    }))
+    })
   }
 }
 
@@ -181,8 +156,8 @@ fn keep_trying<E>(attempt: fn(Duration) fails E) {
 test "a push or a receive that gives up at any moment can be repeated, and loses nothing" {
   drawn = perform([:coast(6), :steer(-3, 8), :coast(5)])
   with Ink = new(tiny) {
-    simulate(only: [], () => cores.each(5, core => match core {
-      0 => {
+    simulate_five_threads(
+      () => {
         var frame = Frame {}, marks = List<Mark>(), is_open = true
         while is_open {
           keep_trying(timeout => is_open = receive(edit frame, timeout))
@@ -190,30 +165,28 @@ test "a push or a receive that gives up at any moment can be repeated, and loses
         }
 
         expect marks == plain.marks(Brush {}, drawn)
-      }
-      1 => {
+      },
+      () => {
         for sample in drawn { keep_trying(timeout => push(sample, timeout)) }
         close()
-      }
-      else => work(Stage.all[core - 2])
-    }))
+      },
+    )
   }
 }
 
 test "a close that races with the pushes keeps just the samples that were accepted" {
   line = straight_line(6)
   with Ink = new(tiny) {
-    simulate(only: [], () => cores.each(5, core => match core {
-      0 => {
+    simulate_five_threads(
+      () => {
         (count, marks) = tasks.all(() => push_until_closed(line), receive_all)
         expect marks == plain.marks(Brush {}, line[..count])
-      }
-      1 => {
+      },
+      () => {
         _ = tasks.sleep(1ms * Sim.below(line.size))
         close()
-      }
-      else => work(Stage.all[core - 2])
-    }))
+      },
+    )
   }
 }
 
@@ -258,8 +231,8 @@ test "every mark and every guess arrives while the pen rests" (
   expected = plain.marks(brush, line)
   settings = Settings { brush, max_guesses: guesses, reserved_slots: reserved, guess_slots: spare }
   with Ink = new(settings) {
-    simulate(only: [], () => cores.each(5, core => match core {
-      0 => {
+    simulate_five_threads(
+      () => {
         var frame = Frame {}, marks = List<Mark>()
         while marks + frame.temporary != expected {
           expect receive(edit frame, forever)
@@ -267,17 +240,16 @@ test "every mark and every guess arrives while the pen rests" (
         }
 
         close()
-      }
-      1 => for sample in line[..count + 2] { push(sample, forever) }
-      else => work(Stage.all[core - 2])
-    }))
+      },
+      () => for sample in line[..count + 2] { push(sample, forever) },
+    )
   }
 }
 
 test "a push from isolated work wakes the stages" {
   with Ink = new() {
     beside_stages(() => {
-      _ = tasks.sleep(1s)
+      settle()
       tasks.isolated(() => push(touch(1, 1)))
       expect frame_after([]).permanent.size == 1
     })
@@ -302,7 +274,7 @@ test "a receive that runs out of memory still wakes the stage that was waiting f
   with Ink = new(Settings { reserved_slots: slots, max_guesses: 0 }) {
     beside_stages(() => {
       for sample in line { push(sample, forever) }
-      _ = tasks.sleep(1s)
+      settle()
       reason = stop_reason(tasks.Limits { memory: 32 << 10 }, () => {
         var frame = Frame {}
         _ = receive(edit frame)
@@ -342,7 +314,7 @@ test "a push that runs out of time still wakes the first stage" {
   slow = SlowPen { inner: pipeline.pen.inlet }
   with Ink = take pipeline, Pen = take slow {
     beside_stages(() => {
-      _ = tasks.sleep(1s)
+      settle()
       reason = stop_reason(tasks.Limits { cpu: :total(50ms) }, () => push(touch(1, 1)))
 
       expect reason == :cpu

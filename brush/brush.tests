@@ -1,18 +1,13 @@
 import ../sample { Sample }
 import ../tests/helpers/inputs { lift, touch }
+import ../tests/helpers/running { dabs_of }
 import ../tests/plain
 import ./stamping { Dab }
 
 // It lays a dab every 5 units.
 const marker = Brush { smoothing: 0, light_width: 10, heavy_width: 10, spacing: 50 }
 
-fn draw(brush: Brush, samples: [Sample]) -> List<Dab> { dabs_of(brush, plain.pushes(samples)) }
-
-fn dabs_of(brush: Brush, calls: [plain.Call]) -> List<Dab> {
-  var dabs = List<Dab>()
-  for mark in plain.marks_of(brush, calls) { mark.each_dab(dab => dabs.push(dab)) }
-  dabs
-}
+fn draw(brush: Brush, samples: [Sample]) -> List<Dab> { dabs_of(plain.marks(brush, samples)) }
 
 fn xs(dabs: [Dab]) -> List<F64> { dabs.map(dab => dab.x.round()) }
 
@@ -90,7 +85,7 @@ test "it does with resizes too" (brush: Brush, reports: List<((Width, Width)?, i
     calls.push(:push(touch(x, y, pressure)))
   }
 
-  expect dabs_of(brush, calls) == plain.dabs(brush, calls)
+  expect dabs_of(plain.marks_of(brush, calls)) == plain.dabs(brush, calls)
 }
 
 test "any samples make dabs within the brush's widths" (brush: Brush, samples: List<Sample>) {

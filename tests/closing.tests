@@ -1,15 +1,11 @@
 // Every caller that's waiting hears of a close, however many share a thread.
 
 import cores
-import ink { Frame, Ink, Settings, Stage }
+import ink { Ink, Settings }
 import sim
 import tasks
 import ./helpers/inputs { lift }
-
-fn receive_all() {
-  var frame = Frame {}
-  while ink.receive(edit frame, forever) {}
-}
+import ./helpers/running { receive_all, run_stages }
 
 fn close_after_a_second() {
   _ = tasks.sleep(1s)
@@ -35,8 +31,8 @@ test "two receivers that wait on one thread both end as soon as it's closed" {
     start = Clock.monotonic()
     _ = tasks.all(
       close_after_a_second,
-      () => tasks.each_index(2, _ => receive_all()),
-      () => tasks.each_index(3, n => ink.work(Stage.all[n])),
+      () => tasks.each_index(2, _ => _ = receive_all()),
+      run_stages,
     )
 
     expect Clock.monotonic() - start == 1s
@@ -53,10 +49,10 @@ test "any number of waiting callers hear of a close" (pushers: Crowd, receivers:
     simulate(only: [], () => cores.each(2, core => {
       _ = tasks.all(
         () => if core == 0 { close_after_a_second() },
-        () => tasks.each_index(receivers, _ => receive_all()),
+        () => tasks.each_index(receivers, _ => _ = receive_all()),
         () => {
           tasks.each_index(pushers, _ => { expect ink.push(lift, forever) fails :closed })
-          if core == 0 { tasks.each_index(3, n => ink.work(Stage.all[n])) }
+          if core == 0 { run_stages() }
         },
       )
     }))

@@ -5,17 +5,10 @@ import cores
 import ink { Brush, Frame, Ink, Mark, Pipeline, Sample, Settings, Stage, Width }
 import tasks
 import ./helpers/inputs { FewSlots, at, touch }
+import ./helpers/running { close_and_drain }
 import ./plain
 
 const line: List<Sample> = [at(0), at(100), at(200)]
-
-// Runs the stages of a closed pipeline, and returns the permanent marks.
-fn finish() -> List<Mark> {
-  for stage in Stage.all { ink.work(stage) }
-  var frame = Frame {}, marks = List<Mark>()
-  while ink.receive(edit frame, forever) { marks.extend(frame.permanent) }
-  marks
-}
 
 test "samples that are pushed in one block are drawn in the next" {
   var pipeline = ink.new()
@@ -24,8 +17,7 @@ test "samples that are pushed in one block are drawn in the next" {
   }
 
   with Ink = edit pipeline {
-    ink.close()
-    expect finish() == plain.marks(Brush {}, line)
+    expect close_and_drain() == plain.marks(Brush {}, line)
     expect ink.stats().hits == 1
   }
 }
@@ -37,10 +29,7 @@ fn App.on_sample(edit self, sample: Sample) {
 }
 
 fn App.on_quit(edit self) -> (List<Mark>, Size) {
-  with Ink = edit @pipeline {
-    ink.close()
-    (finish(), ink.stats().hits)
-  }
+  with Ink = edit @pipeline { (close_and_drain(), ink.stats().hits) }
 }
 
 test "handlers can share a pipeline that's kept in a field" {
@@ -56,7 +45,7 @@ test "a resize and a close outlast their blocks" {
   with Ink = edit pipeline { ink.close() }
   with Ink = edit pipeline {
     expect ink.push(line[1]) fails :closed
-    expect finish().map(mark => (mark.dab_count, mark.dab(0).radius)) == [(1, 50.0)]
+    expect close_and_drain().map(mark => (mark.dab_count, mark.dab(0).radius)) == [(1, 50.0)]
   }
 }
 

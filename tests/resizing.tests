@@ -1,31 +1,13 @@
 // Worked examples of `resize`. test/resizing.stet has one on real threads.
 
-import ink { Dab, Frame, Ink, Mark, Sample, Settings, Stage, StageStopped, Stats }
+import ink { Frame, Ink, Mark, Settings, StageStopped, Stats }
 import sim
 import tasks { CancelReason }
 import ./helpers/inputs { at, lift, touch }
+import ./helpers/running {
+  beside_stages, dabs_of, frame_after, marks_left_by, receive_all, run_stages, settle,
+}
 import ./plain
-
-fn settle() { _ = tasks.sleep(1s) }
-
-fn run_stages() { tasks.each_index(3, n => ink.work(Stage.all[n])) }
-
-fn receive_all() -> List<Mark> {
-  var frame = Frame {}, marks = List<Mark>()
-  while ink.receive(edit frame, forever) { marks.extend(frame.permanent) }
-  marks
-}
-
-// Runs the stages beside the app, closes after it, and returns the permanent marks that are left.
-fn finish<E: Copy>(app: fn() fails E) -> List<Mark> {
-  (marks, _) = tasks.all(() => {
-    app()
-    ink.close()
-    receive_all()
-  }, run_stages)
-
-  marks
-}
 
 // Each test that calls this runs twice. The stages either keep up with the pen, and have guesses
 // open at each resize, or take nothing until the close.
@@ -36,7 +18,7 @@ fn draw(calls: [plain.Call]) -> (List<Mark>, Stats) {
       make_calls(calls, () => {})
     }
 
-    marks = finish(() => if keeps_up { make_calls(calls, settle) })
+    marks = marks_left_by(() => if keeps_up { make_calls(calls, settle) })
     (marks, ink.stats())
   }
 }
@@ -52,12 +34,10 @@ fn make_calls(calls: [plain.Call], pause: fn()) {
   }
 }
 
-fn dabs(mark: Mark) -> List<Dab> { List.filled_by(mark.dab_count, n => mark.dab(n)) }
-
 fn rounded(number: F64) -> F64 { (number * 100.0).round() / 100.0 }
 
 fn radii(marks: [Mark]) -> List<List<F64>> {
-  marks.map(mark => dabs(mark).map(dab => rounded(dab.radius)))
+  marks.map(mark => dabs_of([mark]).map(dab => rounded(dab.radius)))
 }
 
 test "a stroke that starts after a resize lands at its new width" {
@@ -80,14 +60,14 @@ test "a stroke that's under way goes halfway to its new width with each sample" 
 test "a lift has the new widths too" {
   (marks, _) = draw([:push(at(0)), :resize(8, 128), :push(lift)])
   expect radii(marks) == [[32.0], [38.4, 44.8]]
-  expect dabs(marks[1]).all(dab => dab.x == 0.0 and dab.y == 0.0)
+  expect dabs_of([marks[1]]).all(dab => dab.x == 0.0 and dab.y == 0.0)
 }
 
 test "the last resize counts, even before the stages start, and makes no mark" {
   with Ink = ink.new() {
     ink.resize(1, 1)
     ink.resize(200, 10)
-    marks = finish(() => {
+    marks = marks_left_by(() => {
       var frame = Frame {}
       expect ink.receive(edit frame, 1s)
       expect frame == Frame {}
@@ -131,7 +111,7 @@ test "a resize after a close does nothing" {
     ink.push(at(0))
     ink.close()
     ink.resize(8, 128)
-    expect radii(finish(() => {})) == [[32.0]]
+    expect radii(marks_left_by(() => {})) == [[32.0]]
   }
 }
 
@@ -143,25 +123,17 @@ test "a resize after a stop does nothing, and push still reports the stop" {
   }
 }
 
-fn next_frame() -> Frame {
-  settle()
-  var frame = Frame {}
-  expect ink.receive(edit frame)
-  frame
-}
-
 test "a right guess at the old widths is drawn again at the new ones, and is still a hit" {
   line = List.filled_by(7, n => plain.Call.push(at(n * 100)))
   before = plain.marks_of(ink.Brush {}, line)
   after = plain.marks_of(ink.Brush {}, line[..2] + [:resize(8, 128)] + line[2..])
   with Ink = ink.new() {
-    _ = finish(() => {
+    beside_stages(() => {
       make_calls(line[..2], settle)
-      expect next_frame() == Frame { permanent: before[..2], temporary: before[2..6] }
+      expect frame_after([]) == Frame { permanent: before[..2], temporary: before[2..6] }
       ink.resize(8, 128)
-      expect next_frame() == Frame { temporary: before[2..6] }
-      ink.push(at(200))
-      expect next_frame() == Frame { permanent: [after[2]], temporary: after[3..] }
+      expect frame_after([]) == Frame { temporary: before[2..6] }
+      expect frame_after([at(200)]) == Frame { permanent: [after[2]], temporary: after[3..] }
       expect after[2] != before[2] and ink.stats() == Stats { hits: 1, lookahead: 4 }
     })
   }

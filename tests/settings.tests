@@ -1,31 +1,23 @@
 // Worked examples of the settings for guessing. test/trembling.stet has one on real threads.
 
-import ink { Dab, Frame, Ink, Mark, Sample, Settings, Stage, Stats }
-import tasks
+import ink { Frame, Ink, Mark, Sample, Settings, Stats }
 import ./helpers/inputs { touch }
+import ./helpers/running { beside_stages, dabs_of, frame_after }
 import ./plain
 
 // Lets the stages settle after each push, and returns the last temporary marks and the stats.
 fn draw(settings: Settings, samples: [Sample]) -> (List<Mark>, Stats) {
+  var frame = Frame {}, marks = List<Mark>()
   with Ink = ink.new(settings) {
-    (temporary, _) = tasks.all(
-      () => {
-        var frame = Frame {}, marks = List<Mark>()
-        for sample in samples {
-          ink.push(sample)
-          _ = tasks.sleep(1s)
-          expect ink.receive(edit frame)
-          marks.extend(frame.permanent)
-        }
-
-        ink.close()
-        expect marks == plain.marks(settings.brush, samples)
-        frame.temporary
-      },
-      () => tasks.each_index(3, n => ink.work(Stage.all[n])),
+    beside_stages(
+      () => for sample in samples {
+        frame = frame_after([sample])
+        marks.extend(frame.permanent)
+      }
     )
 
-    (temporary, ink.stats())
+    expect marks == plain.marks(settings.brush, samples)
+    (frame.temporary, ink.stats())
   }
 }
 
@@ -138,12 +130,6 @@ const landing: List<Sample> = [
   touch(3, 0, 1000),
   touch(4, 0, 1000),
 ]
-
-fn dabs_of(marks: [Mark]) -> List<Dab> {
-  var dabs = List<Dab>()
-  for mark in marks { mark.each_dab(dab => dabs.push(dab)) }
-  dabs
-}
 
 test "a light landing flashes no blot" {
   temporary = draw(fast_tablet, landing[..each(1..=landing.size)]).0

@@ -5,11 +5,10 @@ import ink { AlreadyStarted, Brush, Frame, Ink, Mark, Sample, Settings, Stage, S
 import sim
 import tasks { CancelReason, Limits, Notify, StopReport }
 import ./helpers/inputs { Steps, straight_line, touch }
+import ./helpers/running { settle }
 import ./plain
 
 fn line_marks(count: Size) -> List<Mark> { plain.marks(Brush {}, straight_line(count)) }
-
-fn settle() { _ = tasks.sleep(1s) }
 
 fn push_line(count: Size) {
   for sample in straight_line(count) {
@@ -28,7 +27,7 @@ fn work_until_deadline(stage: Stage, time: Duration) {
 
 // Runs the stages beside the app, which cancels the victim by waking the key that it's given. This
 // returns once all have, and fails if another stage does.
-fn beside_stages<E: Copy>(victim: Stage, app: fn(Notify) fails E) {
+fn with_cancelable_stage<E: Copy>(victim: Stage, app: fn(Notify) fails E) {
   cancel = Notify.new()
   _ = tasks.all(
     () => app(cancel),
@@ -65,7 +64,7 @@ test "when a stage is canceled, its guesses are taken back and the other calls f
   sim.set_max_delay(0ms)
   var frame = Frame {}
   with Ink = ink.new() {
-    beside_stages(stage, cancel => {
+    with_cancelable_stage(stage, cancel => {
       push_line(3)
       expect ink.receive(edit frame)
       expect frame.permanent.size == 3 and frame.temporary.size == 4
@@ -93,7 +92,7 @@ test "when a stage is canceled, its guesses are taken back and the other calls f
 
 test "a push that's waiting for room fails, and the samples past the stage get their marks" {
   with Ink = ink.new(Settings { reserved_slots: 2 }) {
-    beside_stages(:width, cancel => {
+    with_cancelable_stage(:width, cancel => {
       push_line(8)
       _ = tasks.all(
         () => {
@@ -148,7 +147,7 @@ test "a stage before one that has stopped returns, even if the third never start
 
 test "a stage that stops after the close is reported by receive, while push says closed" {
   with Ink = ink.new(Settings { reserved_slots: 2 }) {
-    beside_stages(:width, cancel => {
+    with_cancelable_stage(:width, cancel => {
       push_line(8)
       ink.close()
       settle()
