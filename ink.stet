@@ -179,15 +179,15 @@ spec fn both_ends_know() -> Bool {
     and (Canvas.stop called or Canvas.knows_of_stop returned true)
 }
 
-fn smoothing_turn(edit worker: Worker<Smoother>) -> Next {
+internal fn smoothing_turn(edit worker: Worker<Smoother>) -> Next {
   worker.turn(Pen.receive, Points.room, Points.send)
 }
 
-fn width_turn(edit worker: Worker<Widener>) -> Next {
+internal fn width_turn(edit worker: Worker<Widener>) -> Next {
   worker.turn(Points.receive, Nibs.room, Nibs.send)
 }
 
-fn stamping_turn(edit worker: Worker<Stamper>) -> Next {
+internal fn stamping_turn(edit worker: Worker<Stamper>) -> Next {
   worker.turn(Nibs.receive, Canvas.room, Canvas.send)
 }
 

@@ -1,16 +1,13 @@
 import cores
-import random
 import sim
 import ./tests/helpers/inputs {
-  FewSlots, Gestures, Milliseconds, Steps, lift, perform, straight_line, touch,
+  FewSlots, Milliseconds, Steps, lift, perform, straight_line, tiny, touch,
 }
 import ./tests/helpers/running {
   beside_stages, frame_after, receive_all, settle, simulate_five_threads,
 }
 import ./tests/plain
 import ./threads/waiter { flood_size }
-
-const tiny = Settings { reserved_slots: 1, guess_slots: 1 }
 
 fn expect_five_threads_to_draw<E: Copy>(expected: [Mark], move_pen: concurrent fn() fails E) {
   simulate_five_threads(
@@ -441,62 +438,6 @@ test "a sample is drawn within a few turns of a busy task, whatever came before 
   }
 }
 
-test "a caller that never waits still hears of a cancel" {
-  var frame = Frame {}
-  with Ink = new(tiny) {
-    push(lift)
-    tasks.limit_waits(1s, () => {
-      _ = tasks.sleep(2s)
-      expect push(lift) fails :timed_out
-      expect receive(edit frame) fails :timed_out
-    })
-  }
-}
-
-// Far more than a caller can make in the millisecond for which a task may keep its thread.
-const many_polls = 100_000
-
-type Poll = push | receive
-
-fn keep_polling(poll: Poll) {
-  var frame = Frame {}
-  for _ in 0..many_polls {
-    match poll {
-      :push => push(lift) catch :full {}
-      :receive => _ = receive(edit frame)
-    }
-  }
-}
-
-fn let_others_run() {
-  for _ in 0..5 { _ = tasks.sleep(0s) }
-}
-
-test "a loop that only polls ends when another task cancels it" {
-  poll = each(Poll.all)
-  with Ink = new(tiny) {
-    expect tasks.cancel_when(() => keep_polling(poll), let_others_run) fails :by_sibling
-  }
-}
-
-test "a loop that only polls gets its marks from stages that share its thread" {
-  line = straight_line(3)
-  with Ink = new(tiny) {
-    beside_stages(() => {
-      var frame = Frame {}, marks = List<Mark>(), pushed = 0
-      for _ in 0..many_polls {
-        expect receive(edit frame)
-        marks.extend(frame.permanent)
-        if marks.size == line.size { break }
-        push(line.get(pushed) else continue) catch :full { continue }
-        pushed += 1
-      }
-
-      expect marks == plain.marks(Brush {}, line)
-    })
-  }
-}
-
 fn only_reading(get: readonly fn() -> Stats) -> Stats { get() }
 
 test "the stats are up to date after each push, and can be read where nothing may be changed" {
@@ -513,265 +454,5 @@ test "a stage can't be started twice" {
     close()
     work(:smoothing)
     expect work(:smoothing) fails AlreadyStarted {}
-  }
-}
-
-// The rest of this file takes the threads' turns one at a time, in a generated order, so that any
-// of them can stall for as long as it likes.
-type Turn = pen | stage(Stage) | app
-
-// The rig redraws the whole script at each frame, so its time grows with the square of the length.
-type Script = List<Sample> where it.size <= 128
-
-type Rig {
-  settings: Settings,
-  script: List<Sample>,
-  workers: (Worker<Smoother>, Worker<Widener>, Worker<Stamper>),
-  pushed: Size = 0,
-  calls: List<plain.Call> = [],  // The resizes, and the pushes that were accepted.
-  marks: List<Mark> = [],
-}
-
-fn Rig.new(settings: Settings, take script: List<Sample>) -> Rig {
-  brush = settings.brush
-  Rig {
-    settings,
-    script,
-    workers: (
-      Worker(brushes.smoother(brush)),
-      Worker(brushes.widener(brush)),
-      Worker(brushes.stamper(brush)),
-    ),
-  }
-}
-
-fn Rig.play(edit self, turn: Turn) {
-  match turn {
-    :pen => @push_next()
-    :stage(:smoothing) => _ = smoothing_turn(edit @workers.0)
-    :stage(:width) => _ = width_turn(edit @workers.1)
-    :stage(:stamping) => _ = stamping_turn(edit @workers.2)
-    :app => @draw()
-  }
-}
-
-fn Rig.push_next(edit self) {
-  sample = @script.get(@pushed) else return
-  push(sample) catch :full { return }
-  @pushed += 1
-  @calls.push(:push(sample))
-}
-
-fn Rig.resize(edit self, light: Width, heavy: Width) {
-  resize(light, heavy)
-  @calls.push(:resize(light, heavy))
-}
-
-// The calls up to the push of the last sample that has its mark.
-fn Rig.drawn_calls(self) -> [plain.Call] {
-  var end = 0, pushes = 0
-  while pushes < @marks.size {
-    if @calls[end] is :push(_) { pushes += 1 }
-    end += 1
-  }
-
-  @calls[..end]
-}
-
-fn Rig.draw(edit self) {
-  var frame = Frame {}
-  expect receive(edit frame)
-  @marks.extend(frame.permanent)
-  expect frame.temporary.size <= @settings.max_guesses
-
-  // The screen shows the real samples so far, and then the guesses that follow from those. Ink that
-  // was left over from a wrong guess wouldn't fit.
-  var path = copy @script[..@marks.size]
-  for _ in frame.temporary {
-    path.push(plain.next_guess(@settings.span, path) else panic("there was nothing to guess"))
-  }
-
-  guessed = path.last_items(frame.temporary.size + 1)
-  if @settings.reach is some(reach) { expect plain.path_length(guessed) <= reach }
-  if @settings.swell is some(swell) { expect plain.climb(guessed) <= swell }
-
-  calls = @drawn_calls() + plain.pushes(path[@marks.size..])
-  expect @marks + frame.temporary == plain.marks_of(@settings.brush, calls)
-}
-
-const round: List<Turn> = [:pen, :stage(:smoothing), :stage(:width), :stage(:stamping), :app]
-
-// This comes before one turn in every 256. There are few widths, so that some resizes undo others.
-data Resize { turn: u8, light: FewWidths, heavy: FewWidths }
-type FewWidths = u8 where 1 <= it <= 2
-
-// How many samples had been accepted and drawn after each turn, and the stats at the end.
-data Outcome { progress: List<(Int, Int)>, stats: Stats }
-
-// Repeats the turns until the script has been drawn, adding a fair round each time.
-fn play_out(settings: Settings, script: [Sample], turns: [Turn], resizes: [Resize]) -> Outcome {
-  var rig = Rig.new(settings, script), progress = List<(Int, Int)>()
-  with Ink = new(settings) {
-    while rig.marks.size < script.size {
-      drawn = rig.marks.size
-      for turn in turns + round {
-        for due in resizes.filter(next => next.turn == progress.size % 256) {
-          rig.resize(due.light, due.heavy)
-        }
-
-        rig.play(turn)
-        progress.push((rig.pushed, rig.marks.size))
-      }
-
-      expect rig.marks.size > drawn
-    }
-
-    expect rig.marks == plain.marks_of(settings.brush, rig.calls)
-    Outcome { progress, stats: stats() }
-  }
-}
-
-// Guessing changes no permanent mark, and doesn't hold up a real sample for even one turn.
-fn expect_harmless(settings: Settings, script: [Sample], turns: [Turn], resizes: [Resize] = []) {
-  unguessed = Settings { ..settings, max_guesses: 0 }
-  outcome = play_out(settings, script, turns, resizes)
-  expect outcome.progress == play_out(unguessed, script, turns, resizes).progress
-
-  // Nor does a resize hold one up, or change the stats.
-  if not resizes.is_empty() { expect outcome == play_out(settings, script, turns, []) }
-}
-
-test "guessing is harmless with small queues" (
-  gestures: Gestures,
-  turns: List<Turn>,
-  guesses: Steps,
-  reserved: FewSlots,
-  spare: FewSlots,
-) {
-  settings = Settings { max_guesses: guesses, reserved_slots: reserved, guess_slots: spare }
-  expect_harmless(settings, perform(gestures), turns)
-}
-
-test "guessing is harmless, and stays within reach, with any tolerance and span" (
-  gestures: Gestures,
-  turns: List<Turn>,
-  guesses: Steps,
-  reserved: FewSlots,
-  spare: FewSlots,
-  tolerance: u16?,
-  span: Span,
-  reach: u8,
-) {
-  queues = Settings { reserved_slots: reserved, guess_slots: spare }
-  settings = Settings { ..queues, max_guesses: guesses, tolerance, span, reach: u16(reach) }
-  expect_harmless(settings, perform(gestures), turns)
-}
-
-// A gesture changes the pressure in steps of 16, by up to about 2,000.
-test "guessing is harmless, and climbs no more than the swell" (
-  gestures: Gestures,
-  turns: List<Turn>,
-  guesses: Steps,
-  reserved: FewSlots,
-  spare: FewSlots,
-  span: Span,
-  reach: u16?,
-  swell: u8,
-) {
-  queues = Settings { reserved_slots: reserved, guess_slots: spare }
-  settings = Settings { ..queues, max_guesses: guesses, span, reach, swell: u16(swell) * 16 }
-  expect_harmless(settings, perform(gestures), turns)
-}
-
-test "guessing is harmless with resizes between any two turns" (
-  gestures: Gestures,
-  turns: List<Turn>,
-  resizes: List<Resize>,
-  guesses: Steps,
-  reserved: FewSlots,
-  spare: FewSlots,
-  span: Span,
-  reach: u16?,
-  swell: u16?,
-) {
-  queues = Settings { reserved_slots: reserved, guess_slots: spare }
-  settings = Settings { ..queues, max_guesses: guesses, span, reach, swell }
-  expect_harmless(settings, perform(gestures), turns, resizes)
-}
-
-test "guessing is harmless with any brush and any samples" (
-  brush: Brush,
-  script: Script,
-  max_guesses: u8,
-  turns: List<Turn>,
-) {
-  expect_harmless(Settings { brush, max_guesses }, script, turns)
-}
-
-test "guessing is harmless in a long drawing where each thread has long stalls" (seed: u32) {
-  set_time_limit(120s)
-  var rng = random.new(seed)
-  script = perform(List.filled_by(60, _ => match rng.below(8) {
-    0 => :hop
-    1 | 2 => :steer(i8(rng.below(21) - 10), i8(rng.below(21) - 10))
-    else => :coast(8)
-  }))
-
-  var turns = List<Turn>()
-  for stalled in round {
-    others = round.filter(turn => turn != stalled)
-    for _ in 0..rng.below(100) { turns.push(others[rng.below(others.size)]) }
-  }
-
-  settings = Settings { max_guesses: 8, reserved_slots: 5, guess_slots: 3 }
-  expect_harmless(settings, script, turns)
-  expect_harmless(Settings { ..settings, tolerance: 6, span: 3, reach: 40 }, script, turns)
-
-  resizes =
-    List.filled_by(12, n => Resize { turn: u8(rng.below(256)), light: 1, heavy: u8(1 + n % 2) })
-  expect_harmless(settings, script, turns, resizes)
-}
-
-type Interruption = deadline | cancel
-
-// The loop takes every thread's turn itself, so each `receive` finds a new mark and has no need to
-// wait. It returns only if nothing interrupts it.
-fn Rig.paint_slowly(edit self, timeout: Duration, paint_time: Duration) {
-  var frame = Frame {}
-  while @marks.size < @script.size {
-    for turn in round.filter(turn => turn != :app) { @play(turn) }
-    is_open = receive(edit frame, timeout)
-    expect is_open and not frame.permanent.is_empty()
-    @marks.extend(frame.permanent)
-    sim.block_core(paint_time)
-  }
-}
-
-test "a loop that always finds new marks shares its thread, can be interrupted and loses none" (
-  paint_ms: Milliseconds,
-  due_ms: Milliseconds,
-  timeout_ms: u8?,
-  interruption: Interruption,
-) {
-  sim.set_max_delay(0ms)
-  (paint_time, due) = (1ms * paint_ms, 5ms * due_ms)
-  timeout = timeout_ms.map(ms => 1ms * ms) else forever
-  line = straight_line(120)
-  var rig = Rig.new(Settings {}, line)
-  with Ink = new() {
-    // The cancel comes from another task on the thread, so it also shows when that one ran.
-    start = Clock.monotonic()
-    expect match interruption {
-      :deadline =>
-        tasks.limit_waits(due, () => rig.paint_slowly(timeout, paint_time)) fails :timed_out
-      :cancel => tasks.cancel_when(
-        () => rig.paint_slowly(timeout, paint_time),
-        () => _ = tasks.sleep(start + due - Clock.monotonic()),
-      ) fails :by_sibling
-    }
-
-    expect due <= Clock.monotonic() - start <= due + 3 * paint_time
-    rig.paint_slowly(timeout, 0s)
-    expect rig.marks == plain.marks(Brush {}, line)
   }
 }

@@ -1,6 +1,6 @@
 // The samples and the sizes that tests give a pipeline.
 
-import ../../sample { Sample }
+import ink { Sample, Settings }
 
 pub fn touch(x: Int, y: Int, pressure: Int = 4000) -> Sample {
   Sample { x: i32(x), y: i32(y), pressure: u16(pressure) }
@@ -13,6 +13,8 @@ pub fn at(x: Int) -> Sample { touch(x, 0, 8191) }
 
 // It goes 10 units along the x axis with each sample, so every guess at it is right.
 pub fn straight_line(count: Size) -> List<Sample> { List.filled_by(count, n => touch(n * 10, 0)) }
+
+pub const tiny = Settings { reserved_slots: 1, guess_slots: 1 }
 
 pub type FewSlots = u8 where 1 <= it <= 4
 pub type Milliseconds = u8 where 1 <= it <= 20
