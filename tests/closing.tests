@@ -1,11 +1,13 @@
-// Every caller that's waiting hears of a close, however many share a thread.
+// A close keeps the samples that were accepted, and every caller that's waiting hears of it,
+// however many share a thread.
 
 import cores
-import ink { Ink, Settings }
+import ink { Brush, Ink, Sample, Settings }
 import sim
 import tasks
-import ./helpers/inputs { lift }
-import ./helpers/running { receive_all, run_stages }
+import ./helpers/inputs { lift, straight_line, tiny }
+import ./helpers/running { receive_all, run_stages, simulate_five_threads }
+import ./plain
 
 fn close_after_a_second() {
   _ = tasks.sleep(1s)
@@ -57,4 +59,30 @@ test "any number of waiting callers hear of a close" (pushers: Crowd, receivers:
       )
     }))
   }
+}
+
+test "a close that races with the pushes keeps just the samples that were accepted" {
+  line = straight_line(6)
+  with Ink = ink.new(tiny) {
+    simulate_five_threads(
+      () => {
+        (count, marks) = tasks.all(() => push_until_closed(line), receive_all)
+        expect marks == plain.marks(Brush {}, line[..count])
+      },
+      () => {
+        _ = tasks.sleep(1ms * Sim.below(line.size))
+        ink.close()
+      },
+    )
+  }
+}
+
+// Returns how many were accepted.
+fn push_until_closed(line: [Sample]) -> Int {
+  for count, sample in line {
+    _ = tasks.sleep(1ms * Sim.below(2))
+    ink.push(sample, forever) catch :closed { return count }
+  }
+
+  line.size
 }

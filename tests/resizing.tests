@@ -1,9 +1,10 @@
-// Worked examples of `resize`. test/resizing.stet has one on real threads.
+// Which samples a `resize` applies to, and how. test/resizing.stet checks it on real threads.
 
-import ink { Frame, Ink, Mark, Settings, StageStopped, Stats }
+import cores
+import ink { Brush, Frame, Ink, Mark, Settings, Stage, StageStopped, Stats }
 import sim
 import tasks { CancelReason }
-import ./helpers/inputs { at, lift, touch }
+import ./helpers/inputs { at, lift, tiny, touch }
 import ./helpers/running {
   beside_stages, dabs_of, frame_after, marks_left_by, receive_all, run_stages, settle,
 }
@@ -125,8 +126,8 @@ test "a resize after a stop does nothing, and push still reports the stop" {
 
 test "a right guess at the old widths is drawn again at the new ones, and is still a hit" {
   line = List.filled_by(7, n => plain.Call.push(at(n * 100)))
-  before = plain.marks_of(ink.Brush {}, line)
-  after = plain.marks_of(ink.Brush {}, line[..2] + [:resize(8, 128)] + line[2..])
+  before = plain.marks_of(Brush {}, line)
+  after = plain.marks_of(Brush {}, line[..2] + [:resize(8, 128)] + line[2..])
   with Ink = ink.new() {
     beside_stages(() => {
       make_calls(line[..2], settle)
@@ -138,3 +139,53 @@ test "a right guess at the old widths is drawn again at the new ones, and is sti
     })
   }
 }
+
+test "a resize from another thread applies from some sample that was pushed about then" {
+  line = plain.pushes(List.filled_by(8, n => touch(n * 100, 0)))
+  drawings = List.filled_by(line.size + 1, count => {
+    plain.marks_of(Brush {}, line[..count] + [:resize(8, 128)] + line[count..])
+  })
+
+  with Ink = ink.new(each(tiny, Settings {})), Progress = Counts {} {
+    simulate(only: [], () => cores.each(6, core => match core {
+      0 => {
+        marks = receive_all()
+        counts = Progress.all()
+
+        // One push may have been accepted, and not yet counted.
+        expect drawings[counts.before_resize..min(counts.after_resize + 2, drawings.size)].has(
+          marks
+        )
+      }
+      1 => {
+        for n in 0..line.size {
+          _ = tasks.sleep(1ms * Sim.below(2))
+          ink.push(touch(n * 100, 0), forever)
+          Progress.note_push()
+        }
+
+        settle()
+        ink.close()
+      }
+      2 => {
+        _ = tasks.sleep(1ms * Sim.below(5))
+        before = Progress.all().pushes
+        ink.resize(8, 128)
+        Progress.note_resize(before)
+      }
+      else => ink.work(Stage.all[core - 3])
+    }))
+  }
+}
+
+// How many pushes have returned, and how many had just before and after the resize.
+locked port Progress = Counts { note_push, note_resize, all }
+type Counts { pushes: Size = 0, before_resize: Size = 0, after_resize: Size = 0 }
+
+fn Counts.note_push(edit self) { @pushes += 1 }
+
+fn Counts.note_resize(edit self, before: Size) {
+  (@before_resize, @after_resize) = (before, @pushes)
+}
+
+fn Counts.all(self) -> Counts { self }
