@@ -1,6 +1,21 @@
-import sim
+// Worked examples of the main calls. Each other topic has a file in tests/:
+//
+//     settings.tests    max_guesses, tolerance, span, reach and swell
+//     resizing.tests    resize
+//     closing.tests     close
+//     stopping.tests    a stage that has stopped, and how an app recovers
+//     keeping.tests     a pipeline that's lent to one block after another
+//     schedules.tests   the whole screen, as each thread stalls in turn
+//     threads.tests     locks and wake-ups, on five simulated threads
+//     waiting.tests     timeouts, floods and busy tasks
+//     polling.tests     loops that never wait
+//     limits.tests      limits on a caller's time and memory
+//
+// They share the models in tests/plain.tests, and the helpers in tests/helpers/. The tests of a
+// single part are beside its module, and the scripts in test/ run on real threads.
+
 import ./tests/helpers/inputs { lift, straight_line, tiny, touch }
-import ./tests/helpers/running { beside_stages, frame_after, receive_all, settle }
+import ./tests/helpers/running { beside_stages, frame_after }
 import ./tests/plain
 
 test "ink runs ahead of the pen, and is taken back when the pen turns" {
@@ -34,112 +49,6 @@ test "a receive that finds nothing new keeps the ink ahead of the pen, and repea
       expect receive(edit frame, each(0s, 1s))
       expect frame == Frame { temporary: ahead }
     })
-  }
-}
-
-test "a push from isolated work wakes the stages" {
-  with Ink = new() {
-    beside_stages(() => {
-      settle()
-      tasks.isolated(() => push(touch(1, 1)))
-      expect frame_after([]).permanent.size == 1
-    })
-  }
-}
-
-// Makes the call under limits that have to stop it before it returns.
-fn stop_reason<E: Copy>(limits: tasks.Limits, call: concurrent fn() fails E) -> tasks.StopReason {
-  sim.allow_panics(1)
-  tasks.isolated(limits: limits, () => {
-    call()
-    panic("the call returned before it was stopped")
-  }) catch tasks.StopReport(report) {
-    return report.reason
-  }
-}
-
-// The frame is copied to the caller as the locked call returns, which takes it over its limit.
-test "a receive that runs out of memory still wakes the stage that was waiting for room" {
-  slots: SlotCount = 2000
-  line = straight_line(slots + 1)
-  with Ink = new(Settings { reserved_slots: slots, max_guesses: 0 }) {
-    beside_stages(() => {
-      for sample in line { push(sample, forever) }
-      settle()
-      reason = stop_reason(tasks.Limits { memory: 32 << 10 }, () => {
-        var frame = Frame {}
-        _ = receive(edit frame)
-      })
-
-      expect reason == :memory
-      expect frame_after([]).permanent == plain.marks(Brush {}, line)[slots..]
-    })
-  }
-}
-
-// An inlet whose push is slow while it holds the lock, where its caller can't be stopped.
-locked type SlowPen { inner: Inlet, sum: u64 = 0 }
-
-SlowPen is Pen {
-  fn push(edit self, sample: Sample) -> Answer {
-    for n in 0..200_000_000 { @sum = @sum *% 31 +% u64(n) }
-    @inner.push(sample)
-  }
-
-  fn receive(edit self, max_real: Size, edit inbox: Batch<SizedSample>) -> (Supply, Wake) {
-    @inner.receive(max_real, edit inbox)
-  }
-
-  fn resize(edit self, widths: Widths) { @inner.resize(widths) }
-  fn close(edit self) { @inner.close() }
-  fn stop(edit self, stage: Stage) { @inner.stop(stage) }
-  fn knows_of_stop(self) -> Bool { @inner.knows_of_stop() }
-  fn sender_copy(self) -> Waiter { @inner.sender_copy() }
-  fn store_sender(edit self, sender: Waiter) { @inner.store_sender(sender) }
-  fn attach(edit self) -> Notify fails AlreadyStarted { @inner.attach() }
-  fn stats(self) -> Stats { @inner.stats() }
-}
-
-test "a push that runs out of time still wakes the first stage" {
-  pipeline = new()
-  slow = SlowPen { inner: pipeline.pen.inlet }
-  with Ink = take pipeline, Pen = take slow {
-    beside_stages(() => {
-      settle()
-      reason = stop_reason(tasks.Limits { cpu: :total(50ms) }, () => push(touch(1, 1)))
-
-      expect reason == :cpu
-
-      expect frame_after([]).permanent.size == 1
-    })
-  }
-}
-
-// Takes its caller over a memory limit as soon as the last batch has gone through.
-type GreedyPoints { memory: Size }
-
-GreedyPoints is Points {
-  fn send(self, edit batch: Batch<Point>, is_last: Bool) -> Wake {
-    whom = Points.send(edit batch, is_last)
-    if is_last { expect List.filled(8 * @memory, u8(0)).is_empty() }
-    whom
-  }
-
-  forward attach, room, close, has_last_batch, abandon, knows_of_stop, receive
-}
-
-test "a limit that comes just after a stage's last batch doesn't stop the pipeline" {
-  memory = 1 << 20
-  with Ink = new() {
-    push(touch(1, 1))
-    close()
-    with Points = GreedyPoints { memory } {
-      expect stop_reason(tasks.Limits { memory }, () => work(:smoothing)) == :memory
-    }
-
-    work(:width)
-    work(:stamping)
-    expect receive_all().size == 1
   }
 }
 

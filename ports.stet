@@ -11,9 +11,9 @@ fn Settings.chosen_brush(self) -> Brush { @brush }
 
 // The parts, in the order that a sample passes them. If both links' ports were made from `Link`, a
 // claim about one's calls would count the other's too.
-locked port Pen = Inlet
+internal locked port Pen = Inlet
 
-port Points {
+internal port Points {
   attach() -> Notify fails AlreadyStarted
   room() -> Slots
   send(edit batch: Batch<Point>, is_last: Bool) -> Wake
