@@ -2,16 +2,11 @@
 // that stops a stage, see stopping.tests.
 
 import sim
-import tasks { Notify }
-import ../brush/sized { SizedSample, Widths }
+import tasks
 import ../brush/smoothing { Point }
-import ../ink {
-  AlreadyStarted, Brush, Frame, Ink, Pen, Points, Sample, Settings, SlotCount, Stage, Stats,
-}
+import ../ink { Brush, Frame, Ink, Pen, Points, Sample, Settings, SlotCount }
 import ../speculation/batch { Batch }
-import ../threads/inlet { Answer, Inlet }
-import ../threads/link { Supply }
-import ../threads/waiter { Waiter }
+import ../threads/inlet { Answer }
 import ../threads/wake { Wake }
 import ./helpers/inputs { straight_line, touch }
 import ./helpers/running { beside_stages, frame_after, receive_all, settle }
@@ -57,39 +52,24 @@ test "a receive that runs out of memory still wakes the stage that was waiting f
   }
 }
 
-// An inlet whose push is slow while it holds the lock, where its caller can't be stopped.
-locked type SlowPen { inner: Inlet, sum: u64 = 0 }
+// Its push is slow inside a change to a shared value, where its caller can't be stopped.
+shared type SlowPen { sum: u64 = 0 }
 
 SlowPen is Pen {
   fn push(edit self, sample: Sample) -> Answer {
     for n in 0..200_000_000 { @sum = @sum *% 31 +% u64(n) }
-    @inner.push(sample)
+    Pen.push(sample)
   }
 
-  fn receive(edit self, max_real: Size, edit inbox: Batch<SizedSample>) -> (Supply, Wake) {
-    @inner.receive(max_real, edit inbox)
-  }
-
-  fn resize(edit self, widths: Widths) { @inner.resize(widths) }
-  fn close(edit self) { @inner.close() }
-  fn stop(edit self, stage: Stage) { @inner.stop(stage) }
-  fn knows_of_stop(self) -> Bool { @inner.knows_of_stop() }
-  fn sender_copy(self) -> Waiter { @inner.sender_copy() }
-  fn store_sender(edit self, sender: Waiter) { @inner.store_sender(sender) }
-  fn attach(edit self) -> Notify fails AlreadyStarted { @inner.attach() }
-  fn stats(self) -> Stats { @inner.stats() }
+  forward resize, close, stop, knows_of_stop, sender_copy, store_sender, attach, stats, receive
 }
 
 test "a push that runs out of time still wakes the first stage" {
-  pipeline = ink.new()
-  slow = SlowPen { inner: pipeline.pen.inlet }
-  with Ink = take pipeline, Pen = take slow {
+  with Ink = ink.new(), Pen = SlowPen {} {
     beside_stages(() => {
       settle()
       reason = stop_reason(tasks.Limits { cpu: :total(50ms) }, () => ink.push(touch(1, 1)))
-
       expect reason == :cpu
-
       expect frame_after([]).permanent.size == 1
     })
   }
