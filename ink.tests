@@ -14,7 +14,7 @@
 // They share the models in tests/plain.tests, and the helpers in tests/helpers/. The tests of a
 // single part are beside its module, and the scripts in test/ run on real threads.
 
-import ./tests/helpers/inputs { lift, straight_line, tiny, touch }
+import ./tests/helpers/inputs { at, lift, straight_line, tiny, touch }
 import ./tests/helpers/running { beside_stages, frame_after }
 import ./tests/plain
 
@@ -78,5 +78,34 @@ test "a stage can't be started twice" {
     close()
     work(:smoothing)
     expect work(:smoothing) fails AlreadyStarted {}
+  }
+}
+
+fn failure_text<E: Shown>(call: fn() fails E) -> Text {
+  call() catch failure { return "{failure}" }
+  panic("the call succeeded")
+}
+
+test "each failure says what's wrong" {
+  with Ink = new(Settings { reserved_slots: 1 }) {
+    push(at(0))
+    expect failure_text(() => push(at(10)))
+      == "the ink pipeline is full: receive marks more often, or raise reserved_slots"
+    close()
+    expect failure_text(() => push(at(10))) == "the ink pipeline has been closed"
+    work(:smoothing)
+    expect failure_text(() => work(:smoothing))
+      == "this stage of the ink pipeline has already been started"
+  }
+}
+
+test "repeated misses shorten the guessing, and hits in the next stroke lengthen it" {
+  with Ink = new() {
+    beside_stages(() => {
+      for sample in [0, 1, 4, 9, 16].map(at) + [lift] { _ = frame_after([sample]) }
+      expect stats() == Stats { misses: 4, lookahead: 1 }
+      expect [500, 510, 520, 530].map(x => frame_after([at(x)]).temporary.size) == [0, 1, 1, 2]
+      expect stats() == Stats { hits: 2, near: 0, misses: 4, lookahead: 2 }
+    })
   }
 }

@@ -2,12 +2,45 @@
 // however many share a thread.
 
 import cores
-import ink { Brush, Ink, Sample, Settings }
+import ink { Brush, Frame, Ink, Sample, Settings }
 import sim
 import tasks
-import ./helpers/inputs { lift, straight_line, tiny }
-import ./helpers/running { receive_all, run_stages, simulate_five_threads }
+import ./helpers/inputs { at, lift, straight_line, tiny, touch }
+import ./helpers/running {
+  close_and_drain, dabs_of, last_x_and_radius, receive_all, run_stages, simulate_five_threads,
+}
 import ./plain
+
+test "a close leaves the line trailing the pen, unless a lift came first" {
+  (ending, mark_count, dab_count, last_x) =
+    each((List<Sample>(), 3, 10, "115.17"), ([touch(9999, 0, 0)].list(), 4, 16, "191.95"))
+  with Ink = ink.new() {
+    for sample in [0, 100, 200].map(at) + ending { ink.push(sample) }
+    marks = close_and_drain()
+    expect marks.size == mark_count and dabs_of(marks).size == dab_count
+    expect last_x_and_radius(marks).0 == last_x
+  }
+}
+
+test "a receive that's past its deadline fails even after the last mark, and leaves its frame" {
+  var frame = Frame {}
+  last = Frame { permanent: plain.marks(Brush {}, [at(0)]) }
+  with Ink = ink.new() {
+    ink.push(at(0))
+    ink.close()
+    run_stages()
+    expect ink.receive(edit frame)
+    expect frame == last
+    tasks.limit_waits(1s, () => {
+      _ = tasks.sleep(2s)
+      expect ink.receive(edit frame) fails :timed_out
+    })
+
+    expect frame == last
+    expect not ink.receive(edit frame)
+    expect frame == Frame {}
+  }
+}
 
 fn close_after_a_second() {
   _ = tasks.sleep(1s)

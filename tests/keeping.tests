@@ -22,6 +22,19 @@ test "samples that are pushed in one block are drawn in the next" {
   }
 }
 
+test "samples wait between blocks, until they fill the reserved slots" {
+  var pipeline = ink.new()
+  for n in 0..256 {
+    with Ink = edit pipeline { ink.push(at(n * 10)) }
+  }
+
+  with Ink = edit pipeline { expect ink.push(at(2560)) fails :full }
+  with Ink = edit pipeline {
+    expect close_and_drain().size == 256
+    expect ink.stats().hits == 254 and ink.stats().misses == 0
+  }
+}
+
 type App { pipeline: Pipeline }
 
 fn App.on_sample(edit self, sample: Sample) {

@@ -2,7 +2,7 @@
 
 import ink { Frame, Ink, Mark, Sample, Settings, Stats }
 import ./helpers/inputs { touch }
-import ./helpers/running { beside_stages, dabs_of, frame_after }
+import ./helpers/running { beside_stages, dabs_of, frame_after, last_x_and_radius }
 import ./plain
 
 // Lets the stages settle after each push, and returns the last temporary marks and the stats.
@@ -164,6 +164,20 @@ test "the climb adds up every rise, and a guess has to fit both the swell and th
   later = guesses[1..] + [touch(70, 0, 1268)]
   expect_guesses(Settings { span: 2, swell: 124 }, line[..] + guesses[..1], later)
   expect stats_after(Settings { span: 2, swell: 124 }, line[..] + guesses[..1]).hits == 1
+}
+
+test "a resize gives the guesses all of their swell again" {
+  with Ink = ink.new(Settings { swell: 250 }) {
+    beside_stages(() => {
+      _ = frame_after([touch(0, 0, 1000)])
+      before = frame_after([touch(10, 0, 1100)]).temporary
+      expect before.size == 2 and last_x_and_radius(before) == ("18.30", "8.04")
+      ink.resize(8, 128)
+      after = frame_after([touch(20, 0, 1200)]).temporary
+      expect after.size == 2 and last_x_and_radius(after) == ("27.26", "12.62")
+      expect ink.stats() == Stats { hits: 1, lookahead: 4 }
+    })
+  }
 }
 
 test "a swell of 0 still lets a falling pressure be guessed" {

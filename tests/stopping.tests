@@ -4,8 +4,8 @@ import cores
 import ink { AlreadyStarted, Brush, Frame, Ink, Mark, Sample, Settings, Stage, StageStopped, Stats }
 import sim
 import tasks { CancelReason, Limits, Notify, StopReport }
-import ./helpers/inputs { Steps, straight_line, touch }
-import ./helpers/running { settle }
+import ./helpers/inputs { Steps, at, straight_line, touch }
+import ./helpers/running { close_and_drain, dabs_of, settle }
 import ./plain
 
 fn line_marks(count: Size) -> List<Mark> { plain.marks(Brush {}, straight_line(count)) }
@@ -198,6 +198,41 @@ test "a stage that starts late, or is started twice, hasn't stopped" {
     expect ink.receive(edit frame)
     expect frame == Frame { permanent: line_marks(4) }
     expect not ink.receive(edit frame)
+  }
+}
+
+test "a stop reaches push at once, and receive once the later stages have run" {
+  var frame = Frame {}
+  with Ink = ink.new() {
+    work_until_deadline(:smoothing, 1s)
+    expect ink.push(at(0)) fails StageStopped { stage: :smoothing }
+    expect ink.receive(edit frame, 100ms)
+    expect frame == Frame {}
+    ink.work(:width)
+    ink.work(:stamping)
+    expect ink.receive(edit frame)
+    expect frame == Frame {}
+    for _ in 0..3 {
+      expect ink.receive(edit frame) fails StageStopped { stage: :smoothing }
+    }
+  }
+}
+
+test "a new pipeline needs the last resize again, to draw what a stopped one didn't" {
+  with Ink = ink.new() {
+    ink.resize(8, 200)
+    ink.push(at(0))
+    work_until_deadline(:width, 1s)
+    ink.work(:smoothing)
+    ink.work(:stamping)
+    expect receive_until_stopped(:width) == []
+  }
+
+  (resizes_again, radius) = each((false, 32.0), (true, 100.0))
+  with Ink = ink.new() {
+    if resizes_again { ink.resize(8, 200) }
+    ink.push(at(0))
+    expect dabs_of(close_and_drain()).map(dab => dab.radius) == [radius]
   }
 }
 

@@ -65,3 +65,9 @@ pub fn dabs_of(marks: [Mark]) -> List<Dab> {
   for mark in marks { mark.each_dab(dab => dabs.push(dab)) }
   dabs
 }
+
+// Where the last dab is, and how large, to two places.
+pub fn last_x_and_radius(marks: [Mark]) -> (Text, Text) {
+  last = dabs_of(marks).last() else panic("there are no dabs")
+  (last.x.to_fixed(2), last.radius.to_fixed(2))
+}
