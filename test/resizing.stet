@@ -1,21 +1,13 @@
 // Resizes the brush before each of many taps, on five real threads and with no pauses.
 
-import cores
 import ink { Frame, Ink, Mark, Sample, Settings }
+import ./harness { check, on_five_threads }
 
 const taps = 10_000
 
-data WrongMark { index: Int }
-
 fn main() {
   for settings in [Settings {}, Settings { reserved_slots: 1, guess_slots: 1 }] {
-    with Ink = ink.new(settings) {
-      cores.each(5, core => match core {
-        0 => check_marks()
-        1 => move_pen()
-        else => ink.work(ink.Stage.all[core - 2])
-      })
-    }
+    with Ink = ink.new(settings) { on_five_threads(check_marks, move_pen, ink.work) }
   }
 }
 
@@ -33,12 +25,12 @@ fn check_marks() {
   var frame = Frame {}, index = 0
   while ink.receive(edit frame, forever) {
     for mark in frame.permanent {
-      if not is_right(mark, index) { fail WrongMark { index } }
+      check(is_right(mark, index), "mark {index} is wrong")
       index += 1
     }
   }
 
-  if index != 2 * taps { fail WrongMark { index } }
+  check(index == 2 * taps, "there are {index} marks")
 }
 
 fn is_right(mark: Mark, index: Int) -> Bool {

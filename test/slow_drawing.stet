@@ -1,55 +1,38 @@
 // Checks on real threads that a drawing loop which is slower than the pen, and so finds new marks
 // at every `receive`, still shares its thread and hears of a cancel or a deadline.
 
-import cores
-import ink { Frame, Ink, Mark, Sample, Settings, Stage }
+import ink { Frame, Ink, Mark, Sample }
 import tasks { CancelReason }
+import ./harness { WrongDrawing, check, on_five_threads, unguessed_marks }
 
 const line = List.filled_by(500, i => Sample { x: i32(10 * i), y: 0, pressure: 8191 })
 
 type Interruption = deadline | cancel
 
-data WrongDrawing { problem: Text }
-
 data Drawing { marks: List<Mark> = [], frame_times: List<MonotonicTime> = [] }
 
 fn main() {
-  unguessed = unguessed_marks()
+  unguessed = unguessed_marks(line)
   for timeout in [forever, 0s] {
     for interruption in Interruption.all {
       with Ink = ink.new() {
-        cores.each(5, core => match core {
-          0 => check(draw(timeout, interruption) == unguessed, "a mark was lost or changed")
-          1 => move_pen(4ms)
-          else => ink.work(Stage.all[core - 2])
-        })
+        on_five_threads(
+          () => check(draw(timeout, interruption) == unguessed, "a mark was lost or changed"),
+          move_pen,
+          ink.work,
+        )
       }
     }
   }
 }
 
-fn check(is_right: Bool, problem: Str) {
-  if not is_right { fail WrongDrawing { problem } }
-}
-
-fn move_pen(pause: Duration) {
+fn move_pen() {
   for sample in line {
     ink.push(sample, forever)
-    _ = tasks.sleep(pause)
+    _ = tasks.sleep(4ms)
   }
 
   ink.close()
-}
-
-fn unguessed_marks() -> List<Mark> {
-  var frame = Frame {}
-  with Ink = ink.new(Settings { max_guesses: 0, reserved_slots: u32(line.size) }) {
-    move_pen(0s)
-    for stage in Stage.all { ink.work(stage) }
-    _ = ink.receive(edit frame)
-  }
-
-  frame.permanent
 }
 
 // One loop is interrupted, beside a task that's due before that, and then another takes over.

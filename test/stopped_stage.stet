@@ -1,27 +1,23 @@
 // Checks on real threads that the app hears of a stage which a limit on its processor time stops.
 
-import cores
-import ink { Frame, Ink, Mark, Sample, Settings, Stage, StageStopped }
+import ink { Frame, Ink, Mark, Sample, Stage, StageStopped }
 import tasks { Limits, StopReport }
+import ./harness { check, on_five_threads, unguessed_marks }
 
 const patience = 60s
 
 fn main() {
   for victim in Stage.all {
-    with Ink = ink.new(), Drawing = Marks {} {
+    with Ink = ink.new() {
       // A call that's still waiting at this deadline fails, and so does the script.
-      tasks.limit_waits(patience, () => cores.each(5, core => match core {
-        0 => draw_until_stopped(victim)
-        1 => push_until_stopped(victim)
-        else => if Stage.all[core - 2] == victim {
-          work_until_stopped(victim)
-        } else {
-          ink.work(Stage.all[core - 2])
-        }
-      }))
-
-      marks = Drawing.take_all()
-      if marks.is_empty() or marks != unguessed_marks(marks.size) { panic("the marks are wrong") }
+      tasks.limit_waits(
+        patience,
+        () => on_five_threads(
+          () => check_marks(draw_until_stopped(victim)),
+          () => push_until_stopped(victim),
+          stage => if stage == victim { work_until_stopped(victim) } else { ink.work(stage) },
+        ),
+      )
     }
   }
 }
@@ -40,7 +36,7 @@ fn push_until_stopped(victim: Stage) {
   var pushed = 0
   loop {
     ink.push(line(pushed), forever) catch StageStopped(failure) {
-      if failure.stage != victim { panic("push named the wrong stage") }
+      check(failure.stage == victim, "push named the wrong stage")
       return
     }
 
@@ -48,41 +44,23 @@ fn push_until_stopped(victim: Stage) {
   }
 }
 
-fn draw_until_stopped(victim: Stage) {
-  var frame = Frame {}, ahead = 0
+// Returns the permanent marks.
+fn draw_until_stopped(victim: Stage) -> List<Mark> {
+  var frame = Frame {}, marks = List<Mark>(), ahead = 0
   loop {
     is_open = ink.receive(edit frame, forever) catch StageStopped(failure) {
-      if failure.stage != victim { panic("receive named the wrong stage") }
-      if ahead > 0 { panic("the last frame had temporary marks") }
-      return
+      check(failure.stage == victim, "receive named the wrong stage")
+      check(ahead == 0, "the last frame had temporary marks")
+      return marks
     }
 
-    if not is_open { panic("receive said that every mark had come") }
-    Drawing.add(frame.permanent)
+    check(is_open, "receive said that every mark had come")
+    marks.extend(frame.permanent)
     ahead = frame.temporary.size
   }
 }
 
-fn unguessed_marks(count: Size) -> List<Mark> {
-  var frame = Frame {}, marks = List<Mark>()
-  with Ink = ink.new(Settings { max_guesses: 0 }) {
-    _ = tasks.all(
-      () => while ink.receive(edit frame, forever) { marks.extend(frame.permanent) },
-      () => {
-        for n in 0..count { ink.push(line(n), forever) }
-        ink.close()
-      },
-      () => tasks.each_index(3, n => ink.work(Stage.all[n])),
-    )
-  }
-
-  marks
+fn check_marks(marks: [Mark]) {
+  check(not marks.is_empty(), "there are no marks")
+  check(marks == unguessed_marks(List.filled_by(marks.size, line)), "the marks are wrong")
 }
-
-// This carries the permanent marks out of the app's thread.
-locked port Drawing = Marks { add, take_all }
-type Marks { all: List<Mark> = [] }
-
-fn Marks.add(edit self, marks: [Mark]) { @all.extend(marks) }
-
-fn Marks.take_all(edit self) -> List<Mark> { replace(edit @all, []) }

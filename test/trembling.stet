@@ -1,24 +1,10 @@
 // Draws a trembling line on five real threads, with all the settings for guessing and no pauses.
 
-import cores
 import ink { Frame, Ink, Mark, Sample, Settings, Stats }
+import ./harness { check, on_five_threads, push_and_close, unguessed_marks }
 
 const hand = Settings { max_guesses: 16, span: 4, tolerance: 2, reach: 100 }
 const most_within_reach = 6
-
-data WrongDrawing { problem: Text }
-
-data Drawing { marks: List<Mark> = [], most_temporary: Int = 0 }
-
-// This carries the drawing out of its thread.
-locked port Paper = Drawing { add, finished }
-
-fn Drawing.add(edit self, frame: Frame) {
-  @marks.extend(frame.permanent)
-  @most_temporary = max(@most_temporary, frame.temporary.size)
-}
-
-fn Drawing.finished(self) -> Drawing { self }
 
 fn main() {
   line = List.filled_by(10_000, i => Sample {
@@ -27,36 +13,30 @@ fn main() {
     pressure: u16(4000 + i % 7),
   })
 
+  unguessed = unguessed_marks(line)
+  check(unguessed.size == line.size, "a mark is missing")
   for settings in [hand, Settings { ..hand, reserved_slots: 1, guess_slots: 1 }] {
-    (unguessed, no_stats) = draw(Settings { ..settings, max_guesses: 0 }, line)
+    no_stats = draw(Settings { ..settings, max_guesses: 0 }, line, unguessed)
     check(no_stats == Stats { lookahead: 0 }, "with guessing off, the stats are {no_stats}")
-    check(unguessed.marks.size == line.size, "a mark is missing")
 
-    (drawing, stats) = draw(settings, line)
+    stats = draw(settings, line, unguessed)
     check(stats == Stats { near: 9996, misses: 2, lookahead: 16 }, "the stats are {stats}")
-    check(drawing.marks == unguessed.marks, "guessing changed a permanent mark")
-    check(drawing.most_temporary <= most_within_reach, "a frame went beyond the reach")
   }
 }
 
-fn check(is_right: Bool, problem: Str) {
-  if not is_right { fail WrongDrawing { problem } }
+fn draw(settings: Settings, line: [Sample], expected: [Mark]) -> Stats {
+  with Ink = ink.new(settings) {
+    on_five_threads(() => check_frames(expected), () => push_and_close(line), ink.work)
+    ink.stats()
+  }
 }
 
-fn draw(settings: Settings, line: [Sample]) -> (Drawing, Stats) {
-  with Ink = ink.new(settings), Paper = Drawing {} {
-    cores.each(5, core => match core {
-      0 => {
-        var frame = Frame {}
-        while ink.receive(edit frame, forever) { Paper.add(frame) }
-      }
-      1 => {
-        for sample in line { ink.push(sample, forever) }
-        ink.close()
-      }
-      else => ink.work(ink.Stage.all[core - 2])
-    })
-
-    (Paper.finished(), ink.stats())
+fn check_frames(expected: [Mark]) {
+  var frame = Frame {}, marks = List<Mark>()
+  while ink.receive(edit frame, forever) {
+    check(frame.temporary.size <= most_within_reach, "a frame went beyond the reach")
+    marks.extend(frame.permanent)
   }
+
+  check(marks == expected, "a permanent mark was lost or changed")
 }
