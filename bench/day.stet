@@ -10,6 +10,7 @@ import ink { Frame, Ink, Mark, Sample }
 import tasks
 import unix { Process }
 import ./drawing
+import ./event_loop
 
 pub const day_of_samples = 30_000_000
 
@@ -67,11 +68,7 @@ pub fn run(script: [Sample], app: App, pace: Pace) -> Report {
     match app {
       :threads => cores.each(5, part => play_part(part, script, pace))
       :tasks => tasks.each_index(5, part => play_part(part, script, pace))
-      :event_loop => cores.each(4, part => if part == 0 {
-        Reports.add(push_and_draw(script, pace))
-      } else {
-        ink.work(ink.Stage.all[part - 1])
-      })
+      :event_loop => event_loop.beside_stage_threads(() => Reports.add(push_and_draw(script, pace)))
     }
 
     Reports.total()
@@ -97,25 +94,27 @@ fn play_part(part: Int, script: [Sample], pace: Pace) {
 }
 
 fn push_and_draw(script: [Sample], pace: Pace) -> Report {
-  var report = Report {}, frame = Frame {}, pushed = 0
-  while pushed < script.size {
-    if pace is :paced { report.await_tablet() }
-    ink.push(script[pushed]) catch ink.Refusal.full {
-      _ = ink.receive(edit frame, forever)
-      report.draw(frame, pace)
-      continue
-    }
+  var report = Report {}
+  match pace {
+    :flood => event_loop.flood(script, frame => report.draw(frame, pace))
+    :paced => report.draw_each_as_it_comes(script)
+  }
 
-    pushed += 1
-    while pace is :paced and report.drawn_at.size < pushed {
+  report
+}
+
+fn Report.draw_each_as_it_comes(edit self, script: [Sample]) {
+  var frame = Frame {}
+  for sample in script {
+    @await_tablet()
+    ink.push(sample)
+    while @drawn_at.size < @pushed_at.size {
       _ = ink.receive(edit frame, forever)
-      report.draw(frame, pace)
+      @draw(frame, :paced)
     }
   }
 
-  ink.close()
-  while ink.receive(edit frame, forever) { report.draw(frame, pace) }
-  report
+  event_loop.close_and_draw(edit frame, last => @draw(last, :paced))
 }
 
 // Sleeps until the next sample is due.

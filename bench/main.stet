@@ -1,9 +1,9 @@
 // Times the pipeline on real threads, and fails if guessing changes a checksum of the permanent
 // dabs. One thread both pushes and receives, as an app's event loop would, so it wants four cores.
 
-import cores
 import ink { Frame, Ink, Mark, Sample, Settings }
 import tasks
+import ./event_loop
 
 const hour_of_samples = 3_600_000  // At 1,000 a second.
 
@@ -32,12 +32,7 @@ pub fn compare_hands(sample_count: Size) {
 fn measure(script: [Sample], max_guesses: u8) -> u64 {
   Console.print("  with up to {max_guesses} guesses")
   with Ink = ink.new(Settings { max_guesses }), Answer = Checksum {} {
-    cores.each(4, core => if core == 0 {
-      run_app(script)
-    } else {
-      ink.work(ink.Stage.all[core - 1])
-    })
-
+    event_loop.beside_stage_threads(() => run_app(script))
     Answer.get()
   }
 }
@@ -80,20 +75,8 @@ fn time_delay(script: [Sample], edit checksum: u64) {
 }
 
 fn time_flood(script: [Sample], edit checksum: u64) {
-  var frame = Frame {}, pushed = 0
   start = Clock.monotonic()
-  while pushed < script.size {
-    ink.push(script[pushed]) catch ink.Refusal.full {
-      _ = ink.receive(edit frame, forever)
-      mix(edit checksum, frame.permanent)
-      continue
-    }
-
-    pushed += 1
-  }
-
-  ink.close()
-  while ink.receive(edit frame, forever) { mix(edit checksum, frame.permanent) }
+  event_loop.flood(script, frame => mix(edit checksum, frame.permanent))
   millions = F64(script.size) / F64((Clock.monotonic() - start).micros())
   stats = ink.stats()
   Console.print(
