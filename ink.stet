@@ -28,6 +28,7 @@ import ./threads/stopped
 import ./threads/waiter { Waiter }
 import ./threads/wake as wakes { Wake, wake }
 import ./threads/worker as workers { Next, Worker }
+import ./stage as stages
 
 pub type Sample = samples.Sample
 pub type Frame = outlet.Frame
@@ -71,7 +72,7 @@ pub data Settings {
   guess_slots: SlotCount = 64,
 }
 
-pub type Stage = stopped.Stage
+pub type Stage = stages.Stage
 
 // ports.stet has the ports that this brings with it.
 pub port Ink {}

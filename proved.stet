@@ -45,9 +45,9 @@ pub type System {
   origins: ProofOnly<Origins> = proof_only(Origins {}),
 }
   // Each stage has the brush, and agrees with the queues on either side of it.
-  claim identical(@smoothing.worker.stage.initial, brushes.smoother(@settings.brush))
-  claim identical(@width.worker.stage.initial, brushes.widener(@settings.brush))
-  claim identical(@stamping.worker.stage.initial, brushes.stamper(@settings.brush))
+  claim identical(@smoothing.worker.speculator.initial, brushes.smoother(@settings.brush))
+  claim identical(@width.worker.speculator.initial, brushes.widener(@settings.brush))
+  claim identical(@stamping.worker.speculator.initial, brushes.stamper(@settings.brush))
   claim @smoothing.drains(
     @pen.queue.taken,
     @pen.stopped is not none or (@pen.is_closed and @pen.backlog() == 0),
@@ -175,7 +175,7 @@ pub fn System.step_smoothing(edit self) {
     :receive(free) => stations.turn_from_pen(edit @smoothing, free, edit @pen)
     :send(is_last) => {
       // The guesses that a stage sends have the same origin as those that it has heard.
-      proof keeps_origin(@smoothing.worker.stage, @pen.queue.taken)
+      proof keeps_origin(@smoothing.worker.speculator, @pen.queue.taken)
       @origins = proof_only(Origins { ..@origins, points_sent: @pen.queue.taken })
       _ = @points.send(edit @smoothing.held, is_last)
       @smoothing.call = :room
@@ -196,7 +196,10 @@ pub fn System.step_width(edit self) {
     }
     :send(is_last) => {
       // The origin is passed on, as in the first stage.
-      proof keeps_origin(@width.worker.stage, points_of(@settings.brush, @origins.points_taken))
+      proof keeps_origin(
+        @width.worker.speculator,
+        points_of(@settings.brush, @origins.points_taken),
+      )
       @origins = proof_only(Origins { ..@origins, nibs_sent: @origins.points_taken })
       _ = @nibs.send(edit @width.held, is_last)
       @width.call = :room
@@ -216,7 +219,7 @@ pub fn System.step_stamping(edit self) {
       @origins = proof_only(if @nibs.backlog() == 0 { caught_up } else { @origins })
     }
     :send(is_last) => {
-      proof keeps_origin(@stamping.worker.stage, nibs_of(@settings.brush, @origins.nibs_taken))
+      proof keeps_origin(@stamping.worker.speculator, nibs_of(@settings.brush, @origins.nibs_taken))
       @origins = proof_only(Origins { ..@origins, marks: @origins.nibs_taken })
       _ = @canvas.send(edit @stamping.held, is_last)
       @stamping.call = :room

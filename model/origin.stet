@@ -11,7 +11,7 @@ import ../brush/width { Nib }
 import ../speculation/batch { Story }
 import ../speculation/guesser { is_within }
 import ../speculation/policy { Policy }
-import ../speculation/stage { Stage }
+import ../speculation/speculator { Speculator }
 
 pub spec data Origins {
   points_sent: Story<SizedSample> = Story {},
@@ -44,8 +44,8 @@ spec fn through<S: Step>(initial: S, story: Story<S.Input>) -> Story<S.Output> {
   Story { items: outputs(initial, story.items), real_count: story.real_count }
 }
 
-pub proof fn keeps_origin<S: Step>(stage: Stage<S>, origin: Story<S.Input>) {
-  require stage.heard.is_part_of(origin)
+pub proof fn keeps_origin<S: Step>(speculator: Speculator<S>, origin: Story<S.Input>) {
+  require speculator.heard.is_part_of(origin)
 
-  claim stage.told.is_part_of(through(stage.initial, origin))
+  claim speculator.told.is_part_of(through(speculator.initial, origin))
 }

@@ -30,9 +30,9 @@ pub fn Station.has_finished(self) -> Bool { @call is :room and @next is :stop }
 
 pub fn Station.is_running(self) -> Bool { not @is_stopped and not @has_finished() }
 
-pub spec fn Station.heard(self) -> Story<S.Input> { @worker.stage.heard }
+pub spec fn Station.heard(self) -> Story<S.Input> { @worker.speculator.heard }
 
-pub spec fn Station.told(self) -> Story<S.Output> { @worker.stage.told }
+pub spec fn Station.told(self) -> Story<S.Output> { @worker.speculator.told }
 
 // What a turn does, given the room after it and the number of real items that were waiting before.
 // A station is cut off once a later one has stopped.
@@ -49,7 +49,7 @@ pub spec fn Station.has_turned(
   has_unsent_guesses = @told().items.size < @heard().items.size
 
   // It sends all that its stage has made, and nothing else.
-  is_faithful = identical(@worker.stage.initial, earlier.worker.stage.initial)
+  is_faithful = identical(@worker.speculator.initial, earlier.worker.speculator.initial)
     and identical(@told(), earlier.told().after(@held))
     and @held.confirms <= earlier.told().open_count()
     and @call == if is_last or not @held.is_empty() { :send(is_last) } else { :room }
@@ -179,7 +179,7 @@ pub proof fn passes_on<S: Step>(station: Station<S>, inputs: [S.Input], sink: Si
   require station.heard().real_count <= inputs.size
   require identical(station.heard().real(), inputs[..station.heard().real_count])
 
-  spec initial = station.worker.stage.initial
+  spec initial = station.worker.speculator.initial
   claim sink.sent.real_count <= station.heard().real_count
   claim identical(sink.sent.real(), outputs(initial, inputs)[..sink.sent.real_count])
   claim if station.has_finished() { sink.sent.real_count == station.heard().real_count }

@@ -13,8 +13,8 @@ import ../speculation/guesser { Guesser, is_within, open_is_within, part_is_with
 import ../speculation/policy as policies { Policy }
 import ../speculation/queue { Queue, Slots }
 import ../speculation/score { Stats, tally_carries_on, tally_for, tally_of }
+import ../stage as stages { Stage }
 import ./link { AlreadyStarted, Supply }
-import ./stopped as stops { Stage }
 import ./waiter { Waiter, flood_size }
 import ./wake { Wake }
 

@@ -5,7 +5,8 @@ import tasks { Notify }
 import ../brush/stamping { Mark }
 import ../speculation/batch { Batch, Story }
 import ../speculation/queue { Slots }
-import ./stopped as stops { Stage, StageStopped }
+import ../stage as stages { Stage }
+import ./stopped as stops { StageStopped }
 import ./waiter { Waiter }
 import ./wake { Wake }
 

@@ -1,6 +1,6 @@
 // The failure that both ends of the pipeline report once a stage has stopped.
 
-pub type Stage = smoothing | width | stamping
+import ../stage as stages { Stage }
 
 // This stage's `work` started, and then ended before it had passed on its last batch.
 pub data StageStopped { stage: Stage }

@@ -4,22 +4,22 @@ import tasks { CancelReason, Notify }
 import ../brush/step { Step }
 import ../speculation/batch { Batch }
 import ../speculation/queue { Slots }
-import ../speculation/stage { Stage }
+import ../speculation/speculator { Speculator }
 import ./link { Supply }
 import ./waiter as waiters { Waiter }
 import ./wake as wakes { Wake, wake }
 
 // The batches are kept between turns so that their memory is reused.
 pub type Worker<S: Step> {
-  pub readonly stage: Stage<S>,
+  pub readonly speculator: Speculator<S>,
   inbox: Batch<S.Input>,
   outbox: Batch<S.Output>,
 }
 
 pub fn Worker.new(step: S) -> Worker<S> {
-  claim identical(result.stage.initial, step) and result.stage.heard.items.size == 0
+  claim identical(result.speculator.initial, step) and result.speculator.heard.items.size == 0
 
-  Worker { stage: Stage.new(step), inbox: Batch {}, outbox: Batch {} }
+  Worker { speculator: Speculator.new(step), inbox: Batch {}, outbox: Batch {} }
 }
 
 // How long the first stage leaves a flood's last samples waiting, if they don't fill its queue.
@@ -38,7 +38,7 @@ pub fn Worker.turn(
   free = room()
   (supply, sender) = receive(free.real, edit @inbox)
   wake(sender)
-  @stage.process(@inbox, free.guesses, edit @outbox)
+  @speculator.process(@inbox, free.guesses, edit @outbox)
 
   has_moved = not (@inbox.is_empty() and @outbox.is_empty())
   if supply is :ended or not @outbox.is_empty() { wake(send(edit @outbox, supply is :ended)) }
@@ -46,7 +46,7 @@ pub fn Worker.turn(
   if supply is :filling { return :nap }
 
   // If there's work left and none moved, then `room` found no slot for it, and so asked for a wake.
-  has_work = supply is :more or @stage.has_unsent_guesses()
+  has_work = supply is :more or @speculator.has_unsent_guesses()
   if has_work and has_moved { :carry_on } else { :sleep }
 }
 

@@ -1,9 +1,9 @@
-// Runs a step on guesses as well as on real items, and keeps a checkpoint after each guess.
+// Runs a stage's step on guesses as well as on real items, and keeps a checkpoint after each guess.
 
 import ../brush/step { Step, output_at, state_after, state_after_both }
 import ./batch { Batch, Story }
 
-pub type Stage<S: Step> {
+pub type Speculator<S: Step> {
   committed: S,  // Only real items and confirmed guesses have gone into this.
   checkpoints: Deque<Checkpoint<S>>,  // There's one for each open guess, oldest first.
   forwarded: Size = 0,  // The next stage has been sent this many of them. The rest wait for room.
@@ -31,10 +31,10 @@ pub type Stage<S: Step> {
 
 type Checkpoint<S: Step> { state: S, output: S.Output }
 
-pub fn Stage.new(step: S) -> Stage<S> {
+pub fn Speculator.new(step: S) -> Speculator<S> {
   claim identical(result.initial, step) and result.heard.items.size == 0
 
-  Stage {
+  Speculator {
     committed: step,
     checkpoints: Deque(),
     initial: proof_only(step),
@@ -43,7 +43,7 @@ pub fn Stage.new(step: S) -> Stage<S> {
   }
 }
 
-pub fn Stage.has_unsent_guesses(self) -> Bool {
+pub fn Speculator.has_unsent_guesses(self) -> Bool {
   claim result == (@told.items.size < @heard.items.size)
 
   @forwarded < @checkpoints.size
@@ -51,7 +51,7 @@ pub fn Stage.has_unsent_guesses(self) -> Bool {
 
 // Handles a batch, and overwrites the outbox with the one for the next stage: a confirm or a real
 // item for each that came in, and then at most `guess_room` guesses.
-pub fn Stage.process(
+pub fn Speculator.process(
   edit self,
   inbox: Batch<S.Input>,
   guess_room: Size,
@@ -96,14 +96,14 @@ pub fn Stage.process(
   for _ in 0..min(guess_room, @checkpoints.size - @forwarded) { outbox.guesses.push(@forward()) }
 }
 
-fn Stage.speculate(edit self, input: S.Input) {
+fn Speculator.speculate(edit self, input: S.Input) {
   latest = @checkpoints.last()?.state else @committed
   (state, output) = latest.advance(input)
   @checkpoints.push_back(Checkpoint { state, output })
   @heard = proof_only(Story { ..@heard, items: @heard.items + [input] })
 }
 
-fn Stage.confirm(edit self, edit outbox: Batch<S.Output>) {
+fn Speculator.confirm(edit self, edit outbox: Batch<S.Output>) {
   require not @checkpoints.is_empty() and outbox.confirms < Size.largest()
 
   checkpoint = @checkpoints.pop_front() else never
@@ -122,7 +122,7 @@ fn Stage.confirm(edit self, edit outbox: Batch<S.Output>) {
   @told = proof_only(Story { ..@told, real_count: @told.real_count + 1 })
 }
 
-fn Stage.squash(edit self, inputs: [S.Input], edit outputs: List<S.Output>) {
+fn Speculator.squash(edit self, inputs: [S.Input], edit outputs: List<S.Output>) {
   claim identical(@heard, (old @heard).squashed_by(inputs))
   claim identical(outputs[..(old outputs).size], (old outputs)[..])
   claim outputs.size == (old outputs).size + inputs.size
@@ -170,7 +170,7 @@ fn advance_all<S: Step>(start: S, inputs: [S.Input], edit outputs: List<S.Output
   state
 }
 
-fn Stage.forward(edit self) -> S.Output {
+fn Speculator.forward(edit self) -> S.Output {
   require @forwarded < @checkpoints.size
 
   output = @checkpoints[@forwarded].output
