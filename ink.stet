@@ -154,9 +154,9 @@ unique type Running { stage: Stage } cleanup stop_if_unfinished(stage)
 // A caller that's still over its memory limit is stopped at its second change to a shared value,
 // and this then starts again. So it has to skip each change that has been made.
 fn stop_if_unfinished(stage: Stage) {
-  claim before Points.close() { stage is :smoothing and both_ends_know() }
-  claim before Nibs.close() { stage is :width and both_ends_know() }
-  claim before Canvas.close() { stage is :stamping and both_ends_know() }
+  claim before Points.end_early() { stage is :smoothing and both_ends_know() }
+  claim before Nibs.end_early() { stage is :width and both_ends_know() }
+  claim before Canvas.end_early() { stage is :stamping and both_ends_know() }
 
   is_finished = match stage {
     :smoothing => Points.has_last_batch()
@@ -169,9 +169,9 @@ fn stop_if_unfinished(stage: Stage) {
   if stage is :stamping and not Points.knows_of_stop() { Points.abandon() }
   if not Canvas.knows_of_stop() { Canvas.stop(stage) }
   match stage {
-    :smoothing => Points.close()
-    :width => Nibs.close()
-    :stamping => Canvas.close()
+    :smoothing => Points.end_early()
+    :width => Nibs.end_early()
+    :stamping => Canvas.end_early()
   }
 }
 

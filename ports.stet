@@ -17,7 +17,7 @@ internal port Points {
   attach() -> Notify fails AlreadyStarted
   room() -> Slots
   send(edit batch: Batch<Point>, is_last: Bool) -> Wake
-  close()
+  end_early()
   has_last_batch() readonly -> Bool
   abandon()
   knows_of_stop() readonly -> Bool
@@ -28,7 +28,7 @@ port Nibs {
   attach() -> Notify fails AlreadyStarted
   room() -> Slots
   send(edit batch: Batch<Nib>, is_last: Bool) -> Wake
-  close()
+  end_early()
   has_last_batch() readonly -> Bool
   abandon()
   knows_of_stop() readonly -> Bool
@@ -64,7 +64,7 @@ internal locked type LockedPoints { internal link: Link<Point> }
 LockedPoints is Points {
   fn attach(edit self) -> Notify fails AlreadyStarted { @link.attach() }
   fn room(edit self) -> Slots { @link.room() }
-  fn close(edit self) { @link.close() }
+  fn end_early(edit self) { @link.end_early() }
   fn has_last_batch(self) -> Bool { @link.has_last_batch() }
   fn abandon(edit self) { @link.abandon() }
   fn knows_of_stop(self) -> Bool { @link.knows_of_stop() }
@@ -84,7 +84,7 @@ internal locked type LockedNibs { internal link: Link<Nib> }
 LockedNibs is Nibs {
   fn attach(edit self) -> Notify fails AlreadyStarted { @link.attach() }
   fn room(edit self) -> Slots { @link.room() }
-  fn close(edit self) { @link.close() }
+  fn end_early(edit self) { @link.end_early() }
   fn has_last_batch(self) -> Bool { @link.has_last_batch() }
   fn abandon(edit self) { @link.abandon() }
   fn knows_of_stop(self) -> Bool { @link.knows_of_stop() }
@@ -103,7 +103,7 @@ internal locked type LockedCanvas { internal outlet: Outlet }
 // allow(repeated-copy): It's at most one queue's worth, and only for an isolated caller.
 LockedCanvas is Canvas {
   fn room(edit self) -> Slots { @outlet.room() }
-  fn close(edit self) { @outlet.close() }
+  fn end_early(edit self) { @outlet.end_early() }
   fn has_last_batch(self) -> Bool { @outlet.has_last_batch() }
   fn stop(edit self, stage: Stage) { @outlet.stop(stage) }
   fn knows_of_stop(self) -> Bool { @outlet.knows_of_stop() }

@@ -103,7 +103,7 @@ spec fn canvas_sink(canvas: Outlet) -> Sink<Mark> {
     sent: canvas.heard,
     free_real: canvas.capacity.real - canvas.backlog(),
     free_guesses: canvas.capacity.guesses,
-    is_closed: canvas.is_closed,
+    is_ended: canvas.is_ended,
   }
 }
 
@@ -253,9 +253,9 @@ pub fn System.clean_up(edit self, stage: Stage, change: Cleanup) {
     :tell_canvas => @canvas.stop(stage)
     :send_last => if @pen.knows_of_stop() and @canvas.knows_of_stop() {
       match stage {
-        :smoothing => @points.close()
-        :width => @nibs.close()
-        :stamping => @canvas.close()
+        :smoothing => @points.end_early()
+        :width => @nibs.end_early()
+        :stamping => @canvas.end_early()
       }
     }
   }
@@ -373,14 +373,14 @@ proof fn marks_of_first(brush: Brush, samples: [SizedSample], count: Int) {
 }
 
 spec fn System.is_finished(self) -> Bool {
-  @canvas.is_closed and @canvas.backlog() == 0 and not @has_any_stop()
+  @canvas.is_ended and @canvas.backlog() == 0 and not @has_any_stop()
 }
 
 proof fn real_marks_are_plain(system: System) {
   spec plain = plain_marks(system.settings.brush, system.pen.accepted)
   spec heard = system.canvas.heard
   claim heard.real_count <= plain.size and identical(heard.real(), plain[..heard.real_count])
-  claim if system.canvas.is_closed {
+  claim if system.canvas.is_ended {
     if system.has_any_stop() {
       system.canvas.stopped is not none
         and system.pen.stopped is not none

@@ -26,7 +26,7 @@ pub data Station<S: Step> {
   is_stopped: Bool = false,          // The thread ended early, and makes no more of these calls.
 }
 
-pub fn Station.has_finished(self) -> Bool { @call is :room and @next is :stop }
+pub fn Station.has_finished(self) -> Bool { @call is :room and @next is :finish }
 
 pub fn Station.is_running(self) -> Bool { not @is_stopped and not @has_finished() }
 
@@ -41,11 +41,11 @@ pub spec fn Station.has_turned(
   earlier: Station<S>,
   free: Slots,
   backlog: Int,
-  is_closed: Bool,
+  is_ended: Bool,
   is_cut_off: Bool,
 ) -> Bool {
   moved = min(free.real, backlog)
-  is_last = is_cut_off or (is_closed and moved == backlog)
+  is_last = is_cut_off or (is_ended and moved == backlog)
   has_unsent_guesses = @told().items.size < @heard().items.size
 
   // It sends all that its stage has made, and nothing else.
@@ -59,8 +59,8 @@ pub spec fn Station.has_turned(
     and @held.guesses.size <= free.guesses
     and (@held.guesses.size == free.guesses or not has_unsent_guesses)
 
-  // It stops just after the last batch, and only sleeps on unfinished work if room has run out.
-  rests_in_time = (@next is :stop) == is_last
+  // It finishes just after the last batch, and only sleeps on unfinished work if room has run out.
+  rests_in_time = (@next is :finish) == is_last
     and (@next is not :sleep
       or (moved == backlog and not has_unsent_guesses)
       or min(free.real, free.guesses) == 0)
@@ -77,7 +77,7 @@ pub fn turn_from_link<S: Step>(edit station: Station<S>, free: Slots, edit sourc
     old station,
     free,
     (old source).backlog(),
-    source.is_closed,
+    source.is_ended,
     source.is_abandoned,
   )
   claim source.backlog() == (old source).backlog() - station.held.real_count()
@@ -88,7 +88,7 @@ pub fn turn_from_link<S: Step>(edit station: Station<S>, free: Slots, edit sourc
   }
 
   claim identical(source.queue.sent, old source.queue.sent)
-    and source.is_closed == old source.is_closed
+    and source.is_ended == old source.is_ended
     and source.is_abandoned == old source.is_abandoned
   claim source.queue.capacity == old source.queue.capacity
   claim source.queue.free().guesses >= (old source.queue).free().guesses
@@ -131,7 +131,7 @@ fn Station.turn(edit self, free: Slots, receive: fn(Size, edit Batch<S.Input>) -
 }
 
 // The queue after a station, as its sender sees it.
-pub spec data Sink<T: Plain> { sent: Story<T>, free_real: Int, free_guesses: Int, is_closed: Bool }
+pub spec data Sink<T: Plain> { sent: Story<T>, free_real: Int, free_guesses: Int, is_ended: Bool }
 
 pub spec fn sink_of<T: Plain>(link: Link<T>) -> Sink<T> {
   free = link.queue.free()
@@ -139,7 +139,7 @@ pub spec fn sink_of<T: Plain>(link: Link<T>) -> Sink<T> {
     sent: link.queue.sent,
     free_real: free.real,
     free_guesses: free.guesses,
-    is_closed: link.is_closed,
+    is_ended: link.is_ended,
   }
 }
 
@@ -147,17 +147,17 @@ pub spec fn sink_of<T: Plain>(link: Link<T>) -> Sink<T> {
 // that it's holding, and still has the room that the station is counting on.
 pub spec fn Station.feeds(self, sink: Sink<S.Output>) -> Bool {
   if @is_stopped and @has_finished() { return false }
-  if not @is_stopped and sink.is_closed != @has_finished() { return false }
+  if not @is_stopped and sink.is_ended != @has_finished() { return false }
   match @call {
     :room => @held.is_empty() and identical(sink.sent, @told())
     :receive(asked) => @held.is_empty()
       and identical(sink.sent, @told())
-      and @next is not :stop
+      and @next is not :finish
       and asked.real <= sink.free_real
       and asked.guesses <= sink.free_guesses
     :send(is_last) => identical(sink.sent.after(@held), @told())
       and @held.confirms <= sink.sent.open_count()
-      and is_last == (@next is :stop)
+      and is_last == (@next is :finish)
       and @held.real_count() <= sink.free_real
       and @held.guesses.size <= sink.free_guesses
   }
@@ -166,11 +166,11 @@ pub spec fn Station.feeds(self, sink: Sink<S.Output>) -> Bool {
 // Whether a station has heard just what was taken from the queue before it, and has only ended
 // its turns if its input is over.
 pub spec fn Station.drains(self, taken: Story<S.Input>, is_over: Bool) -> Bool {
-  identical(@heard(), taken) and (@next is not :stop or is_over)
+  identical(@heard(), taken) and (@next is not :finish or is_over)
 }
 
 pub spec fn Station.drains_link(self, link: Link<S.Input>) -> Bool {
-  @drains(link.queue.taken, link.is_abandoned or (link.is_closed and link.backlog() == 0))
+  @drains(link.queue.taken, link.is_abandoned or (link.is_ended and link.backlog() == 0))
 }
 
 // If a station has been hearing these inputs, the real items that it has sent are their outputs.

@@ -85,7 +85,7 @@ GreedyPoints is Points {
     whom
   }
 
-  forward attach, room, close, has_last_batch, abandon, knows_of_stop, receive
+  forward attach, room, end_early, has_last_batch, abandon, knows_of_stop, receive
 }
 
 test "a limit that comes just after a stage's last batch doesn't stop the pipeline" {

@@ -12,13 +12,13 @@ pub port type Link<T: Plain> {
   receiver: Notify,
   is_sender_waiting: Bool = false,
   has_worker: Bool = false,
-  pub readonly is_closed: Bool = false,
+  pub readonly is_ended: Bool = false,
   pub readonly is_abandoned: Bool = false,
 }
-  claim every method except [send, close] {
-    identical(@queue.sent, old @queue.sent) and @is_closed == old @is_closed
+  claim every method except [send, end_early] {
+    identical(@queue.sent, old @queue.sent) and @is_ended == old @is_ended
   }
-  claim every method except [send, close, receive] { identical(@queue, old @queue) }
+  claim every method except [send, end_early, receive] { identical(@queue, old @queue) }
   claim every method except [abandon] { @is_abandoned == old @is_abandoned }
   claim every method { @queue.capacity == old @queue.capacity }
 
@@ -41,7 +41,7 @@ AlreadyStarted is Shown {
 
 pub fn new<T: Plain>(capacity: Slots, sender: Notify, receiver: Notify) -> Link<T> {
   claim result.queue.sent.items.size == 0 and result.queue.taken.items.size == 0
-  claim result.queue.capacity == capacity and not result.is_closed and not result.is_abandoned
+  claim result.queue.capacity == capacity and not result.is_ended and not result.is_abandoned
 
   Link { queue: Queue.new(capacity), sender, receiver }
 }
@@ -64,23 +64,23 @@ pub fn Link.room(edit self) -> Slots {
 }
 
 pub fn Link.send(edit self, edit batch: Batch<T>, is_last: Bool) -> Wake {
-  require not @is_closed and @queue.accepts(batch)
+  require not @is_ended and @queue.accepts(batch)
 
   claim identical(@queue.sent, (old @queue.sent).after(old batch)) and batch.is_empty()
-  claim identical(@queue.taken, old @queue.taken) and @is_closed == is_last
+  claim identical(@queue.taken, old @queue.taken) and @is_ended == is_last
 
   // A receiver that has left something here is either awake or waiting for room further on.
   was_empty = @queue.is_empty()
   @queue.put(edit batch)
-  if is_last { @is_closed = true }
+  if is_last { @is_ended = true }
   if was_empty { @receiver } else { none }
 }
 
 // Sends an empty last batch, for a sender that has stopped.
-pub fn Link.close(edit self) uses tasks {
-  require not @is_closed
+pub fn Link.end_early(edit self) uses tasks {
+  require not @is_ended
 
-  claim @is_closed
+  claim @is_ended
   claim identical(@queue.sent, old @queue.sent) and identical(@queue.taken, old @queue.taken)
 
   var nothing = Batch<T> {}
@@ -88,7 +88,7 @@ pub fn Link.close(edit self) uses tasks {
   @receiver.wake_all()
 }
 
-pub fn Link.has_last_batch(self) -> Bool { @is_closed }
+pub fn Link.has_last_batch(self) -> Bool { @is_ended }
 
 // Makes the receiver's next batch its last, since a stage after it has stopped.
 pub fn Link.abandon(edit self) uses tasks {
@@ -105,7 +105,7 @@ pub inline fn Link.receive(edit self, max_real: Size, edit inbox: Batch<T>) -> (
   claim inbox.confirms <= (old @queue.taken).open_count()
   claim inbox.real_count() == min(max_real, (old self).backlog())
   claim @queue.free().guesses >= (old @queue).free().guesses
-  claim (result.0 is :ended) == (@is_abandoned or (@is_closed and @backlog() == 0))
+  claim (result.0 is :ended) == (@is_abandoned or (@is_ended and @backlog() == 0))
 
   // A receiver that has caught up has every guess too, and one that hasn't is told so.
   claim if @backlog() == 0 {
@@ -119,7 +119,7 @@ pub inline fn Link.receive(edit self, max_real: Size, edit inbox: Batch<T>) -> (
     :ended
   } else if not @queue.is_empty() {
     :more
-  } else if @is_closed {
+  } else if @is_ended {
     :ended
   } else {
     :drained

@@ -26,7 +26,7 @@ pub port type Outlet {
   receiver: Waiter,  // This is woken when `is_ready` becomes true.
   is_sender_waiting: Bool = false,
   is_changed: Bool = false,
-  pub readonly is_closed: Bool = false,
+  pub readonly is_ended: Bool = false,
   pub readonly stopped: Stage? = none,
   pub readonly heard: ProofOnly<Story<Mark>>,
   pub readonly delivered: ProofOnly<List<Mark>> = proof_only([]),  // Every frame's permanent marks.
@@ -40,8 +40,8 @@ pub port type Outlet {
   claim @is_changed or @marks.real.is_empty()
   claim @marks.real.size <= @capacity.real
 
-  claim every method except [send, close] {
-    identical(@heard, old @heard) and @is_closed == old @is_closed
+  claim every method except [send, end_early] {
+    identical(@heard, old @heard) and @is_ended == old @is_ended
   }
   claim every method except [deliver, deliver_if_ready] { identical(@delivered, old @delivered) }
   claim every method except [stop] { @stopped == old @stopped }
@@ -49,7 +49,7 @@ pub port type Outlet {
 
 // The open guesses. After the last batch, nothing could ever settle them, so they're dropped.
 pub spec fn Outlet.temporary(self) -> [Mark] {
-  if @is_closed { [] } else { @heard.open() }
+  if @is_ended { [] } else { @heard.open() }
 }
 
 // How many permanent marks the app hasn't received.
@@ -63,7 +63,7 @@ pub spec fn Outlet.has_filled(self, frame: Frame, earlier: Outlet) -> Bool {
 }
 
 pub fn new(capacity: Slots, sender: Notify, receiver: Notify) -> Outlet {
-  claim result.heard.items.size == 0 and result.capacity == capacity and not result.is_closed
+  claim result.heard.items.size == 0 and result.capacity == capacity and not result.is_ended
   claim result.stopped is none
 
   Outlet { capacity, sender, receiver: Waiter.new(receiver), heard: proof_only(Story {}) }
@@ -78,11 +78,11 @@ pub fn Outlet.room(edit self) -> Slots {
 }
 
 pub fn Outlet.send(edit self, edit batch: Batch<Mark>, is_last: Bool) -> Wake {
-  require not @is_closed and batch.real_count() <= @capacity.real - @marks.real.size
+  require not @is_ended and batch.real_count() <= @capacity.real - @marks.real.size
   require batch.confirms <= @marks.guesses.size
 
   claim identical(@heard, (old @heard).after(old batch)) and batch.is_empty()
-  claim @is_closed == is_last and @is_ready()
+  claim @is_ended == is_last and @is_ready()
 
   // An app that has found nothing may be asleep, so the caller is told to wake it.
   claim if not (old self).is_ready() { result == some(@receiver.key) }
@@ -91,24 +91,24 @@ pub fn Outlet.send(edit self, edit batch: Batch<Mark>, is_last: Bool) -> Wake {
   _ = @marks.append(edit batch, open: 0)
   if is_last {
     @marks.guesses.clear()
-    @is_closed = true
+    @is_ended = true
   }
 
   if replace(edit @is_changed, true) { none } else { @receiver.key }
 }
 
 // Sends an empty last batch, for a sender that has stopped.
-pub fn Outlet.close(edit self) uses tasks {
-  require not @is_closed
+pub fn Outlet.end_early(edit self) uses tasks {
+  require not @is_ended
 
-  claim @is_closed and identical(@heard, old @heard)
+  claim @is_ended and identical(@heard, old @heard)
 
   var nothing = Batch<Mark> {}
   _ = @send(edit nothing, is_last: true)
   @receiver.key.wake_all()
 }
 
-pub fn Outlet.has_last_batch(self) -> Bool { @is_closed }
+pub fn Outlet.has_last_batch(self) -> Bool { @is_ended }
 
 // Marks may still come from the stages after this one, so the app hears only after the last frame.
 pub fn Outlet.stop(edit self, stage: Stage) {
@@ -123,19 +123,19 @@ pub fn Outlet.receiver_copy(self) -> Waiter { @receiver }
 
 pub fn Outlet.store_receiver(edit self, receiver: Waiter) { @receiver = receiver }
 
-fn Outlet.is_ready(self) -> Bool { @is_changed or @is_closed }
+fn Outlet.is_ready(self) -> Bool { @is_changed or @is_ended }
 
 // Returns none, and leaves the frame alone, if nothing has changed.
 pub fn Outlet.deliver_if_ready(edit self, edit frame: Frame) -> (Bool, Wake)? fails StageStopped {
   claim (fails or result is not none) == (old self).is_ready()
   claim if fails {
     @has_filled(frame, old self)
-      and @is_closed
+      and @is_ended
       and frame.permanent.is_empty()
       and @stopped is not none
   } else if result is some((is_open, _)) {
     @has_filled(frame, old self)
-      and (is_open or (@is_closed and frame.permanent.is_empty() and @stopped is none))
+      and (is_open or (@is_ended and frame.permanent.is_empty() and @stopped is none))
   } else {
     identical(self, old self) and identical(frame, old frame) and @backlog() == 0
   }
@@ -147,7 +147,7 @@ pub fn Outlet.deliver_if_ready(edit self, edit frame: Frame) -> (Bool, Wake)? fa
 pub fn Outlet.deliver(edit self, edit frame: Frame) -> (Bool, Wake) fails StageStopped {
   // Nothing is left in the frame from the last one.
   claim @has_filled(frame, old self)
-  spec is_over = old @is_closed and not old @is_changed
+  spec is_over = old @is_ended and not old @is_changed
   claim if is_over { frame.permanent.is_empty() }
   claim if is_over and @stopped is some(stage) {
     fails StageStopped { stage }
@@ -163,7 +163,7 @@ pub fn Outlet.deliver(edit self, edit frame: Frame) -> (Bool, Wake) fails StageS
   swap(edit frame.permanent, edit @marks.real)
   frame.temporary.clear()
   frame.temporary.extend(@marks.guesses)
-  is_open = replace(edit @is_changed, false) or not @is_closed
+  is_open = replace(edit @is_changed, false) or not @is_ended
   if not is_open and @stopped is some(stage) { fail StageStopped { stage } }
   (is_open, if replace(edit @is_sender_waiting, false) { @sender } else { none })
 }

@@ -26,7 +26,7 @@ pub fn Worker.new(step: S) -> Worker<S> {
 const nap_time = 20us
 
 // What a worker has to do after a turn. A nap is a sleep that ends by itself.
-pub type Next = carry_on | nap | sleep | stop
+pub type Next = carry_on | nap | sleep | finish
 
 // Moves one batch through the stage without waiting.
 pub fn Worker.turn(
@@ -42,7 +42,7 @@ pub fn Worker.turn(
 
   has_moved = not (@inbox.is_empty() and @outbox.is_empty())
   if supply is :ended or not @outbox.is_empty() { wake(send(edit @outbox, supply is :ended)) }
-  if supply is :ended { return :stop }
+  if supply is :ended { return :finish }
   if supply is :filling { return :nap }
 
   // If there's work left and none moved, then `room` found no slot for it, and so asked for a wake.
@@ -54,12 +54,12 @@ pub fn Worker.turn(
 pub fn run<S: Step>(step: S, key: Notify, turn: nonblocking fn(edit Worker<S>) -> Next)
     fails CancelReason {
   var worker = Worker.new(step), waiter = Waiter.new(key), next = Next.carry_on
-  while next is not :stop {
+  while next is not :finish {
     yield_or_fail()
     key.watch(watch => {
       next = turn(edit worker)
       waiter.note_batch(worker.inbox.real_count())
-      if next is :carry_on | :stop { return }
+      if next is :carry_on | :finish { return }
       waiter.spin(watch)
       if next is :sleep {
         _ = watch.wait()
