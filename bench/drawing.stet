@@ -42,14 +42,14 @@ fn add_freehand(edit drawn: List<Sample>, length: Int, edit rng: Rng) {
   (bend, waves) = (0.03 * rng.float(), 2.0 + 10.0 * rng.float())
   for step in 0..length {
     along = F64(step) / F64(length)
-    swell = (pi * along).sin()
-    speed = top_speed * (0.2 + 0.8 * swell)
+    effort = (pi * along).sin()
+    speed = top_speed * (0.2 + 0.8 * effort)
     heading += bend * (waves * along).cos()
     (x, y) = (x + speed * heading.cos(), y + speed * heading.sin())
     drawn.push(Sample {
       x: i32(nearest(x) + rng.between(-2, 2)),
       y: i32(nearest(y) + rng.between(-2, 2)),
-      pressure: u16(nearest(top_pressure * swell) + rng.between(1, 80)),
+      pressure: u16(nearest(top_pressure * effort) + rng.between(1, 80)),
     })
   }
 }

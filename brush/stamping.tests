@@ -68,9 +68,9 @@ test "marks agree with the plain version in short steps" (
   spacing: Spacing,
   steps: List<(i8, i8, u8)>,
 ) {
-  nibs = steps.map(((x, y, swell)) => Nib {
+  nibs = steps.map(((x, y, extra_width)) => Nib {
     phase: :drawing,
-    disc: Disc { x: x, y: y, diameter: subunits + Int(swell) },
+    disc: Disc { x: x, y: y, diameter: subunits + Int(extra_width) },
   })
 
   expect_same_as_plain(spacing % 200 + 1, nibs)

@@ -80,17 +80,17 @@ fn star() -> List<Sample> {
   samples + [lift]
 }
 
-// Curves that swell and taper, where the guesses keep missing and soon shorten.
+// Curves that widen and taper, where the guesses keep missing and soon shorten.
 fn wreath() -> List<Sample> {
   var samples = List<Sample>()
   for leaf in 0..16 {
     for step in 0..=40 {
       along = F64(step) / 40.0
       angle = tau * (F64(leaf) + 2.0 * along) / 16.0
-      reach = 1700.0 + 130.0 * (tau * along).sin()
+      distance = 1700.0 + 130.0 * (tau * along).sin()
       samples.push(Sample {
-        x: i32(nearest(2000.0 + reach * angle.cos())),
-        y: i32(nearest(2000.0 + reach * angle.sin())),
+        x: i32(nearest(2000.0 + distance * angle.cos())),
+        y: i32(nearest(2000.0 + distance * angle.sin())),
         pressure: u16(nearest(1.0 + 8000.0 * (pi * along).sin())),
       })
     }

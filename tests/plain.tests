@@ -94,8 +94,8 @@ pub fn dabs(first: Brush, calls: [Call]) -> List<Dab> {
     before = replace(edit last_touch, if sample.pressure > 0 { sample } else { none })
     pen = last_touch else before else continue
     pressure = Int(min(pen.pressure, brush.full_pressure))
-    swell = (Int(brush.heavy_width) - Int(brush.light_width)) * 256
-    width = Int(brush.light_width) * 256 + swell * pressure / Int(brush.full_pressure)
+    width_range = (Int(brush.heavy_width) - Int(brush.light_width)) * 256
+    width = Int(brush.light_width) * 256 + width_range * pressure / Int(brush.full_pressure)
     var there = [Int(pen.x) * 256, Int(pen.y) * 256, width]
     if before is none {
       laid.push(dab_between(there, there, 0.0))
