@@ -1,6 +1,14 @@
-// The ports through which the threads reach a pipeline's parts, and their providers. A caller's
-// `uses` list has to name the ones that it reaches, so using another port in a `pub fn` would break
-// callers.
+// The ports through which the threads reach a pipeline's parts, and their providers. A provider
+// only puts a part under a lock, and passes each call on. These have to be written out:
+// - Each provider. One that Stet generates owns its part, and drops it at the end of the block, so
+//   a kept pipeline would lose its samples. These can be lent instead.
+// - Both links' ports. If either were made from `Link`, a claim about its calls would count the
+//   other's too. Nor can they be one generic port, since a caller's `uses` list names each port
+//   that it reaches. For that reason too, using another port in a `pub fn` would break callers.
+//
+// Each provider gets a `repeated-copy` warning for the `edit` batch that its `send` or `receive` is
+// given. That batch's lists are copied in and back out only if the stage runs in `tasks.isolated`,
+// which has a heap of its own, and they hold at most one queue's worth of items.
 
 part of ink
 
@@ -9,8 +17,7 @@ locked port Chosen = Settings { chosen_brush }
 
 fn Settings.chosen_brush(self) -> Brush { @brush }
 
-// The parts, in the order that a sample passes them. If both links' ports were made from `Link`, a
-// claim about one's calls would count the other's too.
+// The parts, in the order that a sample passes them.
 internal locked port Pen = Inlet
 
 internal port Points {
@@ -19,9 +26,11 @@ internal port Points {
   send(edit batch: Batch<Point>, is_last: Bool) -> Wake
   end_early()
   has_last_batch() readonly -> Bool
+  receive(max_real: Size, edit inbox: Batch<Point>) -> (Supply, Wake)
+
+  // Only the width stage is ever cut off through its link, which is when stamping stops.
   abandon()
   knows_of_stop() readonly -> Bool
-  receive(max_real: Size, edit inbox: Batch<Point>) -> (Supply, Wake)
 }
 
 port Nibs {
@@ -30,18 +39,14 @@ port Nibs {
   send(edit batch: Batch<Nib>, is_last: Bool) -> Wake
   end_early()
   has_last_batch() readonly -> Bool
-  abandon()
-  knows_of_stop() readonly -> Bool
   receive(max_real: Size, edit inbox: Batch<Nib>) -> (Supply, Wake)
 }
 
 locked port Canvas = Outlet
 
-// A port that's given a bare part owns it, and drops it at the end of the block. These can be lent
-// instead. They only put a part under a lock, and pass each call on.
 internal locked type LockedPen { internal inlet: Inlet }
 
-// allow(repeated-copy): It's at most one queue's worth, and only for an isolated caller.
+// allow(repeated-copy): See the top of this file.
 LockedPen is Pen {
   fn push(edit self, sample: Sample) -> Answer { @inlet.push(sample) }
   fn resize(edit self, widths: Widths) { @inlet.resize(widths) }
@@ -60,7 +65,7 @@ LockedPen is Pen {
 
 internal locked type LockedPoints { internal link: Link<Point> }
 
-// allow(repeated-copy): It's at most one queue's worth, and only for an isolated caller.
+// allow(repeated-copy): See the top of this file.
 LockedPoints is Points {
   fn attach(edit self) -> Notify fails AlreadyStarted { @link.attach() }
   fn room(edit self) -> Slots { @link.room() }
@@ -80,14 +85,12 @@ LockedPoints is Points {
 
 internal locked type LockedNibs { internal link: Link<Nib> }
 
-// allow(repeated-copy): It's at most one queue's worth, and only for an isolated caller.
+// allow(repeated-copy): See the top of this file.
 LockedNibs is Nibs {
   fn attach(edit self) -> Notify fails AlreadyStarted { @link.attach() }
   fn room(edit self) -> Slots { @link.room() }
   fn end_early(edit self) { @link.end_early() }
   fn has_last_batch(self) -> Bool { @link.has_last_batch() }
-  fn abandon(edit self) { @link.abandon() }
-  fn knows_of_stop(self) -> Bool { @link.knows_of_stop() }
 
   fn send(edit self, edit batch: Batch<Nib>, is_last: Bool) -> Wake {
     @link.send(edit batch, is_last)
@@ -100,7 +103,7 @@ LockedNibs is Nibs {
 
 internal locked type LockedCanvas { internal outlet: Outlet }
 
-// allow(repeated-copy): It's at most one queue's worth, and only for an isolated caller.
+// allow(repeated-copy): See the top of this file.
 LockedCanvas is Canvas {
   fn room(edit self) -> Slots { @outlet.room() }
   fn end_early(edit self) { @outlet.end_early() }
