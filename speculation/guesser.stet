@@ -1,8 +1,9 @@
 // Guesses the pen's next samples, and judges the guesses as the real ones arrive.
 
 import ../brush/sized { SizedSample, samples_of }
-import ../sample { Sample, climb, part_is_no_further, path_length }
+import ../sample { Sample, part_is_no_further }
 import ./batch { Story }
+import ./budget as budgets { Budget }
 import ./motion { Motion, foresees, guess_after, look_back }
 import ./policy as policies { Policy }
 import ./score { Score, Stats, hits_then_squash, is_near, tally_of }
@@ -12,8 +13,7 @@ pub type Guesser {
 
   // The newest samples, counting the open guesses. The next guess carries on from these.
   tip: Motion,
-  slack: Int?,     // How much longer the guessed path may get, or none if there's no limit.
-  headroom: Int?,  // Likewise, how much more it may climb.
+  budget: Budget,
   pub readonly score: Score,
 }
   claim @open.size <= @score.policy.max_guesses
@@ -23,19 +23,8 @@ pub type Guesser {
   claim foresees(@score.policy.span, @score.motion.seen, @open.items())
   claim @tip.seen == @score.motion.seen + @open.items() and @tip.span == @score.policy.span
 
-  // The guessed path is never longer than the reach.
-  claim if @score.policy.reach is some(reach) {
-    @slack is some(slack) and slack == reach - path_length(@path()) and slack >= 0
-  } else {
-    @slack is none
-  }
-
-  // Nor does it climb more than the swell.
-  claim if @score.policy.swell is some(swell) {
-    @headroom is some(headroom) and headroom == swell - climb(@path()) and headroom >= 0
-  } else {
-    @headroom is none
-  }
+  // The guessed path keeps to every limit, and the budget is what it leaves of them.
+  claim @score.policy.allows(@path()) and @budget.is_left_by(@score.policy, @path())
 
 // The newest real sample, and then the open guesses.
 pub spec fn Guesser.path(self) -> [Sample] { [look_back(@score.motion.seen, 0)] + @open.items() }
@@ -47,8 +36,7 @@ pub fn Guesser.new(policy: Policy) -> Guesser {
   Guesser {
     open: Deque(),
     tip: Motion.new(policy.span),
-    slack: policy.reach.map(reach => Int(reach)),
-    headroom: policy.swell.map(swell => Int(swell)),
+    budget: Budget.new(policy),
     score: Score.new(policy),
   }
 }
@@ -121,14 +109,7 @@ pub inline fn Guesser.judge(edit self, samples: [Sample]) -> Size {
 
   proof hits_then_squash(was, before, samples, confirms)
   proof part_is_no_further((old self).path(), confirms, before.size + 1)
-  if @score.policy.reach is some(reach) {
-    @slack = reach - length_from(@score.motion.newest(), @open)
-  }
-
-  if @score.policy.swell is some(swell) {
-    @headroom = swell - climb_from(@score.motion.newest(), @open)
-  }
-
+  @budget = Budget.after(@score.policy, @score.motion.newest(), @open)
   confirms
 }
 
@@ -138,42 +119,7 @@ pub fn Guesser.drop_guesses(edit self) {
 
   @open.clear()
   @tip.copy_from(@score.motion)
-  @slack = @score.policy.reach.map(reach => Int(reach))
-  @headroom = @score.policy.swell.map(swell => Int(swell))
-}
-
-fn length_from(start: Sample, guesses: Deque<Sample>) -> Size {
-  require guesses.size <= u8.max_value()
-
-  claim result == path_length([start] + guesses.items())
-
-  var length = 0, previous = start
-  for at, guess in guesses {
-    invariant length == path_length([start] + guesses.items()[..at]) and length <= at << 33
-    invariant previous == ([start] + guesses.items())[at]
-
-    length += previous.distance_to(guess)
-    previous = guess
-  }
-
-  length
-}
-
-fn climb_from(start: Sample, guesses: Deque<Sample>) -> Size {
-  require guesses.size <= u8.max_value()
-
-  claim result == climb([start] + guesses.items())
-
-  var total = 0, previous = start
-  for at, guess in guesses {
-    invariant total == climb([start] + guesses.items()[..at]) and total <= at << 16
-    invariant previous == ([start] + guesses.items())[at]
-
-    total += previous.rise_to(guess)
-    previous = guess
-  }
-
-  total
+  @budget = Budget.new(@score.policy)
 }
 
 // Whether fewer guesses are open than may be, and there's another to make that the policy allows.
@@ -196,15 +142,7 @@ pub fn Guesser.guess(edit self) -> Sample? {
 
   if @open.size >= @score.stats.lookahead { return none }
   next = try @tip.guess()
-  newest = @tip.newest()
-  if @headroom is some(headroom) and newest.rise_to(next) > headroom { return none }
-  if edit @slack is some(slack) {
-    step = newest.distance_to(next)
-    if step > slack { return none }
-    slack -= step
-  }
-
-  if edit @headroom is some(headroom) { headroom -= newest.rise_to(next) }
+  if not @budget.spend(@tip.newest(), next) { return none }
   @open.push_back(next)
   @tip.add([next])
   next
