@@ -33,6 +33,8 @@ pub fn push_and_close(samples: [Sample]) {
 // The marks that a pipeline of its own makes on this thread, with guessing off.
 pub fn unguessed_marks(samples: [Sample]) -> List<Mark> {
   var frame = Frame {}, marks = List<Mark>()
+
+  // allow(per-core-state): No other thread is meant to see this pipeline.
   with Ink = ink.new(Settings { max_guesses: 0 }) {
     _ = tasks.all(
       () => while ink.receive(edit frame, forever) { marks.extend(frame.permanent) },
