@@ -80,7 +80,7 @@ pub port type Inlet {
 
   claim every method except [push] { @accepted == old @accepted }
   claim every method except [resize] { @widths == old @widths }
-  claim every method except [receive] { identical(@queue.taken, old @queue.taken) }
+  claim every method except [receive, take_batch] { identical(@queue.taken, old @queue.taken) }
   claim every method except [close] { @is_closed == old @is_closed }
   claim every method except [stop] { @stopped == old @stopped }
   claim every method {
@@ -207,6 +207,8 @@ fn Inlet.judge(edit self) {
   prove @queue.sent.real() == @accepted
 }
 
+// Gives the first stage its next batch. Returns what's left, and the pen's key if it may be waiting
+// for room.
 pub fn Inlet.receive(edit self, max_real: Size, edit inbox: Batch<SizedSample>) -> (Supply, Wake) {
   claim identical(@queue.taken, (old @queue.taken).after(inbox))
   claim inbox.confirms <= (old @queue.taken).open_count()
@@ -224,7 +226,23 @@ pub fn Inlet.receive(edit self, max_real: Size, edit inbox: Batch<SizedSample>) 
 
   // Any guess made before now would have been settled without being seen.
   if not @is_closed { @send_guesses() }
+
+  // Taking the batch frees its slots, so these have to come first.
   may_have_more_guesses = @queue.free().guesses == 0
+  pen: Wake = if @room == 0 and max_real > 0 { @sender.key } else { none }
+  @take_batch(max_real, edit inbox)
+  if @stopped is not none { return (:ended, none) }
+
+  @sender.note_batch(inbox.real_count())
+  supply = @supply_after(inbox.real_count(), may_have_more_guesses)
+  @plan_receiver_wake(supply)
+  (supply, pen)
+}
+
+// Fills the inbox, and offers the slots that this frees to the pen.
+inline fn Inlet.take_batch(edit self, max_real: Size, edit inbox: Batch<SizedSample>) {
+  proved require @unjudged.is_empty()
+
   proof open_is_within(@guesser, @queue.sent)
   @queue.take_batch(max_real, edit inbox)
   proof part_is_within(
@@ -232,19 +250,25 @@ pub fn Inlet.receive(edit self, max_real: Size, edit inbox: Batch<SizedSample>) 
     @queue.taken,
     if @queue.is_empty() { @queue.sent } else { old @queue.taken },
   )
-  if @stopped is not none { return (:ended, none) }
-  pen: Wake = if @room == 0 and max_real > 0 { @sender.key } else { none }
-  @sender.note_batch(inbox.real_count())
-  if not @is_closed { @room = @queue.free().real }
-  if inbox.real_count() >= flood_size and not @is_closed {
+  if not @is_closed and @stopped is none { @room = @queue.free().real }
+}
+
+// What's left for a first stage that has just taken this many samples.
+fn Inlet.supply_after(self, real_count: Int, may_have_more_guesses: Bool) -> Supply {
+  if real_count >= flood_size and not @is_closed { return :filling }
+  if not @queue.is_empty() { return :more }
+  if @is_closed { :ended } else if may_have_more_guesses { :more } else { :drained }
+}
+
+// Chooses which push will wake the first stage. In a flood that's the one that fills the queue, and
+// otherwise it's the next, unless the stage has left something here and so needs no wake.
+fn Inlet.plan_receiver_wake(edit self, supply: Supply) {
+  if supply is :filling {
     @flood_batches = (@flood_batches + 1) % early_batch_period
     @wake_at = if @flood_batches == 0 { @room / 2 } else { 0 }
-    return (:filling, pen)
+  } else {
+    @wake_at = if @queue.is_empty() { @room } else { 0 }
   }
-
-  @wake_at = if @queue.is_empty() { @room } else { 0 }
-  if not @queue.is_empty() { return (:more, pen) }
-  (if @is_closed { :ended } else if may_have_more_guesses { :more } else { :drained }, pen)
 }
 
 fn Inlet.send_guesses(edit self) {
