@@ -6,7 +6,8 @@ import ./batch { Story }
 import ./budget as budgets { Budget }
 import ./motion { Motion, foresees, guess_after, look_back }
 import ./policy as policies { Policy }
-import ./score { Score, Stats, hits_then_squash, is_near, tally_of }
+import ./score { Score, Stats }
+import ./tally { hits_then_squash, is_near, tally_of }
 
 pub type Guesser {
   pub readonly open: Deque<Sample>,  // Oldest first.

@@ -12,7 +12,8 @@ import ../speculation/batch { Batch, Story }
 import ../speculation/guesser { Guesser, is_within, open_is_within, part_is_within }
 import ../speculation/policy as policies { Policy }
 import ../speculation/queue { Queue, Slots }
-import ../speculation/score { Stats, tally_carries_on, tally_for, tally_of }
+import ../speculation/score { Stats }
+import ../speculation/tally { tally_carries_on, tally_for, tally_of }
 import ../stage as stages { Stage }
 import ./link { AlreadyStarted, Supply }
 import ./waiter { Waiter, flood_size }
