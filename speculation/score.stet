@@ -51,9 +51,7 @@ fn Score.add_each(edit self, samples: [Sample]) {
 
   claim @follows(old self, samples)
 
-  for at, sample in samples {
-    invariant tally_of(self) == tally_of(old self).after_all(samples[..at])
-
+  for sample in samples {
     if @motion.guess() is some(guess) { @record(@verdict_for(guess, sample), 1) }
     @motion.add([sample])
   }

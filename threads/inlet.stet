@@ -277,6 +277,7 @@ fn Inlet.send_guesses(edit self) {
   claim @unjudged == old @unjudged and @room == old @room
 
   for made in 0..@queue.free().guesses {
+    // Each open guess has been sent already, or is waiting in the outbox.
     invariant with_widths(@guesser.open.items(), @guess_widths)
       == @queue.sent.open() + @outbox.guesses
     invariant @outbox.guesses.size == made and identical(@guesser.score, old @guesser.score)
