@@ -16,24 +16,22 @@ None.
 
 ## Other rules that a user would notice
 ### Guesses
-- A guess carries on from the newest sample, and open guesses count as samples. If the stroke has fewer than `span` steps, it takes the average rate of them all. The rates of x, y and pressure are each rounded to a whole number, with halves away from zero.
+- A guess carries on from the newest sample, and earlier guesses count as samples. If the stroke has fewer than `span` steps, it takes the average rate of them all. The rates of x, y and pressure are each rounded to a whole number, with halves away from zero.
 - Nothing is guessed before a stroke's second sample, and a lift is never guessed. A guess's pressure is kept from 1 to 65,535, and guessing ends where a guess would leave the tablet.
 - A guess has to match a sample's pressure as well as its position, since pressure sets the width. So a tablet with noisy pressure gets few confirmations. It still gets temporary marks.
 - The lookahead starts at `max_guesses`, and carries over between strokes. A miss that follows a miss halves it, so a pen that misses on every other sample keeps it all. A hit or a near sample that follows either adds one. It never falls below 1 while guessing is on, since that guess is how we learn that the pen is predictable again.
 - The stats count each sample that could have been guessed as a hit, near or a miss, even if its guess was held back, or it was in a burst that came before any stage saw the guess. So they don't depend on the threads' timing.
 
 ### The line
-- A pressure of 0 ends the stroke, and the smoothed line then runs on to within one dab's spacing of where the pen last touched. The lifted sample's position is ignored, and further ones make empty marks.
-- Closing removes the temporary marks, but doesn't lift the pen.
+- At a lift, the smoothed line runs on to within one dab's spacing of where the pen last touched. The lifted sample's position is ignored, and further ones make empty marks.
 - Pressure above the brush's `full_pressure` counts as full.
 - A change of width counts as travel. The distance between dabs is `spacing` percent of the line's width, taken as the narrower of before and after the sample.
-- A `resize` applies to a lift too, and to a push that was waiting for room during the call. To change any other part of the brush, make a new pipeline.
-- A guess has the widths of the newest real sample. If the next sample has other widths, it squashes every open guess, but still counts as a hit if it's just where it was guessed.
+- A `resize` applies to a lift too. To change any other part of the brush, make a new pipeline.
+- A guess has the widths of the newest real sample. If the next sample has other widths, it takes back all the guesses, but still counts as a hit if it's just where it was guessed.
 
 ### Waiting and stopping
-- The default `reserved_slots` is 256. It decides when a push is refused, and how far the ink can fall behind.
 - Once a stage has taken 32 or more samples at a time, the next ones wait until they fill the first queue, or for about 0.1 ms. Under a test's simulated clock that's 1 ms. In such a flood, a call that has to wait spins first, on top of its timeout. That takes about 40 microseconds, or if its thread has a busy task, a millisecond and then the rest of that task's turn.
-- Each stage of a pipeline can be started once. It has started once its `work` has made its first change, which is to register. A caller that's already over a limit may be stopped before that, and `work` can then be called again.
+- A stage has started once its `work` has made its first change, which is to register. A caller that's already over a limit may be stopped before that, and `work` can then be called again.
 - If several stages stop, a failure may name any of them, and not always the same one. A caller that's canceled too may get either failure.
 - A stage that stops after a close is reported by `receive` even if every mark had got past it.
 - A `receive` that reports a stopped stage empties its frame, as one that returns false does. One that fails for a cancel or a deadline leaves its frame as it was, and fails so even after the last mark.
