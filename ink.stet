@@ -180,15 +180,15 @@ spec fn both_ends_know() -> Bool {
     and (Canvas.stop called or Canvas.knows_of_stop returned true)
 }
 
-internal fn smoothing_turn(edit worker: Worker<Smoother>) -> Next {
+fn smoothing_turn(edit worker: Worker<Smoother>) -> Next {
   worker.turn(Pen.receive, Points.room, Points.send)
 }
 
-internal fn width_turn(edit worker: Worker<Widener>) -> Next {
+fn width_turn(edit worker: Worker<Widener>) -> Next {
   worker.turn(Points.receive, Nibs.room, Nibs.send)
 }
 
-internal fn stamping_turn(edit worker: Worker<Stamper>) -> Next {
+fn stamping_turn(edit worker: Worker<Stamper>) -> Next {
   worker.turn(Nibs.receive, Canvas.room, Canvas.send)
 }
 

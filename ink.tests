@@ -109,3 +109,22 @@ test "repeated misses shorten the guessing, and hits in the next stroke lengthen
     })
   }
 }
+
+// This lets tests/helpers/rig.tests take the stages' real turns, which are private to ink.stet.
+pub type Workers { smoothing: Worker<Smoother>, width: Worker<Widener>, stamping: Worker<Stamper> }
+
+pub fn Workers.new(brush: Brush) -> Workers {
+  Workers {
+    smoothing: Worker(brushes.smoother(brush)),
+    width: Worker(brushes.widener(brush)),
+    stamping: Worker(brushes.stamper(brush)),
+  }
+}
+
+pub fn Workers.take_turn(edit self, stage: Stage) {
+  _ = match stage {
+    :smoothing => smoothing_turn(edit @smoothing)
+    :width => width_turn(edit @width)
+    :stamping => stamping_turn(edit @stamping)
+  }
+}

@@ -1,12 +1,7 @@
 // Takes the threads' turns one at a time, so that a test can choose their order, and any of them
 // can stall for as long as it likes. The app's turn checks all that's on the screen.
 
-import ../../brush/brush as brushes
-import ../../brush/smoothing { Smoother }
-import ../../brush/stamping { Stamper }
-import ../../brush/width { Widener }
-import ../../ink { Frame, Mark, Sample, Settings, Stage, Width }
-import ../../threads/worker { Worker }
+import ../../ink { Frame, Mark, Sample, Settings, Stage, Width, Workers }
 import ../plain
 
 pub type Turn = pen | stage(Stage) | app
@@ -14,31 +9,20 @@ pub type Turn = pen | stage(Stage) | app
 pub type Rig {
   settings: Settings,
   pub readonly script: List<Sample>,
-  workers: (Worker<Smoother>, Worker<Widener>, Worker<Stamper>),
+  workers: Workers,
   pub readonly pushed: Size = 0,
   pub readonly calls: List<plain.Call> = [],  // The resizes, and the pushes that were accepted.
   pub marks: List<Mark> = [],
 }
 
 pub fn Rig.new(settings: Settings, take script: List<Sample>) -> Rig {
-  brush = settings.brush
-  Rig {
-    settings,
-    script,
-    workers: (
-      Worker(brushes.smoother(brush)),
-      Worker(brushes.widener(brush)),
-      Worker(brushes.stamper(brush)),
-    ),
-  }
+  Rig { settings, script, workers: Workers.new(settings.brush) }
 }
 
 pub fn Rig.play(edit self, turn: Turn) {
   match turn {
     :pen => @push_next()
-    :stage(:smoothing) => _ = ink.smoothing_turn(edit @workers.0)
-    :stage(:width) => _ = ink.width_turn(edit @workers.1)
-    :stage(:stamping) => _ = ink.stamping_turn(edit @workers.2)
+    :stage(stage) => @workers.take_turn(stage)
     :app => @draw()
   }
 }
