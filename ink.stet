@@ -21,6 +21,7 @@ import ./speculation/motion
 import ./speculation/policy { Policy }
 import ./speculation/queue { Slots }
 import ./speculation/score
+import ./stage as stages
 import ./threads/inlet { Answer, Inlet }
 import ./threads/link { Link, Supply }
 import ./threads/outlet { Outlet }
@@ -28,7 +29,6 @@ import ./threads/stopped
 import ./threads/waiter { Waiter }
 import ./threads/wake as wakes { Wake, wake }
 import ./threads/worker as workers { Next, Worker }
-import ./stage as stages
 
 pub type Sample = samples.Sample
 pub type Frame = outlet.Frame

@@ -17,7 +17,8 @@ locked port Chosen = Settings { chosen_brush }
 
 fn Settings.chosen_brush(self) -> Brush { @brush }
 
-// The parts, in the order that a sample passes them.
+// The parts, in the order that a sample passes them. Two are `internal` so that tests/limits.tests
+// can wrap them.
 internal locked port Pen = Inlet
 
 internal port Points {
