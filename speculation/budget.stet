@@ -1,7 +1,6 @@
 // The limits on how far the open guesses may go from the newest real sample. Each limit gives every
 // step a cost, and caps the sum. To add one, give it a case here, and state it in `Policy.allows`.
 
-import arrays
 import ../sample { Sample, climb, path_length }
 import ./policy as policies { Policy }
 
@@ -50,7 +49,7 @@ fn Limit.path_cost(self, start: Sample, guesses: Deque<Sample>) -> Size {
 }
 
 // How much of each limit the guessed path has left, or none for a limit that isn't set.
-pub type Budget { left: [Int?; Limit.all.size] }
+pub type Budget { left: [Int?; Limit.all.size] = [none; Limit.all.size] }
 
 // Whether this is what the policy's limits leave after the path.
 pub spec fn Budget.is_left_by(self, policy: Policy, path: [Sample]) -> Bool {
@@ -67,20 +66,22 @@ pub spec fn Budget.is_left_by(self, policy: Policy, path: [Sample]) -> Bool {
 pub fn Budget.new(policy: Policy) -> Budget {
   claim every start: Sample { result.is_left_by(policy, [start]) }
 
-  Budget { left: arrays.map(Limit.all, limit => limit.most(policy).map(most => Int(most))) }
+  var budget = Budget {}
+  for limit in Limit.all {
+    most = limit.most(policy) else continue
+    budget.left[Int(limit)] = Int(most)
+  }
+
+  budget
 }
 
-// What's left after the path from `start` through the guesses.
-pub inline fn Budget.after(policy: Policy, start: Sample, guesses: Deque<Sample>) -> Budget {
+// Works out again what's left, after the path from `start` through the guesses.
+pub inline fn Budget.recount(edit self, policy: Policy, start: Sample, guesses: Deque<Sample>) {
   require guesses.size <= u8.max_value()
 
-  claim result.is_left_by(policy, [start] + guesses.items())
-
-  Budget {
-    left: arrays.map(
-      Limit.all,
-      limit => limit.most(policy).map(most => most - limit.path_cost(start, guesses)),
-    ),
+  for limit in Limit.all {
+    most = limit.most(policy) else continue
+    @left[Int(limit)] = most - limit.path_cost(start, guesses)
   }
 }
 

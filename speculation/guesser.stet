@@ -110,7 +110,7 @@ pub inline fn Guesser.judge(edit self, samples: [Sample]) -> Size {
 
   proof hits_then_squash(was, before, samples, confirms)
   proof part_is_no_further((old self).path(), confirms, before.size + 1)
-  @budget = Budget.after(@score.policy, @score.motion.newest(), @open)
+  @budget.recount(@score.policy, @score.motion.newest(), @open)
   confirms
 }
 
